@@ -1,0 +1,19 @@
+# Notes
+
+## Open questions
+The brief is short, so these were decided without the owner.
+
+1. **Which boats are the lists for?** The next ones: every sailing on the earliest day that one is due to leave. So there is one set of lists, and a later sailing has none until the boats before it have left or been canceled.
+2. **How far does "a personal order beats a household order" reach?** It wins at its own landing, and from there on the household's orders don't touch that person's mail. So if the family forwards from home to the island, and Ola forwards from the island to home, Ola's mail goes home. That isn't counted as a loop.
+3. **Does the address on the envelope matter?** No. Mail follows its recipient, so every chain of orders starts at the household's home landing.
+4. **Who may file for a household?** Any member who has a token, and the postmaster. Any of them may withdraw the order too.
+5. **Does a loop's mail need the postmaster's release?** No. It's held for as long as the loop would be in force on arrival, and moves again when one of the orders is withdrawn, replaced or over.
+
+## Rules that must always hold
+1. My mail is only loaded for the landing where my orders put me on the day the boat gets there, and only if the boat stops there in that season.
+2. My own order beats my household's.
+3. Somebody else's forwarding never moves my mail. Only my own orders and my household's do.
+4. Mail that's on hold stays ashore, and mail in a forwarding loop is held for the postmaster.
+5. Every waiting item is on exactly one loading or holding list.
+6. An item is only recorded as gone if the crew says that they loaded it, and it never leaves on two boats at once.
+7. No other resident can see or change my own orders, and no other household can see or change ours.
