@@ -1,0 +1,34 @@
+// What the scenes share: a running post office, and the calls that fill it. A scene runs the real
+// server beside an empty database, on a simulated network, and its clock starts on 2027-03-01.
+import json
+import keys { FakeKeys }
+import server/db { Schema }
+import server/scenarios { Reply, TestClient, as_user }
+import server/test_db
+import ./database
+import ./main
+
+const postmaster_token: Str = "the postmaster's token for tests"
+
+// The test database accepts any client, so its password is empty.
+pub fn fake_keys() -> FakeKeys {
+  FakeKeys.with_keys([("DATABASE_URL", "".bytes), ("POSTMASTER_TOKEN", postmaster_token.bytes)])
+}
+
+pub fn with_server(scene: fn()) { test_db.run(main.main, database.Migrations.steps, scene) }
+
+pub fn with_token(name: Str, token: Str) -> TestClient {
+  as_user(name).with_header("authorization", "Bearer {token}")
+}
+
+pub fn postmaster() -> TestClient { with_token("postmaster", postmaster_token) }
+
+// The id in a reply that has to be a 201.
+pub fn created(reply: Reply) -> Int {
+  expect reply.status() == 201
+  reply.int_at("id")
+}
+
+pub fn add_landing(name: Str) -> Int {
+  created(postmaster().post("/landings", json.object().put("name", name).finish()))
+}
