@@ -1,29 +1,51 @@
 // Who is calling, and which rows they may reach. A statement takes each table from one of these
 // functions, so every test of a caller's rights is in this file.
 
+import json { Json }
 import keys
-import sql
+import sql { Row }
 import server/auth
 import server/http { SignedIn, Staff }
 import server/row_ids { Id }
 import server/tables
+import server/verbs { HasRole }
 
 // ## Callers
 
-// In order of rank, since the library knows a role by its number.
+// In order of rank: each role may do all that the ones before it may.
 pub type Role = resident | crew | sorter | postmaster
+pub Role is Json
+pub Role is Row
 
+pub type Crew = HasRole<Text, 1>
+pub type Sorter = HasRole<Text, 2>
 pub type Postmaster = Staff<Text>
 
+expect Int(Role.crew) == 1 and Int(Role.sorter) == 2
+
+// A migration adds this person.
 const first_postmaster_id: Str = "1"
 
-// The first postmaster's token is a setting.
+data TokenOwner is Row { id: Int, role: Role }
+
+// The first postmaster's token is a setting. Every other is stored, as its hash.
 pub fn sign_in(request: http.SignInRequest, postmaster_token: keys.Key) -> auth.SignIn<Text> {
   proof = auth.verify_key("POSTMASTER_TOKEN", request.bearer(), postmaster_token) catch e {
     return auth.key_unavailable(e)
   }
 
-  auth.by_proof_lookup(proof, _ => :found(copy first_postmaster_id, Int(Role.postmaster)))
+  if proof is not none {
+    return auth.by_proof_lookup(proof, _ => :found(copy first_postmaster_id, Int(Role.postmaster)))
+  }
+
+  auth.by_hash(request.bearer(), hash => {
+    owner = People.whole().find_by_token<TokenOwner>("token_hash", hash) else return :unknown
+    :found("{owner.id}", Int(owner.role))
+  })
+}
+
+pub fn id_of(caller: SignedIn<Text>) -> PersonId {
+  PersonId(caller.id.to_int() else panic("sign_in names each caller by a person's id"))
 }
 
 // ## Landings
@@ -40,3 +62,50 @@ pub Landings is row_ids.Table {
 pub fn landings() -> sql.Rows<Landings> { Landings.rows().read_only() }
 
 pub fn editable_landings(_: Postmaster) -> sql.Writable<Landings, sql.Everyone> { Landings.rows() }
+
+// ## Households and people
+
+pub type Households {}
+pub type HouseholdId = Id<Households>
+Households is tables.Shared { name = "household" }
+
+pub Households is row_ids.Table {
+  Key = Int
+  fn column() -> row_ids.Column { Households.whole().ids_in("id") }
+}
+
+pub type People {}
+pub type PersonId = Id<People>
+
+People is tables.Shared {
+  name = "person"
+  fixed = ["role", "household_id"]
+}
+
+pub People is row_ids.Table {
+  Key = Int
+  fn column() -> row_ids.Column { People.whole().ids_in("id") }
+}
+
+fn own_row(caller: SignedIn<Text>) -> sql.Rows<People> {
+  People.rows().where("id = {id_of(caller)}").read_only()
+}
+
+// Sorters look up anyone, to address an item. Others see only their own household.
+pub fn visible_households(caller: SignedIn<Text>) -> sql.Rows<Households> {
+  all = Households.rows().read_only()
+  if caller.role >= Int(Role.sorter) { return all }
+  all.where("id = (select household_id from {own_row(caller)})")
+}
+
+pub fn visible_people(caller: SignedIn<Text>) -> sql.Rows<People> {
+  all = People.rows().read_only()
+  if caller.role >= Int(Role.sorter) { return all }
+  all.where("id = {id_of(caller)} or household_id = (select household_id from {own_row(caller)})")
+}
+
+pub fn editable_households(_: Postmaster) -> sql.Writable<Households, sql.Everyone> {
+  Households.rows()
+}
+
+pub fn editable_people(_: Postmaster) -> sql.Writable<People, sql.Everyone> { People.rows() }

@@ -16,5 +16,23 @@ pub Migrations is db.Schema {
       "create_landing",
       "create table landing (id bigserial primary key, name text not null unique)",
     ),
+    db.step(
+      "create_household_and_person",
+      """
+        create table household (
+          id bigserial primary key,
+          name text not null,
+          home_id bigint not null references landing);
+        create table person (
+          id bigserial primary key,
+          name text not null,
+          role text not null,
+          household_id bigint references household,
+          token_hash bytea unique,
+          unique (household_id, id),
+          constraint resident_has_household check (role <> 'resident' or household_id is not null));
+        insert into person (name, role) values ('Postmaster', 'postmaster')
+        """,
+    ),
   ]
 }

@@ -2,18 +2,23 @@
 import error
 import json { Json }
 import sql { Row }
-import server/db { Tx }
-import server/http { Created }
+import server/db { Page, Tx }
+import server/http { Created, SignedIn }
 import server/verbs { Verbs }
 import ./access { LandingId, Postmaster }
-import ./fields { Label }
+import ./fields { Label, Paging }
 
 pub fn add_routes(edit router: http.Router<Text>) {
+  router.read("GET /landings", list_landings)
   router.change("POST /landings", create_landing)
 }
 
 pub data Landing is Json, Row { id: LandingId, name: Text }
 data NewLanding is Json { name: Label }
+
+fn list_landings(_: SignedIn<Text>, paging: Paging) -> Page<Landing> {
+  db.page<Landing>(access.landings(), "id", paging.page())
+}
 
 fn create_landing(postmaster: Postmaster, edit tx: Tx, new: NewLanding) -> Created<Landing> {
   Created(
@@ -23,4 +28,9 @@ fn create_landing(postmaster: Postmaster, edit tx: Tx, new: NewLanding) -> Creat
       """)
       else fail error.conflict("There is already a landing of that name.", code: "name_taken")
   )
+}
+
+// Fails with 400, naming the request's field, if there's no such landing.
+pub fn check_exists(edit tx: Tx, field: Str, id: LandingId) {
+  _ = error.check_field(field, tx.find<Landing>(access.landings(), id), "isn't a landing")
 }

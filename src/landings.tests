@@ -11,5 +11,6 @@ test "the postmaster adds landings, each with a name of its own" {
     expect postmaster().post("/landings", `{"name":"Værøy"}`).status() == 409
     expect postmaster().post("/landings", `{"name":" "}`).status() == 400
     expect anonymous().post("/landings", `{"name":"Røst"}`).status() == 401
+    expect postmaster().get("/landings").json_at("items") == `[{"id":1,"name":"Værøy"}]`
   })
 }

@@ -32,3 +32,27 @@ pub fn created(reply: Reply) -> Int {
 pub fn add_landing(name: Str) -> Int {
   created(postmaster().post("/landings", json.object().put("name", name).finish()))
 }
+
+pub fn add_household(name: Str, home: Int) -> Int {
+  body = json.object().put("name", name).put("home_id", home).finish()
+  created(postmaster().post("/households", body))
+}
+
+pub data User { id: Int, client: TestClient }
+
+fn add_user(name: Str, body: Str) -> User {
+  id = created(postmaster().post("/people", body))
+  User {
+    id,
+    client: with_token(name, postmaster().post("/people/{id}/token", "").text_at("token")),
+  }
+}
+
+pub fn add_resident(name: Str, household: Int) -> User {
+  body = json.object().put("name", name).put("role", "resident").put("household_id", household)
+  add_user(name, body.finish())
+}
+
+pub fn add_staff(role: Str) -> TestClient {
+  add_user(role, json.object().put("name", role).put("role", role).finish()).client
+}

@@ -1,0 +1,46 @@
+import keys
+import server/scenarios { anonymous }
+import ./office { add_household, add_landing, add_resident, add_staff, postmaster, with_server }
+
+with scenarios
+with Keys, keys.KeyChecks = office.fake_keys()
+
+test "only the postmaster hands out tokens, and a new token ends the last one" {
+  with_server(() => {
+    ola = add_resident("Ola", add_household("Hansen", add_landing("Sund")))
+    expect ola.client.get("/me").text_at("name") == "Ola"
+    expect anonymous().get("/me").status() == 401
+    expect add_staff("sorter").post("/people/{ola.id}/token", "").status() == 403
+    expect postmaster().post("/people/{ola.id}/token", "").status() == 201
+    expect ola.client.get("/me").status() == 401
+  })
+}
+
+test "a resident sees their own household, and a sorter looks up anyone" {
+  with_server(() => {
+    sund = add_landing("Sund")
+    (hansen, berg) = (add_household("Hansen", sund), add_household("Berg", sund))
+    ola = add_resident("Ola", hansen)
+    _ = (add_resident("Kari", hansen), add_resident("Nils", berg))
+    expect ola.client.get("/people").int_at("items.size") == 2
+    expect ola.client.get("/households").int_at("items.size") == 1
+    expect add_staff("crew").get("/households").int_at("items.size") == 0
+
+    sorter = add_staff("sorter")
+    expect sorter.get("/people?name=nil").text_at("items.0.name") == "Nils"
+    expect sorter.get("/households?name=berg").int_at("items.0.id") == berg
+  })
+}
+
+test "a resident needs a household, and a household needs a home" {
+  with_server(() => {
+    for (path, body, field) in [
+      ("/households", `{"name":"Berg","home_id":9}`, "home_id"),
+      ("/people", `{"name":"Ola","role":"resident"}`, "household_id"),
+      ("/people", `{"name":"Ola","role":"resident","household_id":9}`, "household_id"),
+    ] {
+      reply = postmaster().post(path, body)
+      expect reply.status() == 400 and reply.text_at("field") == field
+    }
+  })
+}
