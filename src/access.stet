@@ -109,3 +109,14 @@ pub fn editable_households(_: Postmaster) -> sql.Writable<Households, sql.Everyo
 }
 
 pub fn editable_people(_: Postmaster) -> sql.Writable<People, sql.Everyone> { People.rows() }
+
+// ## Orders
+
+pub type Orders {}
+pub type OrderId = Id<Orders>
+Orders is tables.Shared { name = "mail_order" }
+
+pub Orders is row_ids.Table {
+  Key = Int
+  fn column() -> row_ids.Column { Orders.whole().ids_in("id") }
+}

@@ -1,0 +1,30 @@
+// A small coast, for the tests that need no server.
+import time { Date }
+import ./access { HouseholdId, LandingId, OrderId, PersonId }
+import ./forwarding { Instruction, Order, Recipient }
+
+pub const home = LandingId(1)
+pub const island = LandingId(2)
+pub const station = LandingId(3)
+
+// Ola and Kari are Hansens. The Bergs are another household, at the same landing.
+pub const hansens = Recipient { household_id: HouseholdId(1), person_id: none, home_id: home }
+pub const ola = Recipient { ..hansens, person_id: PersonId(1) }
+pub const kari = Recipient { ..hansens, person_id: PersonId(2) }
+pub const berg = Recipient { ..hansens, household_id: HouseholdId(2) }
+
+pub fn date(text: Str) -> Date { Date.parse(text) else panic("a date") }
+
+// It's in force from the start of 2027.
+pub fn order(id: Int, whose: Recipient, landing_id: LandingId, instruction: Instruction) -> Order {
+  Order {
+    id: OrderId(id),
+    household_id: whose.household_id,
+    person_id: whose.person_id,
+    landing_id,
+    instruction,
+    starts_on: date("2027-01-01"),
+    ends_on: none,
+    season: none,
+  }
+}
