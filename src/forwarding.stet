@@ -46,14 +46,31 @@ fn Order.rank(self) -> (Bool, Bool, Int) { (@is_personal(), @instruction is :hol
 // The order that decides what happens at a landing. Once mail has followed a personal order, the
 // household's orders no longer move it.
 fn ruling_order(in_force: [Order], landing: LandingId, is_personal_only: Bool) -> Order? {
+  claim if result is some(order) { prevails(order, in_force, landing, is_personal_only) }
+  claim if result is none {
+    every order in in_force { not has_a_say(order, landing, is_personal_only) }
+  }
+
   in_force
     .filter(order => order.landing_id == landing and (order.is_personal() or not is_personal_only))
     .max_by(order => order.rank())
 }
 
 fn follow(in_force: [Order], home: LandingId) -> Trail {
+  claim terminates
+  claim is_chain(result.followed, in_force, home)
+  claim ends_rightly(result, in_force, home)
+  claim every order in result.followed {
+    if order.instruction is :hold { result.end == :on_hold(order) }
+  }
+
   var followed = List<Order>(), landing = home, is_personal_only = false
   loop {
+    invariant is_chain(followed, in_force, home)
+    invariant leads_to(followed, home, landing) and is_personal_only == ends_personal(followed)
+    invariant every order in followed { order.instruction is :forward(_) }
+    decreases in_force.count(order => not followed.has(order))
+
     order = ruling_order(in_force, landing, is_personal_only)
       else return Trail { followed, end: :at(landing) }
 
@@ -72,6 +89,118 @@ fn follow(in_force: [Order], home: LandingId) -> Trail {
 
 // `orders` may be anyone's, for any dates, in any order.
 pub fn trail_on(day: Date, recipient: Recipient, orders: [Order]) -> Trail {
+  spec applying = orders.filter(order => applies(order, recipient, day))
+  claim terminates
+  claim is_chain(result.followed, applying, recipient.home_id)
+  claim ends_rightly(result, applying, recipient.home_id)
+
+  // No mail is moved or held by a relative's or a stranger's order.
+  claim every order in result.followed {
+    order.household_id == recipient.household_id
+      and (order.person_id is none or order.person_id == recipient.person_id)
+  }
+
+  // If I have an order of my own at home, my household has no say over my mail.
+  claim every mine in applying {
+    if mine.person_id is not none and mine.landing_id == recipient.home_id {
+      result.followed.size > 0 and every order in result.followed { order.person_id is not none }
+    }
+  }
+
+  // If I have a hold of my own at home, nothing sends my mail anywhere.
+  claim every mine in applying {
+    if mine.person_id is not none and mine.landing_id == recipient.home_id {
+      if mine.instruction is :hold { result.end is :on_hold(_) }
+    }
+  }
+
   in_force = orders.filter(order => order.is_for(recipient) and order.is_in_force(day))
-  follow(in_force, recipient.home_id)
+  trail = follow(in_force, recipient.home_id)
+  prove if trail.followed.size > 0 {
+    prevails(trail.followed[0], in_force, recipient.home_id, false)
+  }
+
+  trail
+}
+
+// Somebody else's order makes no difference to where my mail goes.
+pub proof fn others_orders_are_ignored(
+  day: Date,
+  me: Recipient,
+  orders: [Order],
+  other: Order,
+  more: [Order],
+) {
+  require more == orders + [other]
+  require other.household_id != me.household_id
+    or (other.person_id is not none and other.person_id != me.person_id)
+
+  claim trail_on(day, me, more) == trail_on(day, me, orders)
+}
+
+// ## The rules, as the claims state them
+
+spec fn applies(order: Order, recipient: Recipient, day: Date) -> Bool {
+  if order.household_id != recipient.household_id { return false }
+  if order.person_id is some(person) and recipient.person_id != some(person) { return false }
+  if day < order.starts_on or (order.ends_on is some(last) and last < day) { return false }
+  if order.season is some(season) { season.includes(day) } else { true }
+}
+
+spec fn has_a_say(order: Order, landing: LandingId, is_after_personal: Bool) -> Bool {
+  order.landing_id == landing and if is_after_personal { order.person_id is not none }
+}
+
+spec fn beats(a: Order, b: Order) -> Bool {
+  if (a.person_id is none) != (b.person_id is none) { return b.person_id is none }
+  if (a.instruction is :hold) != (b.instruction is :hold) { return a.instruction is :hold }
+  a.id.value > b.id.value
+}
+
+spec fn prevails(
+  order: Order,
+  orders: [Order],
+  landing: LandingId,
+  is_after_personal: Bool,
+) -> Bool {
+  orders.has(order) and has_a_say(order, landing, is_after_personal) and every other in orders {
+    if has_a_say(other, landing, is_after_personal) { not beats(other, order) }
+  }
+}
+
+spec fn ends_personal(chain: [Order]) -> Bool {
+  chain.size > 0 and chain[chain.size - 1].person_id is not none
+}
+
+spec fn leads_to(chain: [Order], home: LandingId, landing: LandingId) -> Bool {
+  if chain.size == 0 {
+    landing == home
+  } else {
+    chain[chain.size - 1].instruction == :forward(landing)
+  }
+}
+
+// Each order is the one that prevails where the orders before it led.
+spec fn is_chain(chain: [Order], orders: [Order], home: LandingId) -> Bool {
+  every i in 0..chain.size {
+    leads_to(chain[..i], home, chain[i].landing_id)
+      and prevails(chain[i], orders, chain[i].landing_id, ends_personal(chain[..i]))
+  }
+}
+
+// A chain goes on until an order stops it, no order has a say, or it meets one of its own again.
+spec fn ends_rightly(trail: Trail, orders: [Order], home: LandingId) -> Bool {
+  chain = trail.followed
+  match trail.end {
+    :at(landing) => {
+      (chain.last() is some(last) and last.instruction is :stay and last.landing_id == landing)
+        or (leads_to(chain, home, landing)
+          and every order in orders { not has_a_say(order, landing, ends_personal(chain)) })
+    }
+    :on_hold(hold) => chain.last() == hold and hold.instruction is :hold
+    :in_loop => any again in chain {
+      leads_to(chain, home, again.landing_id)
+        and prevails(again, orders, again.landing_id, ends_personal(chain))
+    }
+  }
 }
