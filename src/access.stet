@@ -48,6 +48,8 @@ pub fn id_of(caller: SignedIn<Text>) -> PersonId {
   PersonId(caller.id.to_int() else panic("sign_in names each caller by a person's id"))
 }
 
+fn is_postmaster(caller: SignedIn<Text>) -> Bool { caller.role == Int(Role.postmaster) }
+
 // ## Landings
 
 pub type Landings {}
@@ -119,4 +121,24 @@ Orders is tables.Shared { name = "mail_order" }
 pub Orders is row_ids.Table {
   Key = Int
   fn column() -> row_ids.Column { Orders.whole().ids_in("id") }
+}
+
+// Everyone acts for themselves and for their household, and the postmaster for anyone.
+pub fn represented_people(caller: SignedIn<Text>) -> sql.Rows<People> {
+  if is_postmaster(caller) { People.rows().read_only() } else { own_row(caller) }
+}
+
+pub fn represented_households(caller: SignedIn<Text>) -> sql.Rows<Households> {
+  all = Households.rows().read_only()
+  if is_postmaster(caller) { return all }
+  all.where("id = (select household_id from {own_row(caller)})")
+}
+
+// The orders of those whom the caller acts for. A relative's personal orders aren't among them.
+pub fn orders(caller: SignedIn<Text>) -> sql.Writable<Orders, sql.Everyone> {
+  if is_postmaster(caller) { return Orders.rows() }
+  Orders.rows().restrict_to("""
+    household_id = (select household_id from {own_row(caller)})
+      and (person_id is null or person_id = {id_of(caller)})
+    """)
 }

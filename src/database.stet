@@ -34,5 +34,25 @@ pub Migrations is db.Schema {
         insert into person (name, role) values ('Postmaster', 'postmaster')
         """,
     ),
+    db.step(
+      "create_mail_order",
+      """
+        create table mail_order (
+          id bigserial primary key,
+          household_id bigint not null references household,
+          person_id bigint,
+          kind text not null,
+          landing_id bigint not null references landing,
+          to_landing_id bigint references landing,
+          starts_on date not null,
+          ends_on date,
+          season text,
+          filed_by bigint not null references person,
+          foreign key (household_id, person_id) references person (household_id, id),
+          constraint forward_has_target check ((kind = 'forward') = (to_landing_id is not null)),
+          constraint ends_after_start check (ends_on >= starts_on));
+        create index order_by_household on mail_order (household_id, id)
+        """,
+    ),
   ]
 }

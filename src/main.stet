@@ -12,11 +12,13 @@ import server/http
 import ./access { Role }
 import ./database
 import ./landings
+import ./orders
 import ./people
 
 fn add_routes(edit router: http.Router<Text>) {
   landings.add_routes(edit router)
   people.add_routes(edit router)
+  orders.add_routes(edit router)
   router.health("/healthz", () => true)
 }
 

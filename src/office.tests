@@ -56,3 +56,32 @@ pub fn add_resident(name: Str, household: Int) -> User {
 pub fn add_staff(role: Str) -> TestClient {
   add_user(role, json.object().put("name", role).put("role", role).finish()).client
 }
+
+// Three landings, and the Hansens, Ola and Kari, who live at the first.
+pub data Coast { sund: Int, island: Int, station: Int, hansens: Int, ola: User, kari: User }
+
+pub fn settle_coast() -> Coast {
+  (sund, island, station) = (add_landing("Sund"), add_landing("Island"), add_landing("Station"))
+  hansens = add_household("Hansen", sund)
+  (ola, kari) = (add_resident("Ola", hansens), add_resident("Kari", hansens))
+  Coast { sund, island, station, hansens, ola, kari }
+}
+
+pub fn User.file(self, order: Str) -> Reply { @client.post("/people/{@id}/orders", order) }
+
+pub fn Coast.file_for_family(self, order: Str) -> Reply {
+  @kari.client.post("/households/{@hansens}/orders", order)
+}
+
+pub fn forward(from: Int, to: Int, starts_on: Str = "2027-03-01") -> Text {
+  json.object()
+    .put("kind", "forward")
+    .put("landing_id", from)
+    .put("to_landing_id", to)
+    .put("starts_on", starts_on)
+    .finish()
+}
+
+pub fn hold(starts_on: Str, ends_on: Str) -> Text {
+  json.object().put("kind", "hold").put("starts_on", starts_on).put("ends_on", ends_on).finish()
+}

@@ -63,7 +63,7 @@ fn create_person(postmaster: Postmaster, edit tx: Tx, new: NewPerson) -> Created
     household = tx.find<Household>(access.editable_households(postmaster), id)
     _ = error.check_field("household_id", household, "isn't a household")
   } else if new.role is :resident {
-    fail error.with_field(error.bad_request("is needed for a resident"), "household_id")
+    fail fields.invalid("household_id", "is needed for a resident")
   }
 
   Created(row.required(tx.execute_one<Person>("""

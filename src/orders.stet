@@ -1,0 +1,141 @@
+// Filing, listing and withdrawing orders. The path says whether an order is for one person or for a
+// whole household, so no field that's left out can move a family.
+import error
+import json { Json }
+import sql { Row }
+import time { Date }
+import server/db { Page, Tx }
+import server/http { Created, SignedIn }
+import server/row
+import server/verbs { Verbs }
+import ./access { HouseholdId, LandingId, OrderId, PersonId }
+import ./calendar
+import ./fields { Day, Paging }
+import ./forwarding { Recipient }
+import ./landings
+import ./people { Household, Person }
+import ./season { Season }
+
+pub fn add_routes(edit router: http.Router<Text>) {
+  router.change("POST /people/:id/orders", file_for_person)
+  router.change("POST /households/:id/orders", file_for_household)
+  router.read("GET /orders", list_orders)
+  router.change("DELETE /orders/:id", withdraw)
+}
+
+// How many orders that aren't over yet one person, or one household, may have.
+const max_open_orders = 50
+
+pub type Kind = forward | hold | stay
+pub Kind is Json
+pub Kind is Row
+
+// An order as it's stored and shown.
+pub data FiledOrder is Json, Row {
+  id: OrderId,
+  household_id: HouseholdId,
+  person_id: PersonId?,
+  kind: Kind,
+  landing_id: LandingId,
+  to_landing_id: LandingId?,
+  starts_on: Date,
+  ends_on: Date?,
+  season: Season?,
+  filed_by: PersonId,
+}
+
+data NewOrder is Json {
+  kind: Kind,
+  landing_id: LandingId?,  // It's the household's home if it's left out.
+  to_landing_id: LandingId?,
+  starts_on: Day,
+  ends_on: Day?,
+  season: Season?,
+}
+
+// These two fail with 404 unless the caller may act for that recipient.
+pub fn represented_person(edit tx: Tx, caller: SignedIn<Text>, id: PersonId) -> Recipient {
+  person = error.found(tx.find<Person>(access.represented_people(caller), id))
+  household_id = person.household_id
+    else fail error.conflict("That person has no household, so gets no mail.", code: "no_household")
+  Recipient { ..represented_household(edit tx, caller, household_id), person_id: id }
+}
+
+pub fn represented_household(edit tx: Tx, caller: SignedIn<Text>, id: HouseholdId) -> Recipient {
+  household = error.found(tx.find<Household>(access.represented_households(caller), id))
+  Recipient { household_id: id, person_id: none, home_id: household.home_id }
+}
+
+fn file_for_person(
+  caller: SignedIn<Text>,
+  edit tx: Tx,
+  id: PersonId,
+  new: NewOrder,
+) -> Created<FiledOrder> {
+  recipient = represented_person(edit tx, caller, id)
+  Created(file(edit tx, caller, recipient, new))
+}
+
+fn file_for_household(
+  caller: SignedIn<Text>,
+  edit tx: Tx,
+  id: HouseholdId,
+  new: NewOrder,
+) -> Created<FiledOrder> {
+  recipient = represented_household(edit tx, caller, id)
+  Created(file(edit tx, caller, recipient, new))
+}
+
+fn file(edit tx: Tx, caller: SignedIn<Text>, recipient: Recipient, new: NewOrder) -> FiledOrder {
+  today = calendar.today()
+  landing_id = new.landing_id else recipient.home_id
+  new.check(landing_id, today)
+  landings.check_exists(edit tx, "landing_id", landing_id)
+  if new.to_landing_id is some(to) { landings.check_exists(edit tx, "to_landing_id", to) }
+
+  open_orders = row.required(tx.one<Int>("""
+    select count(*) from {access.orders(caller)}
+    where household_id = {recipient.household_id}
+      and person_id is not distinct from {recipient.person_id}
+      and (ends_on is null or ends_on >= {today})
+    """))
+  if open_orders >= max_open_orders {
+    fail error.conflict("There are too many orders. Withdraw one first.", code: "too_many_orders")
+  }
+
+  row.required(tx.execute_one<FiledOrder>("""
+    insert into {access.orders(caller)} (
+      household_id, person_id, kind, landing_id, to_landing_id, starts_on, ends_on, season, filed_by)
+    values (
+      {recipient.household_id}, {recipient.person_id}, {new.kind}, {landing_id}, {new.to_landing_id},
+      {new.starts_on}, {new.ends_on}, {new.season}, {access.id_of(caller)})
+    returning *
+    """))
+}
+
+fn NewOrder.check(self, landing_id: LandingId, today: Date) {
+  if (@kind is :forward) != (@to_landing_id is not none) {
+    fail fields.invalid("to_landing_id", "is needed for a forward, and for no other kind")
+  }
+
+  if @to_landing_id == landing_id {
+    fail fields.invalid("to_landing_id", "is the landing that the order forwards from")
+  }
+
+  if @ends_on is some(last) and last < max(@starts_on, today) {
+    fail fields.invalid("ends_on", "is before starts_on, or has passed")
+  }
+}
+
+data Filter is http.Query { household_id: HouseholdId? }
+
+fn list_orders(caller: SignedIn<Text>, filter: Filter, paging: Paging) -> Page<FiledOrder> {
+  var rows = access.orders(caller)
+  if filter.household_id is some(id) { rows = rows.where("household_id = {id}") }
+  db.page<FiledOrder>(rows, "id", paging.page())
+}
+
+// Someone else's order gets 404, as if it didn't exist.
+fn withdraw(caller: SignedIn<Text>, edit tx: Tx, id: OrderId) {
+  tx.must_change("delete from {access.orders(caller)} where id = {id}")
+}

@@ -1,0 +1,83 @@
+import keys
+import tasks
+import server/scenarios { day, move_clock }
+import ./office {
+  add_household, add_resident, add_staff, created, forward, hold, postmaster, settle_coast,
+  with_server,
+}
+
+with scenarios
+with Keys, keys.KeyChecks = office.fake_keys()
+
+test "a personal order is its owner's and the postmaster's alone" {
+  with_server(() => {
+    coast = settle_coast()
+    (ola, order) = (coast.ola, forward(coast.sund, coast.station))
+    id = created(ola.file(order))
+    for other in [coast.kari.client, add_staff("sorter")] {
+      expect other.get("/orders").int_at("items.size") == 0
+      expect other.post("/people/{ola.id}/orders", order).status() == 404
+      expect other.delete("/orders/{id}").status() == 404
+    }
+
+    expect postmaster().post("/people/{ola.id}/orders", order).int_at("filed_by") == 1
+    expect postmaster().get("/orders?household_id={coast.hansens}").int_at("items.size") == 2
+    expect ola.client.delete("/orders/{id}").status() == 204
+    expect ola.client.get("/orders").int_at("items.size") == 1
+  })
+}
+
+test "a household's order is shared by its members, and not by the neighbors" {
+  with_server(() => {
+    coast = settle_coast()
+    (nils, order) =
+      (add_resident("Nils", add_household("Berg", coast.sund)), hold("2027-03-01", "2027-03-09"))
+    id = created(coast.file_for_family(order))
+    expect nils.client.get("/orders").int_at("items.size") == 0
+    expect nils.client.post("/households/{coast.hansens}/orders", order).status() == 404
+    expect nils.client.delete("/orders/{id}").status() == 404
+
+    expect coast.ola.client.get("/orders").int_at("items.0.landing_id") == coast.sund
+    expect coast.ola.client.delete("/orders/{id}").status() == 204
+  })
+}
+
+test "an order that makes no sense is refused, with the field that's wrong" {
+  with_server(() => {
+    coast = settle_coast()
+    for (order, field) in [
+      (forward(coast.sund, coast.sund), "to_landing_id"),
+      (forward(coast.sund, 99), "to_landing_id"),
+      (forward(99, coast.sund), "landing_id"),
+      (hold("2027-03-09", "2027-03-08"), "ends_on"),
+      (hold("2026-03-01", "2027-02-28"), "ends_on"),
+      (hold("2027-02-30", "2027-03-08"), "starts_on"),
+      (hold("0000-01-01", "2027-03-08"), "starts_on"),
+      (`{"kind":"forward","starts_on":"2027-03-01"}`, "to_landing_id"),
+      (`{"kind":"hold","to_landing_id":2,"starts_on":"2027-03-01"}`, "to_landing_id"),
+      (`{"kind":"hold","starts_on":"2027-03-01","season":"summer"}`, "season"),
+    ] {
+      reply = coast.ola.file(order)
+      expect reply.status() == 400 and reply.text_at("field") == field
+    }
+
+    expect coast.ola.file(hold("0001-01-01", "9999-12-31")).status() == 201
+    expect postmaster().post("/people/1/orders", hold("2027-03-01", "2027-03-09")).status() == 409
+  })
+}
+
+test "a household has 50 open orders at most, even if two members file at once" {
+  with_server(() => {
+    coast = settle_coast()
+    order = hold("2027-03-01", "2027-03-01")
+    for _ in 0..49 { _ = created(coast.file_for_family(order)) }
+    members = [coast.ola.client, coast.kari.client]
+    statuses =
+      tasks.map_index(2, i => members[i].post("/households/{coast.hansens}/orders", order).status())
+    expect statuses.sorted() == [201, 409]
+    expect coast.ola.file(order).status() == 201
+
+    move_clock(day)
+    expect coast.file_for_family(hold("2027-03-02", "2027-03-02")).status() == 201
+  })
+}
