@@ -14,11 +14,13 @@ import ./database
 import ./landings
 import ./orders
 import ./people
+import ./whereabouts
 
 fn add_routes(edit router: http.Router<Text>) {
   landings.add_routes(edit router)
   people.add_routes(edit router)
   orders.add_routes(edit router)
+  whereabouts.add_routes(edit router)
   router.health("/healthz", () => true)
 }
 

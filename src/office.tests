@@ -82,6 +82,15 @@ pub fn forward(from: Int, to: Int, starts_on: Str = "2027-03-01") -> Text {
     .finish()
 }
 
+pub fn summer_address(landing: Int) -> Text {
+  json.object()
+    .put("kind", "forward")
+    .put("to_landing_id", landing)
+    .put("starts_on", "2027-01-01")
+    .put("season", "06-01/08-31")
+    .finish()
+}
+
 pub fn hold(starts_on: Str, ends_on: Str) -> Text {
   json.object().put("kind", "hold").put("starts_on", starts_on).put("ends_on", ends_on).finish()
 }

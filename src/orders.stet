@@ -11,7 +11,7 @@ import server/verbs { Verbs }
 import ./access { HouseholdId, LandingId, OrderId, PersonId }
 import ./calendar
 import ./fields { Day, Paging }
-import ./forwarding { Recipient }
+import ./forwarding { Order, Recipient }
 import ./landings
 import ./people { Household, Person }
 import ./season { Season }
@@ -42,6 +42,37 @@ pub data FiledOrder is Json, Row {
   ends_on: Date?,
   season: Season?,
   filed_by: PersonId,
+}
+
+fn FiledOrder.to_order(self) -> Order {
+  Order {
+    id: @id,
+    household_id: @household_id,
+    person_id: @person_id,
+    landing_id: @landing_id,
+    instruction: match @kind {
+      :forward => :forward(@to_landing_id else panic("a constraint gives each forward a target"))
+      :hold => :hold
+      :stay => :stay
+    },
+    starts_on: @starts_on,
+    ends_on: @ends_on,
+    season: @season,
+  }
+}
+
+// The orders of these households and their members, apart from those that ended before `since`.
+pub fn load(
+  edit tx: Tx,
+  rows: sql.Rows<access.Orders>,
+  households: [HouseholdId],
+  since: Date,
+) -> List<Order> {
+  filed = tx.all<FiledOrder>("""
+    select * from {rows}
+    where household_id = any({households}) and (ends_on is null or ends_on >= {since})
+    """)
+  filed.map(order => order.to_order())
 }
 
 data NewOrder is Json {
