@@ -142,3 +142,26 @@ pub fn orders(caller: SignedIn<Text>) -> sql.Writable<Orders, sql.Everyone> {
       and (person_id is null or person_id = {id_of(caller)})
     """)
 }
+
+// ## The timetable
+// Anyone who's signed in may read it, and the postmaster writes it.
+
+pub type Routes {}
+pub type RouteId = Id<Routes>
+Routes is tables.Shared { name = "route" }
+
+pub Routes is row_ids.Table {
+  Key = Int
+  fn column() -> row_ids.Column { Routes.whole().ids_in("id") }
+}
+
+pub type Stops {}
+Stops is tables.Shared { name = "stop" }
+
+pub fn routes() -> sql.Rows<Routes> { Routes.rows().read_only() }
+
+pub fn editable_routes(_: Postmaster) -> sql.Writable<Routes, sql.Everyone> { Routes.rows() }
+
+pub fn stops() -> sql.Rows<Stops> { Stops.rows().read_only() }
+
+pub fn editable_stops(_: Postmaster) -> sql.Writable<Stops, sql.Everyone> { Stops.rows() }

@@ -54,5 +54,18 @@ pub Migrations is db.Schema {
         create index order_by_household on mail_order (household_id, id)
         """,
     ),
+    db.step(
+      "create_route_and_stop",
+      """
+        create table route (id bigserial primary key, name text not null);
+        create table stop (
+          route_id bigint not null references route,
+          position integer not null,
+          landing_id bigint not null references landing,
+          days_out integer not null,
+          season text,
+          primary key (route_id, position))
+        """,
+    ),
   ]
 }

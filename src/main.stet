@@ -14,6 +14,7 @@ import ./database
 import ./landings
 import ./orders
 import ./people
+import ./routes
 import ./whereabouts
 
 fn add_routes(edit router: http.Router<Text>) {
@@ -21,6 +22,7 @@ fn add_routes(edit router: http.Router<Text>) {
   people.add_routes(edit router)
   orders.add_routes(edit router)
   whereabouts.add_routes(edit router)
+  routes.add_routes(edit router)
   router.health("/healthz", () => true)
 }
 

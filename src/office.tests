@@ -94,3 +94,19 @@ pub fn summer_address(landing: Int) -> Text {
 pub fn hold(starts_on: Str, ends_on: Str) -> Text {
   json.object().put("kind", "hold").put("starts_on", starts_on).put("ends_on", ends_on).finish()
 }
+
+// The boat is at Sund on the day it leaves, at the island a day later, in summer only, and at the
+// station a day after that.
+pub fn Coast.add_route(self) -> Int {
+  created(
+    postmaster().post(
+      "/routes",
+      """
+        \{"name":"Outer","stops":[
+          \{"landing_id":{@sund},"days_out":0},
+          \{"landing_id":{@island},"days_out":1,"season":"06-01/08-31"},
+          \{"landing_id":{@station},"days_out":2}]}
+        """,
+    )
+  )
+}

@@ -1,0 +1,31 @@
+import keys
+import server/scenarios
+import ./office { add_landing, postmaster, settle_coast, with_server }
+
+with scenarios
+with Keys, keys.KeyChecks = office.fake_keys()
+
+test "a route keeps its stops in order, with their seasons" {
+  with_server(() => {
+    coast = settle_coast()
+    _ = coast.add_route()
+    expect coast.ola.client.get("/routes").json_at("items.0.stops")
+      == `[{"landing_id":1,"days_out":0},{"landing_id":2,"days_out":1,"season":"06-01/08-31"},`
+        + `{"landing_id":3,"days_out":2}]`
+  })
+}
+
+test "a route needs stops at real landings, in the order of their days" {
+  with_server(() => {
+    _ = add_landing("Sund")
+    for (stops, field) in [
+      ("", "stops"),
+      (`{"landing_id":9,"days_out":0}`, "stops[0].landing_id"),
+      (`{"landing_id":1,"days_out":-1}`, "stops[0].days_out"),
+      (`{"landing_id":1,"days_out":1},{"landing_id":1,"days_out":0}`, "stops"),
+    ] {
+      reply = postmaster().post("/routes", `{"name":"Outer","stops":[` + stops + `]}`)
+      expect reply.status() == 400 and reply.text_at("field") == field
+    }
+  })
+}
