@@ -165,3 +165,16 @@ pub fn editable_routes(_: Postmaster) -> sql.Writable<Routes, sql.Everyone> { Ro
 pub fn stops() -> sql.Rows<Stops> { Stops.rows().read_only() }
 
 pub fn editable_stops(_: Postmaster) -> sql.Writable<Stops, sql.Everyone> { Stops.rows() }
+
+pub type Sailings {}
+pub type SailingId = Id<Sailings>
+Sailings is tables.Shared { name = "sailing" }
+
+pub Sailings is row_ids.Table {
+  Key = Int
+  fn column() -> row_ids.Column { Sailings.whole().ids_in("id") }
+}
+
+pub fn sailings() -> sql.Rows<Sailings> { Sailings.rows().read_only() }
+
+pub fn editable_sailings(_: Postmaster) -> sql.Writable<Sailings, sql.Everyone> { Sailings.rows() }

@@ -67,5 +67,16 @@ pub Migrations is db.Schema {
           primary key (route_id, position))
         """,
     ),
+    db.step(
+      "create_sailing",
+      """
+        create table sailing (
+          id bigserial primary key,
+          route_id bigint not null references route,
+          departs_on date not null,
+          departed_on date);
+        create index open_sailing on sailing (departs_on, id) where departed_on is null
+        """,
+    ),
   ]
 }

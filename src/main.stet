@@ -15,6 +15,7 @@ import ./landings
 import ./orders
 import ./people
 import ./routes
+import ./sailings
 import ./whereabouts
 
 fn add_routes(edit router: http.Router<Text>) {
@@ -23,6 +24,7 @@ fn add_routes(edit router: http.Router<Text>) {
   orders.add_routes(edit router)
   whereabouts.add_routes(edit router)
   routes.add_routes(edit router)
+  sailings.add_routes(edit router)
   router.health("/healthz", () => true)
 }
 

@@ -110,3 +110,10 @@ pub fn Coast.add_route(self) -> Int {
     )
   )
 }
+
+pub fn enter_sailing(route: Int, departs_on: Str) -> Reply {
+  body = json.object().put("route_id", route).put("departs_on", departs_on).finish()
+  postmaster().post("/sailings", body)
+}
+
+pub fn add_sailing(route: Int, departs_on: Str) -> Int { created(enter_sailing(route, departs_on)) }

@@ -1,0 +1,46 @@
+import keys
+import server/scenarios { day, move_clock }
+import ./office { add_sailing, add_staff, enter_sailing, postmaster, settle_coast, with_server }
+
+with scenarios
+with Keys, keys.KeyChecks = office.fake_keys()
+
+test "a sailing calls at a seasonal stop only in its season" {
+  with_server(() => {
+    route = settle_coast().add_route()
+    expect enter_sailing(route, "2027-05-30").json_at("calls")
+      == `[{"landing_id":1,"arrives_on":"2027-05-30"},{"landing_id":3,"arrives_on":"2027-06-01"}]`
+    expect enter_sailing(route, "2027-05-31").json_at("calls.1")
+      == `{"landing_id":2,"arrives_on":"2027-06-01"}`
+  })
+}
+
+test "a late boat's arrivals move with it" {
+  with_server(() => {
+    _ = add_sailing(settle_coast().add_route(), "2027-03-01")
+    move_clock(day * 3)
+    expect postmaster().get("/sailings").text_at("items.0.calls.1.arrives_on") == "2027-03-06"
+  })
+}
+
+test "a sailing needs a route, and a day that's still to come" {
+  with_server(() => {
+    route = settle_coast().add_route()
+    expect enter_sailing(9, "2027-03-01").text_at("field") == "route_id"
+    for on in ["2027-02-28", "9999-12-30"] {
+      expect enter_sailing(route, on).text_at("field") == "departs_on"
+    }
+
+    expect enter_sailing(route, "9999-12-29").status() == 201
+  })
+}
+
+test "only the postmaster cancels a sailing" {
+  with_server(() => {
+    id = add_sailing(settle_coast().add_route(), "2027-03-01")
+    expect add_staff("sorter").delete("/sailings/{id}").status() == 403
+    expect postmaster().delete("/sailings/{id}").status() == 204
+    expect postmaster().delete("/sailings/{id}").status() == 404
+    expect postmaster().get("/sailings").int_at("items.size") == 0
+  })
+}
