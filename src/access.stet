@@ -178,3 +178,20 @@ pub Sailings is row_ids.Table {
 pub fn sailings() -> sql.Rows<Sailings> { Sailings.rows().read_only() }
 
 pub fn editable_sailings(_: Postmaster) -> sql.Writable<Sailings, sql.Everyone> { Sailings.rows() }
+
+// ## Mail
+
+pub type Items {}
+pub type ItemId = Id<Items>
+
+Items is tables.Shared {
+  name = "item"
+  fixed = ["household_id", "person_id"]
+}
+
+pub Items is row_ids.Table {
+  Key = Int
+  fn column() -> row_ids.Column { Items.whole().ids_in("id") }
+}
+
+pub fn editable_items(_: Sorter) -> sql.Writable<Items, sql.Everyone> { Items.rows() }

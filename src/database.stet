@@ -78,5 +78,21 @@ pub Migrations is db.Schema {
         create index open_sailing on sailing (departs_on, id) where departed_on is null
         """,
     ),
+    db.step(
+      "create_item",
+      """
+        create table item (
+          id bigserial primary key,
+          description text not null,
+          household_id bigint not null references household,
+          person_id bigint,
+          sailing_id bigint references sailing,
+          landing_id bigint references landing,
+          arrives_on date,
+          foreign key (household_id, person_id) references person (household_id, id),
+          constraint waiting_or_sent check (num_nulls(sailing_id, landing_id, arrives_on) in (0, 3)));
+        create index item_by_sailing on item (sailing_id, id)
+        """,
+    ),
   ]
 }

@@ -11,6 +11,7 @@ import server/db { Db }
 import server/http
 import ./access { Role }
 import ./database
+import ./items
 import ./landings
 import ./orders
 import ./people
@@ -25,6 +26,7 @@ fn add_routes(edit router: http.Router<Text>) {
   whereabouts.add_routes(edit router)
   routes.add_routes(edit router)
   sailings.add_routes(edit router)
+  items.add_routes(edit router)
   router.health("/healthz", () => true)
 }
 

@@ -117,3 +117,14 @@ pub fn enter_sailing(route: Int, departs_on: Str) -> Reply {
 }
 
 pub fn add_sailing(route: Int, departs_on: Str) -> Int { created(enter_sailing(route, departs_on)) }
+
+pub fn letter_to(person: Int) -> Text {
+  json.object().put("description", "letter").put("person_id", person).finish()
+}
+
+pub fn User.add_letter(self) -> Int { created(postmaster().post("/items", letter_to(@id))) }
+
+pub fn Coast.add_family_parcel(self) -> Int {
+  body = json.object().put("description", "parcel").put("household_id", @hansens).finish()
+  created(postmaster().post("/items", body))
+}
