@@ -1,7 +1,9 @@
 // A small coast, for the tests that need no server.
 import time { Date }
-import ./access { HouseholdId, LandingId, OrderId, PersonId }
+import ./access { HouseholdId, LandingId, OrderId, PersonId, SailingId }
 import ./forwarding { Instruction, Order, Recipient }
+import ./placement { Arrival }
+import ./voyage { Visit }
 
 pub const home = LandingId(1)
 pub const island = LandingId(2)
@@ -26,5 +28,14 @@ pub fn order(id: Int, whose: Recipient, landing_id: LandingId, instruction: Inst
     starts_on: date("2027-01-01"),
     ends_on: none,
     season: none,
+  }
+}
+
+pub fn july(day: Int) -> Date { Date.of(2027, 7, day) else panic("a day in July") }
+
+pub fn call(landing_id: LandingId, day: Int, sailing: Int = 1) -> Arrival {
+  Arrival {
+    sailing_id: SailingId(sailing),
+    visit: Visit { landing_id, day: july(day), is_call: true },
   }
 }

@@ -1,0 +1,75 @@
+// Decides whether one recipient's mail goes with the next boats, and if it doesn't, why.
+import time { Date }
+import ./access { SailingId }
+import ./forwarding { Order, Recipient, Trail, trail_on }
+import ./voyage { Visit }
+
+pub data Arrival { sailing_id: SailingId, visit: Visit }
+
+pub type Reason =
+  | forwarding_loop
+  | on_hold
+  | out_of_season  // The boat passes the recipient's landing without calling.
+  | elsewhere      // It calls at the recipient's landing, but they aren't there that day.
+  | no_call        // It doesn't call at the recipient's landing.
+  | no_sailing
+
+// `trail` is where the orders lead on `day`, which is the day that the reason is about.
+pub data Holdup { reason: Reason, day: Date, trail: Trail }
+
+// `load` has a position in the list of arrivals.
+pub type Placement = load(Size) | hold(Holdup)
+
+// The mail goes to the earliest call that finds the recipient there.
+pub fn place(recipient: Recipient, orders: [Order], arrivals: [Arrival], today: Date) -> Placement {
+  trails = trails_by_day(recipient, orders, arrivals)
+  var best: Size? = none
+  for i, arrival in arrivals {
+    visit = arrival.visit
+    if not visit.is_call or trails[visit.day].end != :at(visit.landing_id) { continue }
+    if best is some(earlier) and arrivals[earlier].visit.day <= visit.day { continue }
+    best = i
+  }
+
+  if best is some(i) { return :load(i) }
+
+  (reason, day) = explain(trails, arrivals) else (:no_sailing, today)
+  trail = trail_on(day, recipient, orders)
+  :hold(match trail.end {
+    :in_loop => Holdup { reason: :forwarding_loop, day, trail }
+    :on_hold(_) => Holdup { reason: :on_hold, day, trail }
+    :at(_) => Holdup { reason, day, trail }
+  })
+}
+
+// Many stops share a day, so each day's orders are followed once.
+fn trails_by_day(recipient: Recipient, orders: [Order], arrivals: [Arrival]) -> Map<Date, Trail> {
+  var trails = Map<Date, Trail>()
+  for arrival in arrivals {
+    day = arrival.visit.day
+    if not trails.has(day) { trails[day] = trail_on(day, recipient, orders) }
+  }
+
+  trails
+}
+
+// For mail that no call can take: the day that best shows why, and the reason to give unless the
+// mail is on hold that day. It's none if there are no arrivals.
+fn explain(trails: Map<Date, Trail>, arrivals: [Arrival]) -> (Reason, Date)? {
+  visits = arrivals.map(arrival => arrival.visit)
+  if visits.first_where(visit => trails[visit.day].end is :in_loop) is some(visit) {
+    return (:forwarding_loop, visit.day)
+  }
+
+  if visits.first_where(visit => trails[visit.day].end == :at(visit.landing_id)) is some(visit) {
+    return (:out_of_season, visit.day)
+  }
+
+  for visit in visits {
+    if visit.is_call and trails.any((_, trail) => trail.end == :at(visit.landing_id)) {
+      return (:elsewhere, visit.day)
+    }
+  }
+
+  (:no_call, try visits.map(visit => visit.day).min())
+}
