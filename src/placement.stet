@@ -22,6 +22,31 @@ pub type Placement = load(Size) | hold(Holdup)
 
 // The mail goes to the earliest call that finds the recipient there.
 pub fn place(recipient: Recipient, orders: [Order], arrivals: [Arrival], today: Date) -> Placement {
+  claim (result is :load(_))
+    == any arrival in arrivals { reaches(arrival.visit, recipient, orders) }
+  claim if result is :load(at) {
+    at < arrivals.size
+      and reaches(arrivals[at].visit, recipient, orders)
+      and every other in arrivals {
+        if reaches(other.visit, recipient, orders) { arrivals[at].visit.day <= other.visit.day }
+      }
+  }
+
+  // Sorters are told of a hold or a loop only if there is one, and no other reason hides a loop.
+  claim if result is :hold(holdup) {
+    holdup.trail == trail_on(holdup.day, recipient, orders)
+      and (holdup.reason is :on_hold) == (holdup.trail.end is :on_hold(_))
+      and (holdup.reason is :forwarding_loop) == (holdup.trail.end is :in_loop)
+  }
+
+  claim if result is :hold(holdup) {
+    every arrival in arrivals {
+      if trail_on(arrival.visit.day, recipient, orders).end is :in_loop {
+        holdup.reason is :forwarding_loop
+      }
+    }
+  }
+
   trails = trails_by_day(recipient, orders, arrivals)
   var best: Size? = none
   for i, arrival in arrivals {
@@ -44,6 +69,9 @@ pub fn place(recipient: Recipient, orders: [Order], arrivals: [Arrival], today: 
 
 // Many stops share a day, so each day's orders are followed once.
 fn trails_by_day(recipient: Recipient, orders: [Order], arrivals: [Arrival]) -> Map<Date, Trail> {
+  claim every arrival in arrivals { result.has(arrival.visit.day) }
+  claim every day, trail in result { trail == trail_on(day, recipient, orders) }
+
   var trails = Map<Date, Trail>()
   for arrival in arrivals {
     day = arrival.visit.day
@@ -72,4 +100,9 @@ fn explain(trails: Map<Date, Trail>, arrivals: [Arrival]) -> (Reason, Date)? {
   }
 
   (:no_call, try visits.map(visit => visit.day).min())
+}
+
+// The boat calls there, and the orders for that day lead there.
+pub spec fn reaches(visit: Visit, recipient: Recipient, orders: [Order]) -> Bool {
+  visit.is_call and trail_on(visit.day, recipient, orders).end == :at(visit.landing_id)
 }
