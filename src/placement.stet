@@ -18,7 +18,7 @@ pub type Reason =
 pub data Holdup { reason: Reason, day: Date, trail: Trail }
 
 // `load` has a position in the list of arrivals.
-pub type Placement = load(Size) | hold(Holdup)
+pub type Placement = load(Size) | hold(Frozen<Holdup>)
 
 // The mail goes to the earliest call that finds the recipient there.
 pub fn place(recipient: Recipient, orders: [Order], arrivals: [Arrival], today: Date) -> Placement {
@@ -60,11 +60,11 @@ pub fn place(recipient: Recipient, orders: [Order], arrivals: [Arrival], today: 
 
   (reason, day) = explain(trails, arrivals) else (:no_sailing, today)
   trail = trail_on(day, recipient, orders)
-  :hold(match trail.end {
+  :hold(Frozen.of(match trail.end {
     :in_loop => Holdup { reason: :forwarding_loop, day, trail }
     :on_hold(_) => Holdup { reason: :on_hold, day, trail }
     :at(_) => Holdup { reason, day, trail }
-  })
+  }))
 }
 
 // Many stops share a day, so each day's orders are followed once.

@@ -1,0 +1,80 @@
+// Sorts the waiting mail into a loading list for each arrival, and one holding list.
+import time { Date }
+import ./access { HouseholdId, ItemId }
+import ./forwarding { Order, Recipient }
+import ./placement { Arrival, Holdup, Placement, place }
+
+pub data Mail { id: ItemId, description: Text, addressee: Text, recipient: Recipient }
+
+// All of one recipient's items share their holdup.
+pub data Held { mail: Mail, holdup: Frozen<Holdup> }
+
+// `loading` has a list for each arrival, in the same order.
+pub data Lists { loading: List<List<Mail>>, holding: List<Held> }
+
+// Each household's orders, with its members' personal ones.
+pub type OrderBook = Map<HouseholdId, List<Order>>
+
+fn place_by_book(
+  recipient: Recipient,
+  book: OrderBook,
+  arrivals: [Arrival],
+  today: Date,
+) -> Placement {
+  orders = book.get(recipient.household_id) else return place(recipient, [], arrivals, today)
+  place(recipient, orders, arrivals, today)
+}
+
+pub fn sort_mail(waiting: [Mail], book: OrderBook, arrivals: [Arrival], today: Date) -> Lists {
+  claim result.loading.size == arrivals.size
+
+  // No item is lost, listed twice or made up.
+  claim every id: ItemId {
+    times_listed(result, id) == waiting.count(mail => mail.id == id)
+  }
+
+  // Each is on the list that was chosen for its own recipient.
+  claim every at, load in result.loading {
+    every mail in load {
+      place_by_book(mail.recipient, book, arrivals, today) == :load(at)
+    }
+  }
+
+  claim every held in result.holding {
+    place_by_book(held.mail.recipient, book, arrivals, today) == :hold(held.holdup)
+  }
+
+  var lists = Lists { loading: List.filled(arrivals.size, List<Mail>()), holding: [] }
+  var placements = Map<Recipient, Placement>()
+  for mail in waiting {
+    invariant every recipient, placed in placements {
+      placed == place_by_book(recipient, book, arrivals, today)
+    }
+
+    invariant every at, load in lists.loading {
+      every loaded in load {
+        place_by_book(loaded.recipient, book, arrivals, today) == :load(at)
+      }
+    }
+
+    invariant every held in lists.holding {
+      place_by_book(held.mail.recipient, book, arrivals, today) == :hold(held.holdup)
+    }
+
+    if not placements.has(mail.recipient) {
+      placements[mail.recipient] = place_by_book(mail.recipient, book, arrivals, today)
+    }
+
+    match placements[mail.recipient] {
+      :load(at) => lists.loading[at].push(mail)
+      :hold(holdup) => lists.holding.push(Held { mail, holdup })
+    }
+  }
+
+  lists
+}
+
+spec fn times_listed(lists: Lists, id: ItemId) -> Int {
+  lists.loading.sum(load => load.count(mail => mail.id == id))
+    + lists.holding.count(held => held.mail.id == id)
+}
