@@ -1,6 +1,7 @@
 // Who is calling, and which rows they may reach. A statement takes each table from one of these
 // functions, so every test of a caller's rights is in this file.
 
+import error
 import json { Json }
 import keys
 import sql { Row }
@@ -9,6 +10,7 @@ import server/http { SignedIn, Staff }
 import server/row_ids { Id }
 import server/tables
 import server/verbs { HasRole }
+import ./sorting
 
 // ## Callers
 
@@ -49,6 +51,10 @@ pub fn id_of(caller: SignedIn<Text>) -> PersonId {
 }
 
 fn is_postmaster(caller: SignedIn<Text>) -> Bool { caller.role == Int(Role.postmaster) }
+
+fn check_is_staff(caller: SignedIn<Text>) {
+  if caller.role < Int(Role.crew) { fail error.forbidden() }
+}
 
 // ## Landings
 
@@ -195,3 +201,21 @@ pub Items is row_ids.Table {
 }
 
 pub fn editable_items(_: Sorter) -> sql.Writable<Items, sql.Everyone> { Items.rows() }
+
+// What the lists are worked out from. The crew only see the outcome, and never the orders.
+pub fn waiting_mail(staff: SignedIn<Text>) -> sql.Rows<sorting.Mail> {
+  check_is_staff(staff)
+  """
+    select item.id, item.description, coalesce(person.name, household.name) as addressee,
+      item.household_id, item.person_id, household.home_id
+    from {Items.rows()}
+    join {Households.rows()} on household.id = item.household_id
+    left join {People.rows()} on person.id = item.person_id
+    where item.sailing_id is null
+    """
+}
+
+pub fn orders_for_routing(staff: SignedIn<Text>) -> sql.Rows<Orders> {
+  check_is_staff(staff)
+  Orders.rows().read_only()
+}

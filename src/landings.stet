@@ -34,3 +34,10 @@ fn create_landing(postmaster: Postmaster, edit tx: Tx, new: NewLanding) -> Creat
 pub fn check_exists(edit tx: Tx, field: Str, id: LandingId) {
   _ = error.check_field(field, tx.find<Landing>(access.landings(), id), "isn't a landing")
 }
+
+pub fn names(edit tx: Tx) -> Map<LandingId, Text> {
+  Map.of(
+    tx.all<Landing>("select * from {access.landings()}"),
+    landing => (landing.id, landing.name),
+  )
+}

@@ -13,6 +13,7 @@ import ./access { Role }
 import ./database
 import ./items
 import ./landings
+import ./lists
 import ./orders
 import ./people
 import ./routes
@@ -27,6 +28,7 @@ fn add_routes(edit router: http.Router<Text>) {
   routes.add_routes(edit router)
   sailings.add_routes(edit router)
   items.add_routes(edit router)
+  lists.add_routes(edit router)
   router.health("/healthz", () => true)
 }
 

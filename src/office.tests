@@ -128,3 +128,23 @@ pub fn Coast.add_family_parcel(self) -> Int {
   body = json.object().put("description", "parcel").put("household_id", @hansens).finish()
   created(postmaster().post("/items", body))
 }
+
+// The loading lists that have mail, each as "sailing landing day: item ids".
+pub fn loading() -> List<Text> {
+  reply = json.parse(postmaster().get("/loading-lists").body)
+  var lines = List<Text>()
+  for list in reply.at("lists").items() {
+    ids = list.at("items").items().map(item => item.at("id").int())
+    if ids.is_empty() { continue }
+    (sailing, landing) = (list.at("sailing_id").int(), list.at("landing").text())
+    lines.push("{sailing} {landing} {list.at("arrives_on").text()}: {ids}")
+  }
+
+  lines
+}
+
+// The holding list, with each item as "id reason".
+pub fn holding() -> List<Text> {
+  reply = json.parse(postmaster().get("/holding-list").body)
+  reply.at("items").items().map(item => "{item.at("id").int()} {item.at("reason").text()}")
+}

@@ -10,6 +10,7 @@ import server/verbs { Verbs }
 import ./access { LandingId, Postmaster, RouteId, SailingId }
 import ./calendar
 import ./fields { Paging }
+import ./placement { Arrival }
 import ./routes
 import ./voyage { Stop, Visit }
 
@@ -36,6 +37,21 @@ fn Sailing.timetable(self, stops: Map<RouteId, List<Stop>>, today: Date) -> Time
     .filter(visit => visit.is_call)
     .map(visit => Call { landing_id: visit.landing_id, arrives_on: visit.day })
   Timetable { id: @id, route_id: @route_id, departs_on: @departs_on, calls }
+}
+
+// The open sailings that leave first, and their stops. With none open, `leaves_on` is none.
+pub data NextBoats { leaves_on: Date?, arrivals: List<Arrival> }
+
+pub fn next_boats(edit tx: Tx, today: Date) -> NextBoats {
+  open = access.sailings().where("departed_on is null")
+  first = tx.one<Date>("select departs_on from {open} order by departs_on limit 1")
+    else return NextBoats { leaves_on: none, arrivals: [] }
+  leaves_on = voyage.leaving_day(first, today)
+  next = tx.all<Sailing>("select * from {open} where departs_on <= {leaves_on} order by id")
+  stops = routes.stops_of(edit tx, next.map(sailing => sailing.route_id))
+  arrivals = next.flat_map(sailing => sailing.visits(stops, today)
+    .map(visit => Arrival { sailing_id: sailing.id, visit }))
+  NextBoats { leaves_on, arrivals }
 }
 
 fn list_open(_: SignedIn<Text>, edit tx: Tx, paging: Paging) -> Page<Timetable> {

@@ -1,10 +1,11 @@
 // Sorts the waiting mail into a loading list for each arrival, and one holding list.
+import sql { Row }
 import time { Date }
 import ./access { HouseholdId, ItemId }
 import ./forwarding { Order, Recipient }
 import ./placement { Arrival, Holdup, Placement, place }
 
-pub data Mail { id: ItemId, description: Text, addressee: Text, recipient: Recipient }
+pub data Mail is Row { id: ItemId, description: Text, addressee: Text, recipient: Recipient }
 
 // All of one recipient's items share their holdup.
 pub data Held { mail: Mail, holdup: Frozen<Holdup> }

@@ -1,0 +1,122 @@
+import keys
+import server/scenarios { day, move_clock }
+import ./office {
+  add_sailing, add_staff, created, forward, hold, holding, loading, postmaster, settle_coast,
+  summer_address, with_server,
+}
+
+with scenarios
+with Keys, keys.KeyChecks = office.fake_keys()
+
+fn first_explanation() -> Text {
+  postmaster().get("/holding-list").text_at("items.0.explanation")
+}
+
+test "the crew get a list for each landing, and sorters the reasons for the rest" {
+  with_server(() => {
+    (coast, crew, sorter) = (settle_coast(), add_staff("crew"), add_staff("sorter"))
+    _ = created(coast.ola.file(forward(coast.sund, coast.station, starts_on: "2027-05-31")))
+    _ = created(coast.file_for_family(summer_address(coast.island)))
+    _ = created(coast.kari.file(hold("2027-05-01", "2027-06-30")))
+    _ = (coast.ola.add_letter(), coast.kari.add_letter(), coast.add_family_parcel())
+    _ = add_sailing(coast.add_route(), "2027-06-01")
+
+    expect crew.get("/loading-lists").body
+      == `{"leaves_on":"2027-06-01","lists":[`
+        + `{"sailing_id":1,"landing_id":1,"landing":"Sund","arrives_on":"2027-06-01","items":[]},`
+        + `{"sailing_id":1,"landing_id":2,"landing":"Island","arrives_on":"2027-06-02",`
+        + `"items":[{"id":3,"description":"parcel","addressee":"Hansen"}]},`
+        + `{"sailing_id":1,"landing_id":3,"landing":"Station","arrives_on":"2027-06-03",`
+        + `"items":[{"id":1,"description":"letter","addressee":"Ola"}]}]}`
+    expect sorter.get("/holding-list").body
+      == `{"leaves_on":"2027-06-01","items":[`
+        + `{"id":2,"description":"letter","addressee":"Kari","reason":"on_hold",`
+        + `"explanation":"On 2027-06-01 it is on hold, by order 3.","on":"2027-06-01","order_ids":[3]}]}`
+
+    expect crew.get("/holding-list").status() == 403
+    expect coast.ola.client.get("/loading-lists").status() == 403
+  })
+}
+
+test "with no sailing, everything is on the holding list" {
+  with_server(() => {
+    _ = settle_coast().ola.add_letter()
+    expect loading().is_empty() and holding() == ["1 no_sailing"]
+    expect first_explanation() == "It is due at Sund, and no sailing has been entered."
+  })
+}
+
+test "mail for a summer island waits until the boat calls there" {
+  with_server(() => {
+    coast = settle_coast()
+    route = coast.add_route()
+    _ = (created(coast.ola.file(forward(coast.sund, coast.island))), coast.ola.add_letter())
+    _ = add_sailing(route, "2027-05-31")
+    spring = add_sailing(route, "2027-05-30")
+    expect loading().is_empty() and holding() == ["1 out_of_season"]
+    expect first_explanation()
+      == "On 2027-05-31 it is due at Island, but that stop is out of season."
+
+    expect postmaster().delete("/sailings/{spring}").status() == 204
+    expect loading() == ["1 Island 2027-06-01: [1]"] and holding().is_empty()
+  })
+}
+
+test "mail in a loop is held until the postmaster withdraws one of its orders" {
+  with_server(() => {
+    coast = settle_coast()
+    _ = created(coast.ola.file(forward(coast.sund, coast.station)))
+    back = created(coast.ola.file(forward(coast.station, coast.sund)))
+    _ = created(coast.kari.file(hold("2027-03-01", "2027-03-09")))
+    _ = (coast.kari.add_letter(), coast.ola.add_letter(), coast.add_family_parcel())
+    _ = add_sailing(coast.add_route(), "2027-03-01")
+    expect loading() == ["1 Sund 2027-03-01: [3]"]
+    expect holding() == ["1 on_hold", "2 forwarding_loop"]
+
+    looping = postmaster().get("/holding-list?reason=forwarding_loop")
+    expect looping.int_at("items.size") == 1 and looping.json_at("items.0.order_ids") == "[1,2]"
+    expect postmaster().delete("/orders/{back}").status() == 204
+    expect loading() == ["1 Sund 2027-03-01: [3]", "1 Station 2027-03-03: [2]"]
+    expect holding() == ["1 on_hold"]
+  })
+}
+
+test "when two boats leave on one day, an item is on the list of the one that gets there first" {
+  with_server(() => {
+    coast = settle_coast()
+    _ = created(coast.ola.file(forward(coast.sund, coast.station)))
+    _ = (coast.ola.add_letter(), coast.kari.add_letter())
+    _ = add_sailing(coast.add_route(), "2027-03-01")
+    express = `{"name":"Express","stops":[{"landing_id":3,"days_out":0}]}`
+    _ = add_sailing(created(postmaster().post("/routes", express)), "2027-03-01")
+    expect loading() == ["1 Sund 2027-03-01: [2]", "2 Station 2027-03-01: [1]"]
+
+    _ = postmaster().delete("/sailings/1")
+    expect holding() == ["2 no_call"]
+    expect first_explanation() == "It is due at Sund, and the next boats don't call there."
+  })
+}
+
+test "a late boat's lists follow the orders for when it will really arrive" {
+  with_server(() => {
+    coast = settle_coast()
+    _ = created(coast.ola.file(forward(coast.sund, coast.station, starts_on: "2027-03-02")))
+    _ = (coast.ola.add_letter(), add_sailing(coast.add_route(), "2027-03-01"))
+    expect loading() == ["1 Sund 2027-03-01: [1]"]
+    move_clock(day)
+    expect loading() == ["1 Station 2027-03-04: [1]"]
+  })
+}
+
+test "mail waits if its recipient will have moved when the boat gets there" {
+  with_server(() => {
+    coast = settle_coast()
+    _ = coast.ola.file(
+      `{"kind":"forward","to_landing_id":3,"starts_on":"2027-03-01","ends_on":"2027-03-02"}`
+    )
+    _ = (coast.ola.add_letter(), add_sailing(coast.add_route(), "2027-03-01"))
+    expect loading().is_empty() and holding() == ["1 elsewhere"]
+    expect first_explanation()
+      == "The recipient is moving. On 2027-03-01 it is due at Station, and no boat calls there that day."
+  })
+}
