@@ -5,6 +5,7 @@ import error
 import json { Json }
 import keys
 import sql { Row }
+import time { Date }
 import server/auth
 import server/http { SignedIn, Staff }
 import server/row_ids { Id }
@@ -218,4 +219,23 @@ pub fn waiting_mail(staff: SignedIn<Text>) -> sql.Rows<sorting.Mail> {
 pub fn orders_for_routing(staff: SignedIn<Text>) -> sql.Rows<Orders> {
   check_is_staff(staff)
   Orders.rows().read_only()
+}
+
+// These are the only two changes that the crew make.
+pub fn send_items(
+  _: Crew,
+  ids: [ItemId],
+  sailing: SailingId,
+  landing: LandingId,
+  arrives_on: Date,
+) -> sql.Statement {
+  """
+    update {Items.rows()}
+    set sailing_id = {sailing}, landing_id = {landing}, arrives_on = {arrives_on}
+    where id = any({ids})
+    """
+}
+
+pub fn close_sailing(_: Crew, id: SailingId, today: Date) -> sql.Statement {
+  "update {Sailings.rows()} set departed_on = {today} where id = {id} and departed_on is null"
 }

@@ -1,5 +1,6 @@
 // The tables. Every statement in the program is checked against them when it's tested.
 import server/db
+import server/db_rules
 import server/idempotency_sql
 
 pub type Migrations {}
@@ -93,6 +94,11 @@ pub Migrations is db.Schema {
           constraint waiting_or_sent check (num_nulls(sailing_id, landing_id, arrives_on) in (0, 3)));
         create index item_by_sailing on item (sailing_id, id)
         """,
+    ),
+    db_rules.on_update(
+      "item_is_on_one_boat",
+      "item",
+      "old.sailing_id is null or new.sailing_id is null",
     ),
   ]
 }

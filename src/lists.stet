@@ -1,6 +1,7 @@
 // The crew's loading lists and the sorters' holding list, for the next boats to leave. They aren't
 // stored, so they always follow the latest orders.
 import json { Json }
+import sql
 import time { Date }
 import server/db { Tx }
 import server/http { SignedIn }
@@ -21,9 +22,15 @@ pub fn add_routes(edit router: http.Router<Text>) {
   })
 }
 
-// Sorts the waiting mail for these boats.
-fn draw_up(edit tx: Tx, staff: SignedIn<Text>, boats: NextBoats, today: Date) -> Lists {
-  waiting = tx.all<Mail>("select * from {access.waiting_mail(staff)} order by id")
+// Sorts this mail for these boats.
+pub fn draw_up(
+  edit tx: Tx,
+  staff: SignedIn<Text>,
+  rows: sql.Rows<Mail>,
+  boats: NextBoats,
+  today: Date,
+) -> Lists {
+  waiting = tx.all<Mail>("select * from {rows} order by id")
   households = Set.of(waiting.map(mail => mail.recipient.household_id)).keys()
   filed = orders.load(edit tx, access.orders_for_routing(staff), households, since: today)
   sorting.sort_mail(waiting, filed.group_by(order => order.household_id), boats.arrivals, today)
@@ -45,7 +52,7 @@ data LoadingLists is Json { leaves_on: Date?, lists: List<LoadingList> }
 fn show_loading_lists(crew: Crew, edit tx: Tx) -> LoadingLists {
   today = calendar.today()
   boats = sailings.next_boats(edit tx, today)
-  sorted = draw_up(edit tx, crew.caller, boats, today)
+  sorted = draw_up(edit tx, crew.caller, access.waiting_mail(crew.caller), boats, today)
   names = landings.names(edit tx)
   var lists = List<LoadingList>()
   for at, arrival in boats.arrivals {
@@ -86,7 +93,7 @@ data Filter is http.Query { reason: Reason? }
 fn show_holding_list(sorter: Sorter, edit tx: Tx, filter: Filter) -> HoldingList {
   today = calendar.today()
   boats = sailings.next_boats(edit tx, today)
-  sorted = draw_up(edit tx, sorter.caller, boats, today)
+  sorted = draw_up(edit tx, sorter.caller, access.waiting_mail(sorter.caller), boats, today)
   names = landings.names(edit tx)
   items = sorted.holding
     .filter(held => filter.reason is none or filter.reason == held.holdup.reason)

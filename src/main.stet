@@ -11,6 +11,7 @@ import server/db { Db }
 import server/http
 import ./access { Role }
 import ./database
+import ./departures
 import ./items
 import ./landings
 import ./lists
@@ -29,6 +30,7 @@ fn add_routes(edit router: http.Router<Text>) {
   sailings.add_routes(edit router)
   items.add_routes(edit router)
   lists.add_routes(edit router)
+  departures.add_routes(edit router)
   router.health("/healthz", () => true)
 }
 

@@ -148,3 +148,16 @@ pub fn holding() -> List<Text> {
   reply = json.parse(postmaster().get("/holding-list").body)
   reply.at("items").items().map(item => "{item.at("id").int()} {item.at("reason").text()}")
 }
+
+// Records a departure with one load.
+pub fn depart(
+  crew: TestClient,
+  sailing: Int,
+  landing: Int,
+  arrives_on: Str,
+  items: [Int],
+) -> Reply {
+  load =
+    json.object().put("landing_id", landing).put("arrives_on", arrives_on).put("item_ids", items)
+  crew.post("/sailings/{sailing}/departure", `{"loads":[` + load.finish() + "]}")
+}

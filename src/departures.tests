@@ -1,0 +1,117 @@
+import keys
+import tasks
+import server/db
+import server/scenarios { day, move_clock }
+import server/test_db
+import ./office {
+  Coast, add_sailing, add_staff, created, forward, hold, holding, loading, postmaster, settle_coast,
+  with_server,
+}
+
+with scenarios
+with Keys, keys.KeyChecks = office.fake_keys()
+
+// Sailing 1 leaves today on route 1, and item 1 is for Ola and item 2 for Kari, both at Sund.
+fn ready_to_sail() -> Coast {
+  coast = settle_coast()
+  _ = (
+    coast.ola.add_letter(),
+    coast.kari.add_letter(),
+    add_sailing(coast.add_route(), "2027-03-01"),
+  )
+  coast
+}
+
+fn sail(sailing: Int, items: [Int]) -> scenarios.Reply {
+  office.depart(postmaster(), sailing, 1, "2027-03-01", items)
+}
+
+test "what the crew loaded is gone, and the rest waits for the next boat" {
+  with_server(() => {
+    coast = ready_to_sail()
+    _ = add_sailing(1, "2027-03-08")
+    expect office.depart(coast.ola.client, 1, coast.sund, "2027-03-01", [1]).status() == 403
+    expect office.depart(add_staff("crew"), 1, coast.sund, "2027-03-01", [1]).body
+      == `{"sailing_id":1,"departed_on":"2027-03-01","item_count":1}`
+    expect postmaster()
+      .get("/items/1")
+      .contains(`"sailing_id":1,"landing_id":1,"arrives_on":"2027-03-01"`)
+    expect loading() == ["2 Sund 2027-03-08: [2]"] and holding().is_empty()
+
+    expect sail(1, [2]).text_at("code") == "already_departed"
+    expect sail(2, []).text_at("code") == "not_due"
+    expect postmaster().delete("/sailings/1").text_at("code") == "already_departed"
+    expect postmaster().delete("/items/1").text_at("code") == "already_sent"
+  })
+}
+
+test "a boat can't leave with an item that has been held or forwarded since the list was printed" {
+  with_server(() => {
+    coast = ready_to_sail()
+    for order in [hold("2027-03-01", "2027-03-09"), forward(coast.sund, coast.station)] {
+      id = created(coast.kari.file(order))
+      expect sail(1, [1, 2]).text_at("error")
+        == "Item 2 isn't on that loading list now. Get the lists again."
+      _ = postmaster().delete("/orders/{id}")
+    }
+
+    expect loading() == ["1 Sund 2027-03-01: [1, 2]"]
+  })
+}
+
+test "a refused departure sends nothing" {
+  with_server(() => {
+    _ = ready_to_sail()
+    body = `{"loads":[{"landing_id":1,"arrives_on":"2027-03-01","item_ids":[1]},`
+      + `{"landing_id":3,"arrives_on":"2027-03-03","item_ids":[2]}]}`
+    expect postmaster().post("/sailings/1/departure", body).text_at("code") == "not_listed"
+    expect sail(1, [1, 9]).text_at("code") == "not_listed"
+    expect sail(1, [1, 1]).status() == 400
+    expect loading() == ["1 Sund 2027-03-01: [1, 2]"]
+  })
+}
+
+test "a late boat needs that day's lists" {
+  with_server(() => {
+    coast = ready_to_sail()
+    move_clock(day)
+    expect sail(1, [1]).text_at("code") == "not_listed"
+    expect office.depart(postmaster(), 1, coast.sund, "2027-03-02", [1]).text_at("departed_on")
+      == "2027-03-02"
+  })
+}
+
+test "when two crews claim an item at once, it leaves on one boat" {
+  with_server(() => {
+    _ = (ready_to_sail(), add_sailing(1, "2027-03-01"))
+    other = each(1, 2)
+    statuses =
+      simulate(only: [], () => tasks.map([1, other], sailing => sail(sailing, [1]).status()))
+    expect statuses.sorted() == [200, 409]
+    expect test_db.rows("select id from item where sailing_id is not null").size == 1
+  })
+}
+
+test "whatever fails, a departure is saved whole or not at all, and a retry finishes it" {
+  set_time_limit(120s)
+  with_server(() => {
+    _ = ready_to_sail()
+    crew = postmaster().with_header("idempotency-key", "k")
+    _ = simulate(() => office.depart(crew, 1, 1, "2027-03-01", [1, 2]))
+    has_left = test_db.rows("select id from sailing where departed_on is not null").size == 1
+    expect loading() == if has_left { List<Text>() } else { ["1 Sund 2027-03-01: [1, 2]"] }
+    expect holding().is_empty()
+    expect office.depart(crew, 1, 1, "2027-03-01", [1, 2]).int_at("item_count") == 2
+  })
+}
+
+test "the database won't move an item from one boat to another" {
+  with_server(() => {
+    _ = (ready_to_sail(), add_sailing(1, "2027-03-01"), sail(1, [1]))
+    with db.Pool = db.new_pool(), db.Db = test_db.of_scene() {
+      expect db.transaction(tx => tx.execute("update item set sailing_id = 2 where id = 1")) fails _
+    }
+
+    expect postmaster().get("/items/1").int_at("sailing_id") == 1
+  })
+}
