@@ -11,6 +11,7 @@ import server/http { SignedIn, Staff }
 import server/row_ids { Id }
 import server/tables
 import server/verbs { HasRole }
+import ./cargo
 import ./sorting
 
 // ## Callers
@@ -219,6 +220,17 @@ pub fn waiting_mail(staff: SignedIn<Text>) -> sql.Rows<sorting.Mail> {
 pub fn orders_for_routing(staff: SignedIn<Text>) -> sql.Rows<Orders> {
   check_is_staff(staff)
   Orders.rows().read_only()
+}
+
+pub fn cargo_of(_: Crew, sailing: SailingId) -> sql.Rows<cargo.Line> {
+  """
+    select item.id, item.description, coalesce(person.name, household.name) as addressee,
+      item.landing_id, item.arrives_on
+    from {Items.rows()}
+    join {Households.rows()} on household.id = item.household_id
+    left join {People.rows()} on person.id = item.person_id
+    where item.sailing_id = {sailing}
+    """
 }
 
 // These are the only two changes that the crew make.

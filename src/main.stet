@@ -10,6 +10,7 @@ import server/config
 import server/db { Db }
 import server/http
 import ./access { Role }
+import ./cargo
 import ./database
 import ./departures
 import ./items
@@ -31,6 +32,7 @@ fn add_routes(edit router: http.Router<Text>) {
   items.add_routes(edit router)
   lists.add_routes(edit router)
   departures.add_routes(edit router)
+  cargo.add_routes(edit router)
   router.health("/healthz", () => true)
 }
 
