@@ -10,7 +10,10 @@ import ./access { Crew, ItemId, LandingId, SailingId, Sorter }
 import ./sailings { Sailing }
 
 pub fn add_routes(edit router: http.Router<Text>) {
-  router.query("GET /sailings/:id/cargo", show_cargo)
+  router.with(
+    http.Options { cpu: 10s },
+    group => group.query("GET /sailings/:id/cargo", show_cargo),
+  )
   router.change("DELETE /sailings/:id/cargo/:item_id", take_back)
 }
 

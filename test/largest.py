@@ -1,0 +1,148 @@
+#!/usr/bin/env python3
+"""Runs a very large day through two copies of the built program, which share one database.
+
+There are 50,000 items for 10,000 people, and three boats with 100 stops each over 31 days. Fifty
+households have the longest chain of orders that the quota allows, and it ends in a loop.
+"""
+import json
+import os
+import shutil
+import subprocess
+import sys
+import time
+import urllib.error
+import urllib.request
+from concurrent.futures import ThreadPoolExecutor
+
+TOKEN = "a postmaster's token for this script"
+PORTS = [int(os.environ["PORT"]), int(os.environ["PORT"]) + 1]
+ITEMS = 50_000
+
+# Household h lives at landing 1 + h % 150, and person p is in household 1 + p % 2500. The boats
+# call at the first 100 landings.
+FILL = f"""
+insert into landing (name) select 'Landing ' || n from generate_series(1, 150) n;
+insert into household (name, home_id) select 'Family ' || n, 1 + n % 150 from generate_series(1, 2500) n;
+insert into person (name, role, household_id)
+  select 'Person ' || n, 'resident', 1 + n % 2500 from generate_series(2, 10001) n;
+insert into item (description, household_id, person_id)
+  select repeat('ø', 100), household_id, id from person, generate_series(1, 5) where id > 1;
+
+insert into mail_order (household_id, kind, landing_id, to_landing_id, starts_on, filed_by)
+  select id, 'forward', home_id + step, home_id + step + 1, '2000-01-01', 1
+  from household, generate_series(0, 49) step where id <= 50;
+insert into mail_order (household_id, person_id, kind, landing_id, to_landing_id, starts_on, filed_by)
+  select household.id, person.id, 'forward', 1 + (home_id + 49 + step) % 150,
+    1 + (home_id + 49 + (step + 1) % 50) % 150, '2000-01-01', 1
+  from household join person on household_id = household.id, generate_series(0, 49) step
+  where household.id <= 50;
+insert into mail_order (household_id, person_id, kind, landing_id, starts_on, filed_by)
+  select household.id, person.id, 'hold', home_id, '2000-01-01', 1
+  from household join person on household_id = household.id where household.id between 51 and 100;
+analyze;
+"""
+
+
+def call(method, path, body=None, copy=0):
+    request = urllib.request.Request(
+        f"http://127.0.0.1:{PORTS[copy]}{path}",
+        method=method,
+        data=None if body is None else json.dumps(body).encode(),
+        headers={"authorization": f"Bearer {TOKEN}", "content-type": "application/json"},
+    )
+    started = time.monotonic()
+    try:
+        reply = urllib.request.urlopen(request, timeout=60)
+    except urllib.error.HTTPError as refusal:
+        reply = refusal
+    text = reply.read()
+    print(f"{method} {path}: {reply.status}, {len(text)} bytes, {time.monotonic() - started:.2f} s")
+    return reply.status, text
+
+
+def ask(method, path, body=None, copy=0):
+    status, text = call(method, path, body, copy)
+    assert status in (200, 201), text
+    return json.loads(text)
+
+
+def wait_until_up(copy):
+    for _ in range(300):
+        try:
+            if call("GET", "/healthz", copy=copy)[0] == 200:
+                return
+        except OSError:
+            pass
+        time.sleep(0.1)
+    sys.exit("the server didn't start")
+
+
+def norwegian_date():
+    return ask("GET", "/households/1/whereabouts")["on"]
+
+
+def listed():
+    lists = ask("GET", "/loading-lists")["lists"]
+    held = ask("GET", "/holding-list", copy=1)["items"]
+    ids = [item["id"] for each in lists for item in each["items"]] + [item["id"] for item in held]
+    return lists, held, sorted(ids)
+
+
+def check(today):
+    stops = [{"landing_id": n + 1, "days_out": n * 31 // 100} for n in range(100)]
+    route = ask("POST", "/routes", {"name": "Long", "stops": stops})["id"]
+    sailing = {"route_id": route, "departs_on": today}
+    first = [ask("POST", "/sailings", sailing)["id"] for _ in range(3)][0]
+
+    lists, held, ids = listed()
+    assert ids == list(range(1, ITEMS + 1))
+    reasons = [item["reason"] for item in held]
+    assert reasons.count("forwarding_loop") == 1000 and reasons.count("on_hold") == 1000
+    assert reasons.count("no_call") == 20 * sum(h % 150 >= 100 for h in range(101, 2501))
+    assert len(ask("GET", "/people/2500/whereabouts")["order_ids"]) == 100
+
+    loads = [
+        {
+            "landing_id": each["landing_id"],
+            "arrives_on": each["arrives_on"],
+            "item_ids": [item["id"] for item in each["items"]],
+        }
+        for each in lists
+        if each["sailing_id"] == first
+    ]
+    path = f"/sailings/{first}/departure"
+    with ThreadPoolExecutor() as pool:
+        replies = list(pool.map(lambda copy: call("POST", path, {"loads": loads}, copy), [0, 1]))
+    assert sorted(status for status, _ in replies) == [200, 409], replies
+
+    sent = [item["id"] for item in ask("GET", f"/sailings/{first}/cargo")["items"]]
+    assert len(sent) == ITEMS - len(held)
+    assert sorted(sent + listed()[2]) == ids
+
+
+def main():
+    if not shutil.which("psql"):
+        with open(os.environ["SKIP_FILE"], "w") as skip:
+            skip.write("psql isn't installed")
+        return
+
+    servers = [
+        subprocess.Popen(
+            [os.environ["PROGRAM"]],
+            env={**os.environ, "PORT": str(port), "POSTMASTER_TOKEN": TOKEN},
+        )
+        for port in PORTS
+    ]
+    try:
+        for copy in (0, 1):
+            wait_until_up(copy)
+        psql = ["psql", "-q", "-v", "ON_ERROR_STOP=1", os.environ["DATABASE_URL"]]
+        subprocess.run(psql, input=FILL.encode(), check=True)
+        check(norwegian_date())
+    finally:
+        for server in servers:
+            server.terminate()
+            server.wait()
+
+
+main()
