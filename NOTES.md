@@ -17,3 +17,19 @@ The brief is short, so these were decided without the owner.
 5. Every waiting item is on exactly one loading or holding list.
 6. An item is only recorded as gone if the crew says that they loaded it, and it never leaves on two boats at once.
 7. No other resident can see or change my own orders, and no other household can see or change ours.
+
+## Other rules
+- If two personal orders, or two of a household's, are in force at one landing, a hold wins. Otherwise the one that was filed later does.
+- An order only acts on mail that gets to its landing. So a hold at the island does nothing while the mail is going home.
+- An order can't be edited, only withdrawn. One that's already over, or that forwards a landing to itself, is refused. One that closes a loop is accepted.
+- A person, and a household, may each have 50 orders that aren't over yet.
+- Mail for a household as a whole follows only the household's orders.
+- A season that should last through February has to end on 02-29, or it misses the leap day.
+- A route has 1 to 100 stops within 30 days, and may pass a landing more than once. It can't be changed, so enter a new one.
+- If several calls would find the recipient on the same day, the sailing that was entered first takes the mail.
+- A boat that hasn't left on its day counts as leaving today, until it leaves or is canceled. Its arrivals move with it.
+- A departure can't be recorded before its day. It's refused whole if an item that it names isn't on that boat's list for that landing and day.
+- An order that's filed after a boat has left doesn't change its cargo.
+- Sorters see where held mail is due and the ids of the orders behind that. The crew see only the loading lists and the cargo.
+- A household's home, and a person's household and role, can't be changed. A household that moves for good files a forward with no end.
+- POSTMASTER_TOKEN always signs in person 1, the first postmaster. Only changing the setting ends it.

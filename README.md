@@ -1,3 +1,77 @@
 # Mail for Moving Islanders
 
-A mail boat service that sends each item to where its recipient will be when the boat arrives. It's an HTTP API on Postgres, written in Stet.
+A mail boat service that sends each item to where its recipient will be when the boat arrives. Residents file forwarding orders, summer addresses and holds. The postmaster enters sailings with seasonal stops. The crew get a loading list for each landing, and sorters get the reason why each other item stays ashore. It's an HTTP API on Postgres 14 or later, written in Stet. NOTES.md has the rules.
+
+## Running it
+
+    stet build
+    export POSTMASTER_TOKEN=$(openssl rand -hex 16)
+    kit/bin/with-database tmp/main &
+
+That serves http://127.0.0.1:8080, on a development database. To use your own, set `DATABASE_URL` and run the program by itself. `HOST` and `PORT` say where it listens, and `HOSTS` lists the names that it answers to.
+
+Next summer, the Hansens are on their island, and Ola's own mail is on hold:
+
+    api() { path=$1; shift; curl -s "127.0.0.1:8080$path" -H "Authorization: Bearer $POSTMASTER_TOKEN" "$@"; echo; }
+    year=$(($(date +%Y) + 1))
+
+    api /landings --json '{"name": "Sund"}'
+    api /landings --json '{"name": "Sommarøy"}'
+    api /households --json '{"name": "Hansen", "home_id": 1}'
+    api /people --json '{"name": "Ola", "role": "resident", "household_id": 1}'
+    api /households/1/orders --json '{"kind": "forward", "to_landing_id": 2, "starts_on": "2027-01-01", "season": "06-01/08-31"}'
+    api /people/2/orders --json '{"kind": "hold", "starts_on": "'$year'-06-01", "ends_on": "'$year'-06-14"}'
+    api /routes --json '{"name": "Outer", "stops": [{"landing_id": 1, "days_out": 0}, {"landing_id": 2, "days_out": 1, "season": "05-15/09-15"}]}'
+    api /sailings --json '{"route_id": 1, "departs_on": "'$year'-06-01"}'
+    api /items --json '{"description": "Parcel", "household_id": 1}'
+    api /items --json '{"description": "Letter", "person_id": 2}'
+
+    api /loading-lists    # the parcel goes to Sommarøy
+    api /holding-list     # the letter is on hold
+
+## The API
+Send `Authorization: Bearer TOKEN`. The roles are `resident`, `crew`, `sorter` and `postmaster`, and each may do all that the ones before it may. Dates are days in Norway, as in `2027-06-01`, and a season is two days of the year, as in `11-01/02-29`. Both ends of a period count. A write that's repeated with the same `Idempotency-Key` is done once, apart from issuing a token. The lists of records come in pages of 100: pass a reply's `next` as `?after=`.
+
+| Request | Who | What it takes or does |
+|-|-|-|
+| `POST /landings` | postmaster | `name` |
+| `POST /households` | postmaster | `name`, and `home_id`, which is a landing |
+| `POST /people` | postmaster | `name`, `role` and `household_id`, which staff may leave out |
+| `POST /people/:id/token` | postmaster | Issues the person's token, and ends their last one |
+| `POST /routes` | postmaster | `name`, and `stops`, each with `landing_id`, `days_out` and an optional `season` |
+| `POST /sailings`, `DELETE /sailings/:id` | postmaster | `route_id` and `departs_on`. Deleting cancels it |
+| `GET /me`, `/landings`, `/routes`, `/sailings` | resident | `/sailings` has those that haven't left, with their calls |
+| `GET /people`, `/households` | resident | Your own household, or for a sorter, all. `?name=` searches |
+| `POST /people/:id/orders` | that person, postmaster | Files a personal order |
+| `POST /households/:id/orders` | its members, postmaster | Files an order for the whole household |
+| `GET /orders`, `DELETE /orders/:id` | whoever could file it | Lists orders, or withdraws one. `?household_id=` filters |
+| `GET /people/:id/whereabouts`, `/households/:id/whereabouts` | whoever could file for them | Where mail would go today, or `?on=` another day |
+| `POST /items` | sorter | `description`, and either `person_id` or `household_id` |
+| `GET /items/:id`, `DELETE /items/:id` | sorter | Shows an item, or removes one that's waiting |
+| `GET /loading-lists` | crew | A list for each call of the next boats |
+| `GET /holding-list` | sorter | All other waiting mail, with reasons. `?reason=forwarding_loop` is the postmaster's pile |
+| `POST /sailings/:id/departure` | crew | `loads`, each with `landing_id`, `arrives_on` and the `item_ids` that are aboard |
+| `GET /sailings/:id/cargo` | crew | What the boat left with |
+| `DELETE /sailings/:id/cargo/:item_id` | sorter | The item came back, and waits again |
+
+An order says what to do with mail that would be put ashore at `landing_id`, which is home if it's left out. Its `kind` is `forward` (with a `to_landing_id`), `hold`, or `stay`, which keeps one person's mail where it is while the family's moves. It has a `starts_on`, and may have an `ends_on`. With a `season` it comes back every year, which makes a summer address.
+
+An item stays ashore for one of these reasons: `forwarding_loop`, `on_hold`, `out_of_season` (the boat passes without calling), `elsewhere` (the recipient is moving, and the boat would miss them), `no_call` or `no_sailing`.
+
+## What's proved, and what's tested
+Proved, for any orders, stops and mail that the routing is given:
+- An item is loaded if, and only if, some call is at the landing where the recipient's orders lead on the day of that call. It goes to the earliest such call. So it's never loaded for a day on which its orders end in a hold or a loop.
+- A boat calls at a seasonal stop only if the day that it gets there is in the season.
+- Only the recipient's own orders and their household's are followed, and only while they're in force. Adding anybody else's order changes nothing.
+- A personal order wins at its landing, and no household order is followed after it.
+- Following orders always ends. If an item isn't loaded, and its orders loop on a day that a boat is at a stop, the loop is the reason given.
+- Each item is on exactly one loading or holding list.
+
+Only tested:
+- Which days a season includes, which day it is in Norway, and which boats are next.
+- Reading the waiting mail, orders and stops from the database, and writing the lists as JSON.
+- The choice among the last four reasons, and the wording of each.
+- Who may see and change what.
+- That a departure sends just what the crew named, whole or not at all, with races, crashes and lost replies. Each departure is checked against the lists as it's recorded, and the database refuses to move an item from one boat to another.
+
+The routing is also compared with a plain model. test/largest.py runs 50,000 waiting items through the built program, where a list takes about half a second.
