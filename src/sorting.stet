@@ -22,6 +22,8 @@ fn place_by_book(
   arrivals: [Arrival],
   today: Date,
 ) -> Placement {
+  claim result == place(recipient, book.get(recipient.household_id) else [], arrivals, today)
+
   orders = book.get(recipient.household_id) else return place(recipient, [], arrivals, today)
   place(recipient, orders, arrivals, today)
 }
@@ -29,9 +31,9 @@ fn place_by_book(
 pub fn sort_mail(waiting: [Mail], book: OrderBook, arrivals: [Arrival], today: Date) -> Lists {
   claim result.loading.size == arrivals.size
 
-  // No item is lost, listed twice or made up.
-  claim every id: ItemId {
-    times_listed(result, id) == waiting.count(mail => mail.id == id)
+  // No item is lost, listed twice, altered or made up.
+  claim every item: Mail {
+    times_listed(result, item) == waiting.count(mail => mail == item)
   }
 
   // Each is on the list that was chosen for its own recipient.
@@ -75,7 +77,7 @@ pub fn sort_mail(waiting: [Mail], book: OrderBook, arrivals: [Arrival], today: D
   lists
 }
 
-spec fn times_listed(lists: Lists, id: ItemId) -> Int {
-  lists.loading.sum(load => load.count(mail => mail.id == id))
-    + lists.holding.count(held => held.mail.id == id)
+spec fn times_listed(lists: Lists, item: Mail) -> Int {
+  lists.loading.sum(load => load.count(mail => mail == item))
+    + lists.holding.count(held => held.mail == item)
 }
