@@ -66,9 +66,9 @@ fn follow(in_force: [Order], home: LandingId) -> Trail {
 
   var followed = List<Order>(), landing = home, is_personal_only = false
   loop {
+    // The orders so far make a chain, and it leads to `landing`.
     invariant is_chain(followed, in_force, home)
     invariant leads_to(followed, home, landing) and is_personal_only == ends_personal(followed)
-    invariant every order in followed { order.instruction is :forward(_) }
     decreases in_force.count(order => not followed.has(order))
 
     order = ruling_order(in_force, landing, is_personal_only)

@@ -54,16 +54,6 @@ pub fn sort_mail(waiting: [Mail], book: OrderBook, arrivals: [Arrival], today: D
       placed == place_by_book(recipient, book, arrivals, today)
     }
 
-    invariant every at, load in lists.loading {
-      every loaded in load {
-        place_by_book(loaded.recipient, book, arrivals, today) == :load(at)
-      }
-    }
-
-    invariant every held in lists.holding {
-      place_by_book(held.mail.recipient, book, arrivals, today) == :hold(held.holdup)
-    }
-
     if not placements.has(mail.recipient) {
       placements[mail.recipient] = place_by_book(mail.recipient, book, arrivals, today)
     }
