@@ -11,12 +11,20 @@ pub type Season { first: MonthDay, last: MonthDay }
 pub Season is Equal
 
 pub fn Season.includes(self, date: Date) -> Bool {
-  day = Int(date.month) * 100 + date.day
+  claim result == (is_in_run(self, date.year, date) or is_in_run(self, date.year - 1, date))
+
+  day = month_day(date)
   if @first <= @last { @first <= day <= @last } else { day >= @first or day <= @last }
 }
 
 // Something that has no season goes on all year.
 pub fn is_in_season(season: Season?, date: Date) -> Bool { season?.includes(date) else true }
+
+fn Season.between(first: Date, last: Date) -> Season {
+  Season { first: month_day(first), last: month_day(last) }
+}
+
+fn month_day(date: Date) -> MonthDay { Int(date.month) * 100 + date.day }
 
 pub Season is Shown {
   fn text(self) -> Text { "{month_day_text(@first)}/{month_day_text(@last)}" }
@@ -27,13 +35,39 @@ pub Season is FromText {
 
   fn read(text: Str) -> Season? {
     (first, last) = text.cut('/')
-    Season { first: try read_month_day(first), last: try read_month_day(try last) }
+    Season.between(try read_day(first), try read_day(try last))
   }
 }
 
 fn month_day_text(day: MonthDay) -> Text { "{(day / 100).zero_pad(2)}-{(day % 100).zero_pad(2)}" }
 
-fn read_month_day(text: Str) -> MonthDay? {
-  date = try Date.parse("2000-{text}")  // a leap year, so that a season can end on 02-29
-  Int(date.month) * 100 + date.day
+// It's read as a day of a leap year, so that a season can end on 02-29.
+fn read_day(text: Str) -> Date? { Date.parse("2000-{text}") }
+
+// ## The rules, as the claims state them
+
+// The season's run for `year` opens in that year, and lasts until its last day next comes round.
+spec fn is_in_run(season: Season, year: Int, date: Date) -> Bool {
+  closing_year = if season.last < season.first { year + 1 } else { year }
+  day = (Int(date.year), Int(date.month), Int(date.day))
+  (year, season.first / 100, season.first % 100) <= day
+    and day <= (closing_year, season.last / 100, season.last % 100)
+}
+
+spec fn is_within_a_year(start: Date, date: Date) -> Bool {
+  start <= date and (date.year - 1, date.month, date.day) < (start.year, start.month, start.day)
+}
+
+// If I'm away from one date to another, my season has every day of that stay, and no other day of
+// the twelve months that it begins.
+pub proof fn a_season_is_just_the_stay(arrives: Date, leaves: Date, date: Date) {
+  require is_within_a_year(arrives, leaves), is_within_a_year(arrives, date)
+
+  claim Season.between(arrives, leaves).includes(date) == (date <= leaves)
+}
+
+pub proof fn a_season_is_the_same_every_year(season: Season, a: Date, b: Date) {
+  require a.month == b.month, a.day == b.day
+
+  claim season.includes(a) == season.includes(b)
 }

@@ -1,3 +1,5 @@
+import ./samples
+
 fn includes(season: Str, date: Str) -> Bool {
   (Season.read(season) else panic("a season")).includes(Date.parse(date) else panic("a date"))
 }
@@ -15,6 +17,25 @@ test "a season can run over New Year" {
 test "a season can be one day" {
   expect includes("05-17/05-17", "2027-05-17")
   expect not includes("05-17/05-17", each("2027-05-16", "2027-05-18"))
+}
+
+test "a season that begins or ends on the leap day works in other years too" {
+  expect includes("02-29/03-02", each("2027-03-01", "2028-02-29"))
+  expect not includes("02-29/03-02", each("2027-02-28", "2028-02-28"))
+  expect includes("12-01/02-29", "2027-02-28") and not includes("12-01/02-28", "2028-02-29")
+}
+
+test "a season that's read from text has the days from its first to its last" (a: Date, b: Date) {
+  (first, last) = ("{a}"[5..], "{b}"[5..])
+  leap_year = samples.date("2028-01-01").through(samples.date("2028-12-31"))
+  var is_open = false
+  for lap in 0..2 {  // The first lap finds out whether it's open at New Year.
+    for date in leap_year {
+      if "{date}".ends_with(first) { is_open = true }
+      if lap == 1 { expect includes("{first}/{last}", "{date}") == is_open }
+      if "{date}".ends_with(last) { is_open = false }
+    }
+  }
 }
 
 test "a season is two real days" {
