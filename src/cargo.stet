@@ -7,7 +7,7 @@ import server/db { Tx }
 import server/http
 import server/verbs { Verbs }
 import ./access { Crew, ItemId, LandingId, SailingId, Sorter }
-import ./sailings { Sailing }
+import ./boats { Sailing }
 
 pub fn add_routes(edit router: http.Router<Text>) {
   router.with(

@@ -6,6 +6,7 @@ import server/http { Created, SignedIn }
 import server/row
 import server/verbs { Verbs }
 import ./access { Postmaster, RouteId }
+import ./boats { RouteBook }
 import ./fields { Label, Paging }
 import ./landings
 import ./voyage { Stop }
@@ -20,7 +21,7 @@ data Route is Json { id: RouteId, name: Text, stops: List<Stop> }
 data StopRow is Row { route_id: RouteId, position: Int, stop: Stop }
 
 // Each route's stops, in order. A route that doesn't exist is left out.
-pub fn stops_of(edit tx: Tx, routes: [RouteId]) -> Map<RouteId, List<Stop>> {
+pub fn stops_of(edit tx: Tx, routes: [RouteId]) -> RouteBook {
   rows = tx.all<StopRow>("""
     select * from {access.stops()} where route_id = any({routes}) order by route_id, position
     """)

@@ -13,9 +13,6 @@ pub data Stop is Json, Row { landing_id: LandingId, days_out: DaysOut, season: S
 // A stop on one sailing. Out of its season, the boat passes it without calling.
 pub data Visit { landing_id: LandingId, day: Date, is_call: Bool }
 
-// A boat that's late can't leave before today, so its arrivals move with it.
-pub fn leaving_day(departs_on: Date, today: Date) -> Date { max(departs_on, today) }
-
 // Returns none if the boat would still be out after the year 9999.
 pub fn visits(stops: [Stop], leaves_on: Date) -> List<Visit>? {
   claim (result is none) == stops.any(stop => leaves_on.plus_days(stop.days_out) is none)
