@@ -6,6 +6,8 @@ import ./voyage { Visit }
 
 pub data Arrival { sailing_id: SailingId, visit: Visit }
 
+fn Arrival.turn(self) -> (Date, Int) { (@visit.day, @sailing_id.value) }
+
 pub type Reason =
   | forwarding_loop
   | on_hold
@@ -20,7 +22,8 @@ pub data Holdup { reason: Reason, day: Date, trail: Trail }
 // `load` has a position in the list of arrivals.
 pub type Placement = load(Size) | hold(Frozen<Holdup>)
 
-// The mail goes to the earliest call that finds the recipient there.
+// The mail goes to the earliest call that finds the recipient there. `arrivals` may be in any
+// order.
 pub fn place(recipient: Recipient, orders: [Order], arrivals: [Arrival], today: Date) -> Placement {
   claim (result is :load(_))
     == any arrival in arrivals { reaches(arrival.visit, recipient, orders) }
@@ -28,7 +31,7 @@ pub fn place(recipient: Recipient, orders: [Order], arrivals: [Arrival], today: 
     at < arrivals.size
       and reaches(arrivals[at].visit, recipient, orders)
       and every other in arrivals {
-        if reaches(other.visit, recipient, orders) { arrivals[at].visit.day <= other.visit.day }
+        if reaches(other.visit, recipient, orders) { not comes_before(other, arrivals[at]) }
       }
   }
 
@@ -52,7 +55,7 @@ pub fn place(recipient: Recipient, orders: [Order], arrivals: [Arrival], today: 
   for i, arrival in arrivals {
     visit = arrival.visit
     if not visit.is_call or trails[visit.day].end != :at(visit.landing_id) { continue }
-    if best is some(earlier) and arrivals[earlier].visit.day <= visit.day { continue }
+    if best is some(earlier) and arrivals[earlier].turn() <= arrival.turn() { continue }
     best = i
   }
 
@@ -100,6 +103,12 @@ fn explain(trails: Map<Date, Trail>, arrivals: [Arrival]) -> (Reason, Date)? {
   }
 
   (:no_call, try visits.map(visit => visit.day).min())
+}
+
+// On the same day, the sailing that was entered first has the lower id.
+spec fn comes_before(a: Arrival, b: Arrival) -> Bool {
+  if a.visit.day == b.visit.day { return a.sailing_id.value < b.sailing_id.value }
+  a.visit.day < b.visit.day
 }
 
 // The boat calls there, and the orders for that day lead there.

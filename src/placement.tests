@@ -29,6 +29,11 @@ test "the earliest call takes it, whichever boat that is, and the first of a tie
     == :load(1)
 }
 
+test "the sailing that was entered first takes a tie, wherever it is in the list" {
+  expect placed([], [call(home, 2, sailing: 3), call(home, 2, sailing: 2), call(home, 3)])
+    == :load(1)
+}
+
 test "mail is put ashore on the way back if a hold has ended by then" {
   expect placed([during(1, 2, :hold)], [call(home, 1), call(island, 2), call(home, 3)]) == :load(2)
 }
