@@ -50,6 +50,18 @@ pub fn place(recipient: Recipient, orders: [Order], arrivals: [Arrival], today: 
     }
   }
 
+  // The reason is about a day on which a boat is at a stop, and it's true of that day.
+  claim if result is :hold(holdup) {
+    if arrivals.is_empty() {
+      holdup.day == today and holdup.reason is :no_sailing | :on_hold | :forwarding_loop
+    } else {
+      any arrival in arrivals {
+        arrival.visit.day == holdup.day
+          and shows_why(arrival.visit, holdup.reason, recipient, orders, arrivals)
+      }
+    }
+  }
+
   trails = trails_by_day(recipient, orders, arrivals)
   var best: Size? = none
   for i, arrival in arrivals {
@@ -74,6 +86,9 @@ pub fn place(recipient: Recipient, orders: [Order], arrivals: [Arrival], today: 
 fn trails_by_day(recipient: Recipient, orders: [Order], arrivals: [Arrival]) -> Map<Date, Trail> {
   claim every arrival in arrivals { result.has(arrival.visit.day) }
   claim every day, trail in result { trail == trail_on(day, recipient, orders) }
+  claim every day, _ in result {
+    any arrival in arrivals { arrival.visit.day == day }
+  }
 
   var trails = Map<Date, Trail>()
   for arrival in arrivals {
@@ -87,6 +102,19 @@ fn trails_by_day(recipient: Recipient, orders: [Order], arrivals: [Arrival]) -> 
 // For mail that no call can take: the day that best shows why, and the reason to give unless the
 // mail is on hold that day. It's none if there are no arrivals.
 fn explain(trails: Map<Date, Trail>, arrivals: [Arrival]) -> (Reason, Date)? {
+  claim (result is none) == arrivals.is_empty()
+  claim if result is some((reason, day)) {
+    any arrival in arrivals {
+      arrival.visit.day == day and suggests(arrival.visit, reason, trails, arrivals)
+    }
+  }
+
+  claim every arrival in arrivals {
+    if trails.get(arrival.visit.day) is some(trail) and trail.end is :in_loop {
+      result is some((:forwarding_loop, _))
+    }
+  }
+
   visits = arrivals.map(arrival => arrival.visit)
   if visits.first_where(visit => trails[visit.day].end is :in_loop) is some(visit) {
     return (:forwarding_loop, visit.day)
@@ -103,6 +131,48 @@ fn explain(trails: Map<Date, Trail>, arrivals: [Arrival]) -> (Reason, Date)? {
   }
 
   (:no_call, try visits.map(visit => visit.day).min())
+}
+
+spec fn shows_why(
+  visit: Visit,
+  reason: Reason,
+  recipient: Recipient,
+  orders: [Order],
+  arrivals: [Arrival],
+) -> Bool {
+  end = trail_on(visit.day, recipient, orders).end
+  match reason {
+    :forwarding_loop => end is :in_loop
+    :on_hold => end is :on_hold(_)
+    :out_of_season => not visit.is_call and end == :at(visit.landing_id)
+    :elsewhere => visit.is_call and end != :at(visit.landing_id) and any other in arrivals {
+      trail_on(other.visit.day, recipient, orders).end == :at(visit.landing_id)
+    }
+    :no_call => every other in arrivals {
+      not (other.visit.is_call and end == :at(other.visit.landing_id))
+    }
+    :no_sailing => false
+  }
+}
+
+// What `explain` has found out, in terms of the trails that it was given.
+spec fn suggests(
+  visit: Visit,
+  reason: Reason,
+  trails: Map<Date, Trail>,
+  arrivals: [Arrival],
+) -> Bool {
+  that_day = trails.get(visit.day) else return false
+  end = that_day.end
+  match reason {
+    :forwarding_loop => end is :in_loop
+    :out_of_season => end == :at(visit.landing_id)
+    :elsewhere => visit.is_call and any _, trail in trails { trail.end == :at(visit.landing_id) }
+    :no_call => every other in arrivals {
+      not (other.visit.is_call and end == :at(other.visit.landing_id))
+    }
+    :on_hold | :no_sailing => false
+  }
 }
 
 // On the same day, the sailing that was entered first has the lower id.
