@@ -9,8 +9,8 @@ import server/http
 import server/verbs { Verbs }
 import ./access { Crew, ItemId, LandingId, SailingId }
 import ./calendar
+import ./desks
 import ./fields
-import ./lists
 import ./placement { Arrival }
 import ./sailings
 import ./sorting { Lists }
@@ -39,9 +39,8 @@ fn depart(crew: Crew, edit tx: Tx, id: SailingId, loaded: Loaded) -> Departure {
 
   // No item's place depends on another's, so the rest of the mail needn't be read.
   named = access.waiting_mail(crew.caller).where("id = any({ids})")
-  boats = sailings.next_boats(edit tx, today)
-  listed =
-    arrivals_by_item(lists.draw_up(edit tx, crew.caller, named, boats, today), boats.arrivals)
+  desk = desks.load(edit tx, crew.caller, named, today)
+  listed = arrivals_by_item(desk.sort(), desk.boats.arrivals)
   for load in loaded.loads {
     visit = Visit { landing_id: load.landing_id, day: load.arrives_on, is_call: true }
     for item in load.item_ids {

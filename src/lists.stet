@@ -1,13 +1,13 @@
 // The crew's loading lists and the sorters' holding list, for the next boats to leave. They aren't
 // stored, so they always follow the latest orders.
 import json { Json }
-import sql
 import time { Date }
 import server/db { Tx }
 import server/http { SignedIn }
 import server/verbs { Verbs }
 import ./access { Crew, ItemId, LandingId, OrderId, SailingId, Sorter }
 import ./calendar
+import ./desks
 import ./landings
 import ./orders
 import ./placement { Holdup, Reason }
@@ -20,20 +20,6 @@ pub fn add_routes(edit router: http.Router<Text>) {
     group.query("GET /loading-lists", show_loading_lists)
     group.query("GET /holding-list", show_holding_list)
   })
-}
-
-// Sorts this mail for these boats.
-pub fn draw_up(
-  edit tx: Tx,
-  staff: SignedIn<Text>,
-  rows: sql.Rows<Mail>,
-  boats: NextBoats,
-  today: Date,
-) -> Lists {
-  waiting = tx.all<Mail>("select * from {rows} order by id")
-  households = Set.of(waiting.map(mail => mail.recipient.household_id)).keys()
-  filed = orders.load(edit tx, access.orders_for_routing(staff), households, since: today)
-  sorting.sort_mail(waiting, filed.group_by(order => order.household_id), boats.arrivals, today)
 }
 
 data Line is Json { id: ItemId, description: Text, addressee: Text }
@@ -50,12 +36,11 @@ data LoadingLists is Json { leaves_on: Date?, lists: List<LoadingList> }
 
 // Every call has a list, even if it's empty.
 fn show_loading_lists(crew: Crew, edit tx: Tx) -> LoadingLists {
-  today = calendar.today()
-  boats = sailings.next_boats(edit tx, today)
-  sorted = draw_up(edit tx, crew.caller, access.waiting_mail(crew.caller), boats, today)
+  desk = desks.load(edit tx, crew.caller, access.waiting_mail(crew.caller), calendar.today())
+  sorted = desk.sort()
   names = landings.names(edit tx)
   var lists = List<LoadingList>()
-  for at, arrival in boats.arrivals {
+  for at, arrival in desk.boats.arrivals {
     visit = arrival.visit
     if not visit.is_call { continue }
     lists.push(LoadingList {
@@ -71,7 +56,7 @@ fn show_loading_lists(crew: Crew, edit tx: Tx) -> LoadingLists {
     })
   }
 
-  LoadingLists { leaves_on: boats.leaves_on, lists }
+  LoadingLists { leaves_on: desk.boats.leaves_on, lists }
 }
 
 // `order_ids` are the orders that were followed for the day `on`, and `landing_id` is where they
@@ -91,14 +76,13 @@ data HoldingList is Json { leaves_on: Date?, items: List<HeldLine> }
 data Filter is http.Query { reason: Reason? }
 
 fn show_holding_list(sorter: Sorter, edit tx: Tx, filter: Filter) -> HoldingList {
-  today = calendar.today()
-  boats = sailings.next_boats(edit tx, today)
-  sorted = draw_up(edit tx, sorter.caller, access.waiting_mail(sorter.caller), boats, today)
+  desk = desks.load(edit tx, sorter.caller, access.waiting_mail(sorter.caller), calendar.today())
+  sorted = desk.sort()
   names = landings.names(edit tx)
   items = sorted.holding
     .filter(held => filter.reason is none or filter.reason == held.holdup.reason)
     .map(held => held_line(held, names))
-  HoldingList { leaves_on: boats.leaves_on, items }
+  HoldingList { leaves_on: desk.boats.leaves_on, items }
 }
 
 fn held_line(held: Held, names: Map<LandingId, Text>) -> HeldLine {

@@ -28,43 +28,21 @@ pub fn place(recipient: Recipient, orders: [Order], arrivals: [Arrival], today: 
   claim (result is :load(_))
     == any arrival in arrivals { reaches(arrival.visit, recipient, orders) }
   claim if result is :load(at) {
-    at < arrivals.size
-      and reaches(arrivals[at].visit, recipient, orders)
-      and every other in arrivals {
-        if reaches(other.visit, recipient, orders) { not comes_before(other, arrivals[at]) }
-      }
+    at < arrivals.size and is_first_to_reach(arrivals[at], recipient, orders, arrivals)
   }
 
-  // Sorters are told of a hold or a loop only if there is one, and no other reason hides a loop.
-  claim if result is :hold(holdup) {
-    holdup.trail == trail_on(holdup.day, recipient, orders)
-      and (holdup.reason is :on_hold) == (holdup.trail.end is :on_hold(_))
-      and (holdup.reason is :forwarding_loop) == (holdup.trail.end is :in_loop)
-  }
-
-  claim if result is :hold(holdup) {
-    every arrival in arrivals {
-      if trail_on(arrival.visit.day, recipient, orders).end is :in_loop {
-        holdup.reason is :forwarding_loop
-      }
-    }
-  }
-
-  // The reason is about a day on which a boat is at a stop, and it's true of that day.
-  claim if result is :hold(holdup) {
-    if arrivals.is_empty() {
-      holdup.day == today and holdup.reason is :no_sailing | :on_hold | :forwarding_loop
-    } else {
-      any arrival in arrivals {
-        arrival.visit.day == holdup.day
-          and shows_why(arrival.visit, holdup.reason, recipient, orders, arrivals)
-      }
-    }
-  }
+  claim if result is :hold(holdup) { is_why_ashore(holdup, recipient, orders, arrivals, today) }
 
   trails = trails_by_day(recipient, orders, arrivals)
   var best: Size? = none
   for i, arrival in arrivals {
+    invariant if best is some(at) { at < i and reaches(arrivals[at].visit, recipient, orders) }
+    invariant every other in arrivals[..i] {
+      if reaches(other.visit, recipient, orders) {
+        best is some(at) and not comes_before(other, arrivals[at])
+      }
+    }
+
     visit = arrival.visit
     if not visit.is_call or trails[visit.day].end != :at(visit.landing_id) { continue }
     if best is some(earlier) and arrivals[earlier].turn() <= arrival.turn() { continue }
@@ -131,6 +109,51 @@ fn explain(trails: Map<Date, Trail>, arrivals: [Arrival]) -> (Reason, Date)? {
   }
 
   (:no_call, try visits.map(visit => visit.day).min())
+}
+
+// ## The rules, as the claims state them
+
+pub spec fn is_first_to_reach(
+  arrival: Arrival,
+  recipient: Recipient,
+  orders: [Order],
+  arrivals: [Arrival],
+) -> Bool {
+  reaches(arrival.visit, recipient, orders) and every other in arrivals {
+    if reaches(other.visit, recipient, orders) { not comes_before(other, arrival) }
+  }
+}
+
+pub spec fn is_why_ashore(
+  holdup: Holdup,
+  recipient: Recipient,
+  orders: [Order],
+  arrivals: [Arrival],
+  today: Date,
+) -> Bool {
+  is_missed = every arrival in arrivals { not reaches(arrival.visit, recipient, orders) }
+
+  // Sorters are told of a hold or a loop only if there is one, and no other reason hides a loop.
+  matches_trail = holdup.trail == trail_on(holdup.day, recipient, orders)
+    and (holdup.reason is :on_hold) == (holdup.trail.end is :on_hold(_))
+    and (holdup.reason is :forwarding_loop) == (holdup.trail.end is :in_loop)
+  hides_no_loop = every arrival in arrivals {
+    if trail_on(arrival.visit.day, recipient, orders).end is :in_loop {
+      holdup.reason is :forwarding_loop
+    }
+  }
+
+  // The reason is about a day on which a boat is at a stop, and it's true of that day.
+  is_true = if arrivals.is_empty() {
+    holdup.day == today and holdup.reason is :no_sailing | :on_hold | :forwarding_loop
+  } else {
+    any arrival in arrivals {
+      arrival.visit.day == holdup.day
+        and shows_why(arrival.visit, holdup.reason, recipient, orders, arrivals)
+    }
+  }
+
+  is_missed and matches_trail and hides_no_loop and is_true
 }
 
 spec fn shows_why(

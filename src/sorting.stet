@@ -3,7 +3,7 @@ import sql { Row }
 import time { Date }
 import ./access { HouseholdId, ItemId }
 import ./forwarding { Order, Recipient }
-import ./placement { Arrival, Holdup, Placement, place }
+import ./placement { Arrival, Holdup, Placement, is_first_to_reach, is_why_ashore, place }
 
 pub data Mail is Row { id: ItemId, description: Text, addressee: Text, recipient: Recipient }
 
@@ -23,6 +23,7 @@ fn place_by_book(
   today: Date,
 ) -> Placement {
   claim result == place(recipient, book.get(recipient.household_id) else [], arrivals, today)
+  claim is_right(result, recipient, book, arrivals, today)
 
   orders = book.get(recipient.household_id) else return place(recipient, [], arrivals, today)
   place(recipient, orders, arrivals, today)
@@ -36,6 +37,10 @@ pub fn sort_mail(waiting: [Mail], book: OrderBook, arrivals: [Arrival], today: D
     times_listed(result, item) == waiting.count(mail => mail == item)
   }
 
+  claim every id: ItemId {
+    times_listed_by_id(result, id) == waiting.count(mail => mail.id == id)
+  }
+
   // Each is on the list that was chosen for its own recipient.
   claim every at, load in result.loading {
     every mail in load {
@@ -47,11 +52,24 @@ pub fn sort_mail(waiting: [Mail], book: OrderBook, arrivals: [Arrival], today: D
     place_by_book(held.mail.recipient, book, arrivals, today) == :hold(held.holdup)
   }
 
+  // And that list is the one that the rules call for.
+  claim every at, load in result.loading {
+    every mail in load {
+      waiting.has(mail) and is_right(:load(at), mail.recipient, book, arrivals, today)
+    }
+  }
+
+  claim every held in result.holding {
+    waiting.has(held.mail)
+      and is_right(:hold(held.holdup), held.mail.recipient, book, arrivals, today)
+  }
+
   var lists = Lists { loading: List.filled(arrivals.size, List<Mail>()), holding: [] }
   var placements = Map<Recipient, Placement>()
   for mail in waiting {
     invariant every recipient, placed in placements {
       placed == place_by_book(recipient, book, arrivals, today)
+        and is_right(placed, recipient, book, arrivals, today)
     }
 
     if not placements.has(mail.recipient) {
@@ -67,7 +85,27 @@ pub fn sort_mail(waiting: [Mail], book: OrderBook, arrivals: [Arrival], today: D
   lists
 }
 
+pub spec fn is_right(
+  placed: Placement,
+  recipient: Recipient,
+  book: OrderBook,
+  arrivals: [Arrival],
+  today: Date,
+) -> Bool {
+  orders = book.get(recipient.household_id) else []
+  match placed {
+    :load(at) => at < arrivals.size and is_first_to_reach(arrivals[at], recipient, orders, arrivals)
+    :hold(holdup) => is_why_ashore(holdup, recipient, orders, arrivals, today)
+  }
+}
+
 spec fn times_listed(lists: Lists, item: Mail) -> Int {
   lists.loading.sum(load => load.count(mail => mail == item))
     + lists.holding.count(held => held.mail == item)
+}
+
+// The lists that are sent know an item by its id.
+pub spec fn times_listed_by_id(lists: Lists, id: ItemId) -> Int {
+  lists.loading.sum(load => load.count(mail => mail.id == id))
+    + lists.holding.count(held => held.mail.id == id)
 }

@@ -1,0 +1,71 @@
+// All that the lists are worked out from. Both lists, and the check of a departure, start here.
+import sql
+import time { Date }
+import server/db { Tx }
+import server/http { SignedIn }
+import ./access { HouseholdId, ItemId }
+import ./orders
+import ./placement { Arrival, Holdup, is_first_to_reach, is_why_ashore }
+import ./sailings { NextBoats }
+import ./sorting { Lists, Mail, OrderBook }
+
+// `book` has the orders of every household that has mail in `waiting`.
+pub data Desk { today: Date, boats: NextBoats, waiting: List<Mail>, book: OrderBook }
+
+pub fn load(edit tx: Tx, staff: SignedIn<Text>, rows: sql.Rows<Mail>, today: Date) -> Desk {
+  claim if succeeds {
+    result.today == today
+      and any sailings.next_boats(_, day) returned next { day == today and next == result.boats }
+  }
+
+  // Each household's mail is sorted by all of that household's orders.
+  claim if succeeds {
+    any orders.load(_, _, _, since) returned found {
+      since == today and every id: HouseholdId {
+        (result.book.get(id) else []) == found.filter(order => order.household_id == id)
+      }
+    }
+  }
+
+  boats = sailings.next_boats(edit tx, today)
+  waiting = tx.all<Mail>("select * from {rows} order by id")
+  households = Set.of(waiting.map(mail => mail.recipient.household_id)).keys()
+  filed = orders.load(edit tx, access.orders_for_routing(staff), households, since: today)
+  Desk { today, boats, waiting, book: filed.group_by(order => order.household_id) }
+}
+
+pub fn Desk.sort(self) -> Lists {
+  claim result.loading.size == @boats.arrivals.size
+  claim every id: ItemId {
+    sorting.times_listed_by_id(result, id) == @waiting.count(mail => mail.id == id)
+  }
+
+  claim every at, load in result.loading {
+    every mail in load { @should_load(mail, @boats.arrivals[at]) }
+  }
+
+  claim every held in result.holding { @should_hold(held.mail, held.holdup) }
+
+  sorting.sort_mail(@waiting, @book, @boats.arrivals, @today)
+}
+
+pub spec fn Desk.should_load(self, mail: Mail, arrival: Arrival) -> Bool {
+  @waiting.has(mail)
+    and is_first_to_reach(
+      arrival,
+      mail.recipient,
+      @book.get(mail.recipient.household_id) else [],
+      @boats.arrivals,
+    )
+}
+
+pub spec fn Desk.should_hold(self, mail: Mail, holdup: Holdup) -> Bool {
+  @waiting.has(mail)
+    and is_why_ashore(
+      holdup,
+      mail.recipient,
+      @book.get(mail.recipient.household_id) else [],
+      @boats.arrivals,
+      @today,
+    )
+}
