@@ -4,6 +4,7 @@ import time { Date }
 import server/db { Tx }
 import server/http { SignedIn }
 import ./access { HouseholdId, ItemId }
+import ./calendar
 import ./orders
 import ./placement { Arrival, Holdup, is_first_to_reach, is_why_ashore }
 import ./sailings { NextBoats }
@@ -12,18 +13,28 @@ import ./sorting { Lists, Mail, OrderBook }
 // `book` has the orders of every household that has mail in `waiting`.
 pub data Desk { today: Date, boats: NextBoats, waiting: List<Mail>, book: OrderBook }
 
+pub fn load_all(edit tx: Tx, staff: SignedIn<Text>) -> Desk {
+  load(edit tx, staff, access.waiting_mail(staff), calendar.today())
+}
+
 pub fn load(edit tx: Tx, staff: SignedIn<Text>, rows: sql.Rows<Mail>, today: Date) -> Desk {
   claim if succeeds {
     result.today == today
       and any sailings.next_boats(_, day) returned next { day == today and next == result.boats }
   }
 
+  claim if succeeds {
+    any Tx.all<Mail>(_, _) returned found { result.waiting == found }
+  }
+
   // Each household's mail is sorted by all of that household's orders.
   claim if succeeds {
-    any orders.load(_, _, _, since) returned found {
-      since == today and every id: HouseholdId {
-        (result.book.get(id) else []) == found.filter(order => order.household_id == id)
-      }
+    any orders.load(_, _, ids, since) returned found {
+      since == today
+        and (every mail in result.waiting { ids.has(mail.recipient.household_id) })
+        and every id: HouseholdId {
+          (result.book.get(id) else []) == found.filter(order => order.household_id == id)
+        }
     }
   }
 

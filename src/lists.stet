@@ -6,13 +6,11 @@ import server/db { Tx }
 import server/http { SignedIn }
 import server/verbs { Verbs }
 import ./access { Crew, ItemId, LandingId, OrderId, SailingId, Sorter }
-import ./calendar
-import ./desks
+import ./desks { Desk }
 import ./landings
-import ./orders
-import ./placement { Holdup, Reason }
-import ./sailings { NextBoats }
-import ./sorting { Held, Lists, Mail }
+import ./placement { Arrival, Holdup, Reason }
+import ./sorting { Held, Mail }
+import ./voyage { Visit }
 
 pub fn add_routes(edit router: http.Router<Text>) {
   // A list isn't paged, since an item could then slip between two pages.
@@ -34,29 +32,67 @@ data LoadingList is Json {
 
 data LoadingLists is Json { leaves_on: Date?, lists: List<LoadingList> }
 
-// Every call has a list, even if it's empty.
 fn show_loading_lists(crew: Crew, edit tx: Tx) -> LoadingLists {
-  desk = desks.load(edit tx, crew.caller, access.waiting_mail(crew.caller), calendar.today())
+  claim if succeeds {
+    any desks.load_all(_, _) returned found {
+      any landings.names(_) returned names { result == loading_lists(found, names) }
+    }
+  }
+
+  desk = desks.load_all(edit tx, crew.caller)
+  loading_lists(desk, landings.names(edit tx))
+}
+
+fn loading_lists(desk: Desk, names: Map<LandingId, Text>) -> LoadingLists {
+  claim result.leaves_on == desk.boats.leaves_on
+
+  // Every call has a list, even if it's empty, and a stop that's out of season has none.
+  claim result.lists.map(list => arrival_of(list))
+    == desk.boats.arrivals.filter(arrival => arrival.visit.is_call)
+  claim every list in result.lists { names.get(list.landing_id) == list.landing }
+
+  // Leaving out those stops loses no mail.
+  claim every id: ItemId {
+    times_loaded(result.lists, id)
+      == desk.sort().loading.sum(load => load.count(mail => mail.id == id))
+  }
+
+  // The crew are only told to load an item for the first call that finds its recipient.
+  claim every list in result.lists {
+    every line in list.items {
+      any mail in desk.waiting {
+        describes(line, mail) and desk.should_load(mail, arrival_of(list))
+      }
+    }
+  }
+
   sorted = desk.sort()
-  names = landings.names(edit tx)
   var lists = List<LoadingList>()
   for at, arrival in desk.boats.arrivals {
+    invariant every id: ItemId {
+      times_loaded(lists, id) == sorted.loading[..at].sum(load => load.count(mail => mail.id == id))
+    }
+
     visit = arrival.visit
+    prove if not visit.is_call { sorted.loading[at].is_empty() } by {
+      if sorted.loading[at].size > 0 { prove desk.should_load(sorted.loading[at][0], arrival) }
+    }
+
     if not visit.is_call { continue }
     lists.push(LoadingList {
       sailing_id: arrival.sailing_id,
       landing_id: visit.landing_id,
       landing: names[visit.landing_id],
       arrives_on: visit.day,
-      items: sorted.loading[at].map(mail => Line {
-        id: mail.id,
-        description: mail.description,
-        addressee: mail.addressee,
-      }),
+      items: sorted.loading[at].map(mail => line_of(mail)),
     })
   }
 
   LoadingLists { leaves_on: desk.boats.leaves_on, lists }
+}
+
+fn line_of(mail: Mail) -> Line {
+  Line { id: mail.id, description: mail.description, addressee: mail.addressee }
 }
 
 // `order_ids` are the orders that were followed for the day `on`, and `landing_id` is where they
@@ -76,11 +112,34 @@ data HoldingList is Json { leaves_on: Date?, items: List<HeldLine> }
 data Filter is http.Query { reason: Reason? }
 
 fn show_holding_list(sorter: Sorter, edit tx: Tx, filter: Filter) -> HoldingList {
-  desk = desks.load(edit tx, sorter.caller, access.waiting_mail(sorter.caller), calendar.today())
-  sorted = desk.sort()
-  names = landings.names(edit tx)
-  items = sorted.holding
-    .filter(held => filter.reason is none or filter.reason == held.holdup.reason)
+  claim if succeeds {
+    any desks.load_all(_, _) returned found {
+      any landings.names(_) returned names { result == holding_list(found, names, filter.reason) }
+    }
+  }
+
+  desk = desks.load_all(edit tx, sorter.caller)
+  holding_list(desk, landings.names(edit tx), filter.reason)
+}
+
+fn holding_list(desk: Desk, names: Map<LandingId, Text>, only: Reason?) -> HoldingList {
+  claim result.leaves_on == desk.boats.leaves_on
+
+  // A filter leaves out the other reasons, and nothing else.
+  claim every id: ItemId {
+    result.items.count(line => line.id == id) == desk.sort().holding
+      .count(held => held.mail.id == id and (only is none or only == held.holdup.reason))
+  }
+
+  // Sorters are only told to keep an item that no call can take, and they're told the true reason.
+  claim every line in result.items {
+    any held in desk.sort().holding {
+      reports(line, held) and desk.should_hold(held.mail, held.holdup)
+    }
+  }
+
+  items = desk.sort().holding
+    .filter(held => only is none or only == held.holdup.reason)
     .map(held => held_line(held, names))
   HoldingList { leaves_on: desk.boats.leaves_on, items }
 }
@@ -116,4 +175,46 @@ fn explanation(holdup: Holdup, names: Map<LandingId, Text>) -> Text {
     :no_sailing => "It is due at {name}, and no sailing has been entered."
     :forwarding_loop | :on_hold => panic("place only gives these for a trail that ends that way")
   }
+}
+
+// ## The rules, as the claims state them
+
+// Between them, the two replies have each waiting item once, and have nothing else.
+pub proof fn each_item_is_on_one_list(desk: Desk, names: Map<LandingId, Text>, id: ItemId) {
+  claim if loading_lists(desk, names) returns loading {
+    if holding_list(desk, names, none) returns holding {
+      times_loaded(loading.lists, id) + holding.items.count(line => line.id == id)
+        == desk.waiting.count(mail => mail.id == id)
+    }
+  }
+}
+
+spec fn times_loaded(lists: [LoadingList], id: ItemId) -> Int {
+  lists.sum(list => list.items.count(line => line.id == id))
+}
+
+spec fn arrival_of(list: LoadingList) -> Arrival {
+  Arrival {
+    sailing_id: list.sailing_id,
+    visit: Visit { landing_id: list.landing_id, day: list.arrives_on, is_call: true },
+  }
+}
+
+spec fn describes(line: Line, mail: Mail) -> Bool {
+  line.id == mail.id and line.description == mail.description and line.addressee == mail.addressee
+}
+
+spec fn reports(line: HeldLine, held: Held) -> Bool {
+  (mail, holdup) = (held.mail, held.holdup)
+  line.id == mail.id
+    and line.description == mail.description
+    and line.addressee == mail.addressee
+    and line.reason == holdup.reason
+    and line.on == holdup.day
+    and line.order_ids == holdup.trail.followed.map(order => order.id)
+    and if holdup.trail.end is :at(landing) {
+      line.landing_id == landing
+    } else {
+      line.landing_id is none
+    }
 }
