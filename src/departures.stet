@@ -9,11 +9,11 @@ import server/http
 import server/verbs { Verbs }
 import ./access { Crew, ItemId, LandingId, SailingId }
 import ./calendar
-import ./desks
+import ./desks { Desk }
 import ./fields
 import ./placement { Arrival }
 import ./sailings
-import ./sorting { Lists }
+import ./sorting { Lists, Mail }
 import ./voyage { Visit }
 
 pub fn add_routes(edit router: http.Router<Text>) {
@@ -28,6 +28,31 @@ data Loaded is Json { loads: List<Load> }
 data Departure is Json { sailing_id: SailingId, departed_on: Date, item_count: Int }
 
 fn depart(crew: Crew, edit tx: Tx, id: SailingId, loaded: Loaded) -> Departure {
+  // An item is only sent if the crew named it, and only where and when they said.
+  claim before access.send_items(_, item_ids, boat, landing_id, arrives_on) {
+    boat == id and loaded.loads.has(Load { landing_id, arrives_on, item_ids })
+  }
+
+  // Nothing is sent unless all of it is on this boat's lists as they are now.
+  claim before access.send_items(_, _, _, _, _) {
+    any desks.load(_, _, _, _) returned found { first_unlisted(found, id, loaded.loads) is none }
+  }
+
+  // All that they named is sent.
+  claim if succeeds {
+    every load in loaded.loads {
+      load.item_ids.is_empty()
+        or access.send_items(_, load.item_ids, id, load.landing_id, load.arrives_on) called
+    }
+  }
+
+  // No boat leaves twice, or before its day.
+  claim before access.close_sailing(_, boat, day) {
+    boat == id and any sailings.find_open(_, asked) returned found {
+      asked == id and found.departed_on is none and found.departs_on <= day
+    }
+  }
+
   today = calendar.today()
   sailing = sailings.find_open(edit tx, id)
   if sailing.departs_on > today {
@@ -40,18 +65,14 @@ fn depart(crew: Crew, edit tx: Tx, id: SailingId, loaded: Loaded) -> Departure {
   // No item's place depends on another's, so the rest of the mail needn't be read.
   named = access.waiting_mail(crew.caller).where("id = any({ids})")
   desk = desks.load(edit tx, crew.caller, named, today)
-  listed = arrivals_by_item(desk.sort(), desk.boats.arrivals)
-  for load in loaded.loads {
-    visit = Visit { landing_id: load.landing_id, day: load.arrives_on, is_call: true }
-    for item in load.item_ids {
-      if listed.get(item) != (Arrival { sailing_id: id, visit }) {
-        fail error.conflict(
-          "Item {item.value} isn't on that loading list now. Get the lists again.",
-          code: "not_listed",
-        )
-      }
-    }
+  if first_unlisted(desk, id, loaded.loads) is some(item) {
+    fail error.conflict(
+      "Item {item.value} isn't on that loading list now. Get the lists again.",
+      code: "not_listed",
+    )
+  }
 
+  for load in loaded.loads {
     if load.item_ids.is_empty() { continue }
     tx.execute(access.send_items(crew, load.item_ids, id, load.landing_id, load.arrives_on))
   }
@@ -60,11 +81,81 @@ fn depart(crew: Crew, edit tx: Tx, id: SailingId, loaded: Loaded) -> Departure {
   Departure { sailing_id: id, departed_on: today, item_count: ids.size }
 }
 
-fn arrivals_by_item(sorted: Lists, arrivals: [Arrival]) -> Map<ItemId, Arrival> {
-  var listed = Map<ItemId, Arrival>()
+fn Load.arrival(self, sailing_id: SailingId) -> Arrival {
+  Arrival { sailing_id, visit: Visit { landing_id: @landing_id, day: @arrives_on, is_call: true } }
+}
+
+// The first item that's named for a call, and isn't on that call's loading list.
+fn first_unlisted(desk: Desk, boat: SailingId, loads: [Load]) -> ItemId? {
+  // A crew that loaded by the lists is never turned away.
+  claim if result is some(item) {
+    any load in loads {
+      load.item_ids.has(item)
+        and not is_listed(desk.sort().loading, desk.boats.arrivals, item, load.arrival(boat))
+    }
+  }
+
+  // No boat leaves with mail for a landing where its recipient won't be that day.
+  claim if result is none {
+    every load in loads {
+      every item in load.item_ids {
+        any mail in desk.waiting {
+          mail.id == item and desk.should_load(mail, load.arrival(boat))
+        }
+      }
+    }
+  }
+
+  listed = listed_items(desk.sort(), desk.boats.arrivals)
+  for load in loads {
+    for item in load.item_ids {
+      if not listed.has((item, load.arrival(boat))) { return item }
+    }
+  }
+
+  none
+}
+
+fn listed_items(sorted: Lists, arrivals: [Arrival]) -> Set<(ItemId, Arrival)> {
+  require sorted.loading.size == arrivals.size
+  claim every item: ItemId {
+    every arrival: Arrival {
+      result.has((item, arrival)) == is_listed(sorted.loading, arrivals, item, arrival)
+    }
+  }
+
+  var listed = Set<(ItemId, Arrival)>()
   for at, load in sorted.loading {
-    for mail in load { listed[mail.id] = arrivals[at] }
+    invariant every item: ItemId {
+      every arrival: Arrival {
+        listed.has((item, arrival)) == is_listed(sorted.loading[..at], arrivals, item, arrival)
+      }
+    }
+
+    spec earlier = listed
+    for i, mail in load {
+      invariant every item: ItemId {
+        every arrival: Arrival {
+          listed.has((item, arrival))
+            == (earlier.has((item, arrival))
+              or (arrival == arrivals[at] and load[..i].any(other => other.id == item)))
+        }
+      }
+
+      listed.add((mail.id, arrivals[at]))
+    }
   }
 
   listed
+}
+
+spec fn is_listed(
+  loading: [List<Mail>],
+  arrivals: [Arrival],
+  item: ItemId,
+  arrival: Arrival,
+) -> Bool {
+  any at, load in loading {
+    arrivals.get(at) == arrival and any mail in load { mail.id == item }
+  }
 }

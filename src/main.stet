@@ -22,6 +22,10 @@ import ./routes
 import ./sailings
 import ./whereabouts
 
+// Only a departure sends mail or closes a sailing, so its claims cover every route.
+claim never uses access.send_items except [departures.depart]
+claim never uses access.close_sailing except [departures.depart]
+
 fn add_routes(edit router: http.Router<Text>) {
   landings.add_routes(edit router)
   people.add_routes(edit router)
