@@ -100,5 +100,44 @@ pub Migrations is db.Schema {
       "item",
       "old.sailing_id is null or new.sailing_id is null",
     ),
+
+    // A departure is never early, and is never changed or undone.
+    db.step(
+      "sailing_never_leaves_early",
+      "alter table sailing add constraint never_leaves_early check (departed_on >= departs_on)",
+    ),
+    db_rules.on_update("departure_is_final", "sailing", "old.departed_on is null"),
+    db_rules.on_delete("departure_is_kept", "sailing", "old.departed_on is null"),
+
+    // An item that has gone is on a boat that has left, and stays on record until it comes back.
+    db_rules.always(
+      "only_a_departed_boat_has_cargo",
+      "sailing",
+      "departed_on is not null or not exists (select from item where item.sailing_id = sailing.id)",
+    ),
+    db_rules.on_insert("item_begins_ashore", "item", "new.sailing_id is null"),
+    db_rules.on_delete("sent_item_is_kept", "item", "old.sailing_id is null"),
+
+    // A boat has to be open when an item goes aboard, and to have left by the commit. So an item
+    // only goes in the transaction that records its boat's departure. This half is a plain trigger,
+    // since db_rules only sees a sailing as it is at the commit.
+    db.step(
+      "no_boarding_after_departure",
+      """
+        create function refuse_late_boarding() returns trigger language plpgsql as $$
+        begin
+          if exists (
+            select from changed join sailing on sailing.id = changed.sailing_id
+            where sailing.departed_on is not null)
+          then
+            raise 'an item was put on a boat that had already left';
+          end if;
+          return null;
+        end $$;
+        create trigger no_boarding_after_departure after update on item
+          referencing new table as changed
+          for each statement execute function refuse_late_boarding()
+        """,
+    ),
   ]
 }
