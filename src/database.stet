@@ -139,5 +139,21 @@ pub Migrations is db.Schema {
           for each statement execute function refuse_late_boarding()
         """,
     ),
+
+    // Only its owner, a member of its household or the postmaster files an order. Nobody edits one,
+    // so a family's order can't be made from a personal one.
+    db_rules.on_insert(
+      "order_is_filed_by_its_owner",
+      "mail_order",
+      """
+        exists (
+          select from person
+          where person.id = new.filed_by and (
+            person.role = 'postmaster'
+            or person.id = new.person_id
+            or (new.person_id is null and person.household_id = new.household_id)))
+        """,
+    ),
+    db_rules.on_update("order_is_never_edited", "mail_order", "false"),
   ]
 }

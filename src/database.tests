@@ -5,7 +5,10 @@ import sql
 import server/db
 import server/scenarios
 import server/test_db
-import ./office { add_sailing, depart, postmaster, settle_coast, with_server }
+import ./office {
+  add_household, add_resident, add_sailing, created, hold, depart, postmaster, settle_coast,
+  with_server,
+}
 
 with scenarios
 with Keys, keys.KeyChecks = office.fake_keys()
@@ -71,5 +74,36 @@ test "the database won't forget an item that has gone" {
     send_two_boats()
     expect refusal(["delete from item where id = 1"]) == broke("sent_item_is_kept")
     expect refusal(["delete from item where id = 2"]) is none
+  })
+}
+
+// A hold for one of the Hansens, or for them all.
+fn file_hold(person: Int?, filed_by: Int) -> Text? {
+  refusal([
+    """
+      insert into mail_order (household_id, person_id, kind, landing_id, starts_on, filed_by)
+      values (1, {person}, 'hold', 1, '2027-03-01', {filed_by})
+      """,
+  ])
+}
+
+test "the database won't take an order from a relative or a neighbor who has no right to file it" {
+  with_server(() => {
+    coast = settle_coast()
+    (ola, kari) = (coast.ola.id, coast.kari.id)
+    nils = add_resident("Nils", add_household("Berg", coast.sund)).id
+    refused = broke("order_is_filed_by_its_owner")
+    for other in [kari, nils] { expect file_hold(ola, filed_by: other) == refused }
+    expect file_hold(none, filed_by: nils) == refused
+
+    for owner in [ola, 1] { expect file_hold(ola, filed_by: owner) is none }
+    for member in [kari, 1] { expect file_hold(none, filed_by: member) is none }
+  })
+}
+
+test "the database won't turn a personal order into the family's" {
+  with_server(() => {
+    _ = created(settle_coast().ola.file(hold("2027-03-01", "2027-03-09")))
+    expect refusal(["update mail_order set person_id = null"]) == broke("order_is_never_edited")
   })
 }
