@@ -5,7 +5,7 @@ import server/scenarios { day, move_clock }
 import server/test_db
 import ./office {
   Coast, add_sailing, add_staff, created, forward, hold, holding, loading, postmaster, settle_coast,
-  with_server,
+  summer_address, with_server,
 }
 
 with scenarios
@@ -68,6 +68,41 @@ test "a refused departure sends nothing" {
     expect sail(1, [1, 9]).text_at("code") == "not_listed"
     expect sail(1, [1, 1]).status() == 400
     expect loading() == ["1 Sund 2027-03-01: [1, 2]"]
+  })
+}
+
+// The rows that a departure of sailing 1 with item 1 has no business with.
+fn other_rows() -> List<List<Text?>> {
+  test_db.rows("""
+    select mail_order::text from mail_order
+    union all select item::text from item where id <> 1
+    union all select sailing::text from sailing where id <> 1
+    union all select person::text from person
+    union all select household::text from household
+    order by 1
+    """)
+}
+
+// The access test can't run its `never_changes` and `never_sees` around a request that works once.
+test "a departure changes only its boat and its cargo, and shows no order" {
+  role = each("crew", "sorter", "postmaster")
+  with_server(() => {
+    (coast, staff) = (ready_to_sail(), add_staff(role))
+    _ = (coast.ola.add_letter(), add_sailing(1, "2027-03-01"))
+    _ = created(coast.ola.file(forward(coast.sund, coast.station)))
+    _ = created(coast.kari.file(hold("2027-03-01", "2031-07-19")))
+    _ = created(coast.file_for_family(summer_address(coast.island)))
+    before = other_rows()
+
+    // Item 2 is on hold, and item 9 doesn't exist. The refusal doesn't say which.
+    for item in [2, 9] {
+      expect office.depart(staff, 1, coast.sund, "2027-03-01", [item]).body
+        == "\{\"error\":\"Item {item} isn't on that loading list now. Get the lists again.\",\"code\":\"not_listed\"}"
+    }
+
+    expect office.depart(staff, 1, coast.station, "2027-03-03", [1]).body
+      == `{"sailing_id":1,"departed_on":"2027-03-01","item_count":1}`
+    expect other_rows() == before
   })
 }
 

@@ -1,30 +1,55 @@
 // These tests find every route by themselves, including any that are added later. Each feature's
 // own scenes are beside its module.
+import json
 import keys
+import sql { Sql }
 import server/access_test { Customer }
 import server/request_search
 import server/scenarios
 import server/test_db
 import ./office {
-  add_household, add_landing, add_resident, add_sailing, add_staff, created, forward, hold,
-  postmaster, with_server,
+  User, add_household, add_landing, add_resident, add_sailing, add_staff, created, forward, hold,
+  postmaster, summer_address, with_server,
 }
 
 with scenarios
 with Keys, keys.KeyChecks = office.fake_keys()
 
-// A household with orders and mail, some of which has left.
+// Files a personal order of each kind. Their last day and their season are what `never_sees` looks
+// for, so nobody else may use those.
+fn file_secrets(user: User, landing: Int, to: Int, ends_on: Str, season: Str) {
+  for kind in ["hold", "stay", "forward"] {
+    var order = json.object()
+      .put("kind", kind)
+      .put("landing_id", landing)
+      .put("starts_on", "2027-03-02")
+      .put("ends_on", ends_on)
+      .put("season", season)
+    if kind == "forward" { order = order.put("to_landing_id", to) }
+    _ = created(user.file(order.finish()))
+  }
+}
+
+fn own_orders(user: User) -> Sql { "select * from mail_order where person_id = {user.id}" }
+
+fn secrets(user: User) -> Sql {
+  "select ends_on::text, season from mail_order where person_id = {user.id} and season is not null"
+}
+
+// A household of two with orders and mail, some of which has left.
 fn set_up_household(name: Str) -> Customer {
   landings = postmaster().get("/landings").int_at("items.size")
   (home, island) = (add_landing("Landing {landings + 1}"), add_landing("Landing {landings + 2}"))
   household = add_household(name, home)
-  member = add_resident(name, household)
+  (member, relative) = (add_resident(name, household), add_resident("{name} junior", household))
   (crew, sorter) = (add_staff("crew"), add_staff("sorter"))
   _ = created(member.file(forward(home, island, starts_on: "2027-03-02")))
-  _ = created(
-    member.client.post("/households/{household}/orders", hold("2027-03-02", "2027-03-09"))
-  )
-  _ = add_resident("{name} junior", household)
+  for order in [hold("2027-03-02", "2027-03-09"), forward(island, home), summer_address(island)] {
+    _ = created(member.client.post("/households/{household}/orders", order))
+  }
+
+  file_secrets(member, island, home, ends_on: "2031-07-19", season: "02-17/10-23")
+  file_secrets(relative, home, island, ends_on: "2032-08-21", season: "02-19/11-27")
   for list in ["/orders", "/people"] {
     _ = member.client.get("{list}?after={member.client.get("{list}?limit=1").text_at("next")}")
   }
@@ -36,16 +61,18 @@ fn set_up_household(name: Str) -> Customer {
     postmaster().post(
       "/routes",
       """
-        \{"name":"Outer","stops":[\{"landing_id":{home},"days_out":0},\{"landing_id":{island},"days_out":1}]}
+        \{"name":"Outer","stops":[\{"landing_id":{home},"days_out":0},
+          \{"landing_id":{island},"days_out":1,"season":"01-15/12-15"}]}
         """,
     )
   )
   (sailing, item) = (add_sailing(route, "2027-03-01"), member.add_letter())
   expect office.depart(crew, sailing, home, "2027-03-01", [item]).status() == 200
   _ = (member.add_letter(), add_sailing(route, "2027-03-08"))
+  _ = created(sorter.post("/items", office.parcel_to(household)))
 
   Customer {
-    people: [member.client],
+    people: [member.client, relative.client],
     staff: [postmaster(), sorter, crew],
     staff_only: [
       "POST /landings",
@@ -59,11 +86,19 @@ fn set_up_household(name: Str) -> Customer {
       "/loading-lists",
       "/holding-list",
     ],
-    never_changes: [([sorter, crew], "select * from mail_order")],
+    never_changes: [
+      ([sorter, crew], "select * from mail_order"),
+      ([relative.client], own_orders(member)),
+      ([member.client], own_orders(relative)),
+    ],
+    never_sees: [
+      ([relative.client, sorter, crew], secrets(member)),
+      ([member.client], secrets(relative)),
+    ],
   }
 }
 
-test "each route keeps households apart, and staff routes from residents" {
+test "each route keeps households and relatives apart, and staff routes from residents" {
   set_time_limit(5m)
   access_test.run(
     with_server,

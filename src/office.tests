@@ -124,9 +124,12 @@ pub fn letter_to(person: Int) -> Text {
 
 pub fn User.add_letter(self) -> Int { created(postmaster().post("/items", letter_to(@id))) }
 
+pub fn parcel_to(household: Int) -> Text {
+  json.object().put("description", "parcel").put("household_id", household).finish()
+}
+
 pub fn Coast.add_family_parcel(self) -> Int {
-  body = json.object().put("description", "parcel").put("household_id", @hansens).finish()
-  created(postmaster().post("/items", body))
+  created(postmaster().post("/items", parcel_to(@hansens)))
 }
 
 // The loading lists that have mail, each as "sailing landing day: item ids".
