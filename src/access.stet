@@ -218,6 +218,8 @@ pub fn waiting_mail(staff: SignedIn<Text>) -> sql.Rows<sorting.Mail> {
 }
 
 pub fn orders_for_routing(staff: SignedIn<Text>) -> sql.Rows<Orders> {
+  claim succeeds == (staff.role > Int(Role.resident))
+
   check_is_staff(staff)
   Orders.rows().read_only()
 }

@@ -13,6 +13,7 @@ import ./access { Role }
 import ./cargo
 import ./database
 import ./departures
+import ./desks
 import ./items
 import ./landings
 import ./lists
@@ -25,6 +26,9 @@ import ./whereabouts
 // Only a departure sends mail or closes a sailing, so its claims cover every route.
 claim never uses access.send_items except [departures.depart]
 claim never uses access.close_sailing except [departures.depart]
+
+// Everybody's orders are only read to sort the mail. Any other route gets its caller's own.
+claim never uses access.orders_for_routing except [desks.load]
 
 fn add_routes(edit router: http.Router<Text>) {
   landings.add_routes(edit router)

@@ -48,10 +48,12 @@ fn add_user(name: Str, body: Str) -> User {
   }
 }
 
-pub fn add_resident(name: Str, household: Int) -> User {
-  body = json.object().put("name", name).put("role", "resident").put("household_id", household)
+pub fn add_member(name: Str, role: Str, household: Int) -> User {
+  body = json.object().put("name", name).put("role", role).put("household_id", household)
   add_user(name, body.finish())
 }
+
+pub fn add_resident(name: Str, household: Int) -> User { add_member(name, "resident", household) }
 
 pub fn add_staff(role: Str) -> TestClient {
   add_user(role, json.object().put("name", role).put("role", role).finish()).client
