@@ -1,5 +1,6 @@
 import ./access { LandingId, OrderId }
 import ./forwarding { Instruction }
+import ./model { Fate, Form, Place, Whose }
 import ./samples { berg, call, hansens, home, island, july, kari, ola, order, station }
 
 fn letters(recipients: [Recipient]) -> List<Mail> {
@@ -20,34 +21,15 @@ test "a family's mail is split among the lists" {
   expect lists.holding.map(held => (held.mail.id.value, held.holdup.reason)) == [(1, :on_hold)]
 }
 
-// ## A plain model, written from NOTES.md
-// Its world is small, so that random orders often meet.
+// ## Against the plain model
 
-type Place = Int where 1 <= it <= 3
 type JulyDay = Int where 1 <= it <= 4
-type Whose = ola | kari | hansens | berg
-type Wish = forward(Place) | hold | stay
-data Form { whose: Whose, at: Place, wish: Wish, first: JulyDay, last: JulyDay? }
+data Dated { form: Form, first: JulyDay, last: JulyDay? }
 data Halt { at: Place, day: JulyDay, is_call: Bool }
-type Fate = at(Place) | held | looping
 
-fn model_fate(who: Whose, forms: [Form], day: JulyDay) -> Fate {
-  var at: Place = 1, has_followed_own = false
-  for _ in 0..=forms.size {  // Only a loop can take more steps than there are forms.
-    here = forms.filter(form => form.at == at and form.first <= day <= (form.last else day))
-    var mine = here.filter(form => form.whose == who)
-    if not mine.is_empty() {
-      has_followed_own = true
-    } else if who is :ola | :kari and not has_followed_own {
-      mine = here.filter(form => form.whose is :hansens)
-    }
-
-    if mine.any(form => form.wish is :hold) { return :held }
-    :forward(next) = (mine.last() else return :at(at)).wish else return :at(at)
-    at = next
-  }
-
-  :looping
+fn model_fate(who: Whose, forms: [Dated], day: JulyDay) -> Fate {
+  in_force = forms.filter(dated => dated.first <= day <= (dated.last else day))
+  model.fate(who, 1, in_force.map(dated => dated.form))
 }
 
 fn recipient_of(who: Whose) -> Recipient {
@@ -59,7 +41,8 @@ fn recipient_of(who: Whose) -> Recipient {
   }
 }
 
-fn order_of(id: Int, form: Form) -> Order {
+fn order_of(id: Int, dated: Dated) -> Order {
+  form = dated.form
   instruction: Instruction = match form.wish {
     :forward(to) => :forward(LandingId(to))
     :hold => :hold
@@ -68,12 +51,12 @@ fn order_of(id: Int, form: Form) -> Order {
 
   Order {
     ..order(id, recipient_of(form.whose), LandingId(form.at), instruction),
-    starts_on: july(form.first),
-    ends_on: form.last.map(last => july(last)),
+    starts_on: july(dated.first),
+    ends_on: dated.last.map(last => july(last)),
   }
 }
 
-test "the lists agree with a plain model" (forms: List<Form>, halts: List<Halt>) {
+test "the lists agree with a plain model" (forms: List<Dated>, halts: List<Halt>) {
   orders = List.filled_by(forms.size, i => order_of(i, forms[i]))
   arrivals = halts.map(halt => {
     var arrival = call(LandingId(halt.at), halt.day)

@@ -1,0 +1,305 @@
+// The proofs begin where the rows have been read. This covers the SQL before that and the JSON
+// after it, by taking generated steps on both the real server and a plain post office. A day here
+// is a day of March 2027.
+import json
+import keys
+import server/scenarios { move_clock }
+import ./model { Fate, Form, Place, Whose }
+import ./office {
+  Coast, add_household, add_sailing, created, postmaster, settle_coast, with_server,
+}
+
+with scenarios
+with Keys, keys.KeyChecks = office.fake_keys()
+
+type Few = Int where 0 <= it <= 2
+type EarlyDay = Int where 1 <= it <= 5
+data Span { first: EarlyDay, last: EarlyDay }
+type Line = outer | inner
+
+// A `Few` that picks a record counts round those that there are.
+type Step =
+  | file(form: Form, starts_in: Few, lasts: Few?, season: Span?)
+  | withdraw(Few)
+  | add_item(Whose)
+  | add_sailing(line: Line, leaves_in: Few)
+  | cancel(Few)
+  | depart(boat: Few, left_behind: Few)
+  | take_back
+  | next_day
+
+type Steps = List<Step> where it.size <= 12
+
+// ## The plain post office
+
+data Filed { id: Int, form: Form, first: Int, last: Int?, season: Span? }
+data Item { id: Int, whose: Whose, aboard: Int? = none }
+data Boat { id: Int, line: Line, day: Int }
+data Halt { at: Place, days_out: Int, season: Span? = none }
+data Call { boat: Int, at: Place, day: Int }
+
+data Office {
+  today: Int = 1,
+  orders: List<Filed> = [],
+  items: List<Item> = [],
+  open_boats: List<Boat> = [],
+}
+
+fn Line.halts(self) -> List<Halt> {
+  match self {
+    :outer => [
+      Halt { at: 1, days_out: 0 },
+      Halt { at: 2, days_out: 1, season: Span { first: 3, last: 4 } },
+      Halt { at: 3, days_out: 2 },
+    ]
+    :inner => [
+      Halt { at: 2, days_out: 0 },
+      Halt { at: 1, days_out: 0 },
+      Halt { at: 2, days_out: 1 },
+    ]
+  }
+}
+
+fn covers(season: Span?, day: Int) -> Bool {
+  span = season else return true
+  if span.first <= span.last {
+    span.first <= day <= span.last
+  } else {
+    not span.last < day < span.first
+  }
+}
+
+// The Bergs live at the station, and the Hansens at Sund.
+fn Office.fate(self, who: Whose, day: Int) -> Fate {
+  in_force = @orders.filter(
+    order => order.first <= day <= (order.last else day) and covers(order.season, day)
+  )
+  model.fate(who, if who is :berg { 3 } else { 1 }, in_force.map(order => order.form))
+}
+
+fn Office.calls(self) -> List<Call> {
+  var calls = List<Call>()
+  for boat in @open_boats {
+    leaves = max(boat.day, @today)
+    if @open_boats.any(other => max(other.day, @today) < leaves) { continue }
+    for halt in boat.line.halts() {
+      day = leaves + halt.days_out
+      if covers(halt.season, day) { calls.push(Call { boat: boat.id, at: halt.at, day }) }
+    }
+  }
+
+  calls
+}
+
+fn Office.call_for(self, item: Item) -> Call? {
+  @calls()
+    .filter(call => @fate(item.whose, call.day) == :at(call.at))
+    .min_by(call => (call.day, call.boat))
+}
+
+fn Office.load_for(self, call: Call) -> List<Int> {
+  @items.filter(item => item.aboard is none and @call_for(item) == call).map(item => item.id)
+}
+
+// ## Taking a step in both
+
+fn march(day: Int) -> Text { "2027-03-{day.zero_pad(2)}" }
+
+fn Span.text(self) -> Text { "03-0{@first}/03-0{@last}" }
+
+fn add_route(line: Line) {
+  stops = line.halts().map(
+    halt => json.object()
+      .put("landing_id", halt.at)
+      .put("days_out", halt.days_out)
+      .put("season", halt.season?.text())
+      .finish()
+  )
+  _ = created(postmaster().post("/routes", `{"name":"Line","stops":[` + stops.join(",") + "]}"))
+}
+
+fn Office.file(edit self, coast: Coast, form: Form, first: Int, last: Int?, season: Span?) {
+  (kind, to): (Str, Int?) = match form.wish {
+    :forward(place) => ("forward", place)
+    :hold => ("hold", none)
+    :stay => ("stay", none)
+  }
+
+  order = json.object()
+    .put("kind", kind)
+    .put("landing_id", form.at)
+    .put("to_landing_id", to)
+    .put("starts_on", march(first))
+    .put("ends_on", last.map(day => march(day)))
+    .put("season", season?.text())
+    .finish()
+  reply = match form.whose {
+    :ola => coast.ola.file(order)
+    :kari => coast.kari.file(order)
+    :hansens => coast.file_for_family(order)
+    :berg => postmaster().post("/households/2/orders", order)
+  }
+
+  if to == form.at {
+    expect reply.status() == 400
+  } else {
+    @orders.push(Filed { id: created(reply), form, first, last, season })
+  }
+}
+
+// The crew load by the lists, apart from the first few items of each.
+fn Office.depart(edit self, at: Int, left_behind: Int) {
+  boat = @open_boats[at]
+  var loads = List<Text>(), aboard = List<Int>()
+  for call in @calls().filter(call => call.boat == boat.id) {
+    listed = @load_for(call)
+    ids = listed.last_items(max(listed.size - left_behind, 0))
+    aboard.extend(ids)
+    loads.push(
+      json.object()
+        .put("landing_id", call.at)
+        .put("arrives_on", march(call.day))
+        .put("item_ids", ids)
+        .finish()
+    )
+  }
+
+  reply = postmaster().post("/sailings/{boat.id}/departure", `{"loads":[` + loads.join(",") + "]}")
+  if boat.day > @today {
+    expect reply.text_at("code") == "not_due"
+    return
+  }
+
+  expect reply.int_at("item_count") == aboard.size
+  cargo = json.parse(postmaster().get("/sailings/{boat.id}/cargo").body)
+  expect ids_of(cargo.at("items")).sorted() == aboard.sorted()
+  @open_boats.remove(at)
+  for edit item in @items {
+    if aboard.has(item.id) { item.aboard = boat.id }
+  }
+}
+
+fn Office.step(edit self, coast: Coast, step: Step) {
+  match step {
+    :file(form, starts_in, lasts, season) => {
+      first = @today + starts_in
+      @file(coast, form, first, lasts.map(days => first + days), season)
+    }
+    :withdraw(pick) => if not @orders.is_empty() {
+      order = @orders.remove(pick % @orders.size)
+      expect postmaster().delete("/orders/{order.id}").status() == 204
+    }
+    :add_item(whose) => {
+      id = match whose {
+        :ola => coast.ola.add_letter()
+        :kari => coast.kari.add_letter()
+        :hansens => coast.add_family_parcel()
+        :berg => created(postmaster().post("/items", office.parcel_to(2)))
+      }
+
+      @items.push(Item { id, whose })
+    }
+    :add_sailing(line, leaves_in) => {
+      day = @today + leaves_in
+      @open_boats.push(Boat { id: add_sailing(Int(line) + 1, march(day)), line, day })
+    }
+    :cancel(pick) => if not @open_boats.is_empty() {
+      boat = @open_boats.remove(pick % @open_boats.size)
+      expect postmaster().delete("/sailings/{boat.id}").status() == 204
+    }
+    :depart(pick, left_behind) => if not @open_boats.is_empty() {
+      @depart(pick % @open_boats.size, left_behind)
+    }
+    :take_back => for edit item in @items {
+      boat = item.aboard else continue
+      expect postmaster().delete("/sailings/{boat}/cargo/{item.id}").status() == 204
+      item.aboard = none
+      break
+    }
+    :next_day => {
+      move_clock(scenarios.day)
+      @today += 1
+    }
+  }
+}
+
+// ## Comparing them
+
+fn ids_of(items: json.Node) -> List<Int> { items.items().map(item => item.at("id").int()) }
+
+fn day_of(date: json.Node) -> Int { date.text()[8..].to_int() else panic("a date") }
+
+fn Office.expect_same_lists(self) {
+  loading = json.parse(postmaster().get("/loading-lists").body)
+  sent = loading.at("lists")
+    .items()
+    .map(
+      list => (
+        Call {
+          boat: list.at("sailing_id").int(),
+          at: list.at("landing_id").int(),
+          day: day_of(list.at("arrives_on")),
+        },
+        ids_of(list.at("items")),
+      )
+    )
+  expect sent == @calls().map(call => (call, @load_for(call)))
+
+  holding = json.parse(postmaster().get("/holding-list").body)
+  ashore = @items.filter(item => item.aboard is none and @call_for(item) is none)
+  expect ids_of(holding.at("items")) == ashore.map(item => item.id)
+  for i, line in holding.at("items").items() {
+    told: Fate = match line.at("reason").text() {
+      "on_hold" => :held
+      "forwarding_loop" => :looping
+      else => :at(line.at("landing_id").int())
+    }
+
+    expect told == @fate(ashore[i].whose, day_of(line.at("on")))
+  }
+}
+
+// It begins with an item for everybody, and a boat on each line.
+fn play(steps: [Step]) {
+  with_server(() => {
+    coast = settle_coast()
+    _ = add_household("Berg", coast.station)
+    var plain = Office {}
+    for whose in Whose.all { plain.step(coast, :add_item(whose)) }
+    for line in Line.all {
+      add_route(line)
+      plain.step(coast, :add_sailing(line, leaves_in: Int(line)))
+    }
+
+    for step in steps {
+      plain.step(coast, step)
+      plain.expect_same_lists()
+    }
+  })
+}
+
+test "the server's lists agree with a plain post office" (steps: Steps) {
+  set_time_limit(5m)
+  play(steps)
+}
+
+test "they agree through a week with every kind of step" {
+  play([
+    :file(Form { whose: :hansens, at: 1, wish: :forward(2) }, 0, none, Span { first: 2, last: 4 }),
+    :file(Form { whose: :kari, at: 1, wish: :hold }, 0, 1, none),
+    :file(Form { whose: :berg, at: 3, wish: :forward(1) }, 1, none, none),
+    :file(Form { whose: :berg, at: 1, wish: :forward(3) }, 1, 2, none),
+    :depart(1, 0),
+    :next_day,
+    :depart(1, 1),
+    :withdraw(0),
+    :take_back,
+    :add_sailing(:inner, 2),
+    :next_day,
+    :depart(0, 0),
+    :add_item(:ola),
+    :next_day,
+    :next_day,
+    :cancel(0),
+  ])
+}
