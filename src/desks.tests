@@ -286,6 +286,7 @@ test "the server's lists agree with a plain post office" (steps: Steps) {
 test "they agree through a week with every kind of step" {
   play([
     :file(Form { whose: :hansens, at: 1, wish: :forward(2) }, 0, none, Span { first: 2, last: 4 }),
+    :file(Form { whose: :ola, at: 1, wish: :stay }, 0, 2, none),
     :file(Form { whose: :kari, at: 1, wish: :hold }, 0, 1, none),
     :file(Form { whose: :berg, at: 3, wish: :forward(1) }, 1, none, none),
     :file(Form { whose: :berg, at: 1, wish: :forward(3) }, 1, 2, none),
