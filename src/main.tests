@@ -86,6 +86,16 @@ fn set_up_household(name: Str) -> Customer {
       "/loading-lists",
       "/holding-list",
     ],
+    // Whoever could issue a token or add a postmaster could reach anybody's orders.
+    refused: [
+      (crew, "POST PUT PATCH DELETE /* except /sailings/:id/departure"),
+      (crew, "GET /holding-list"),
+      (crew, "GET /items/*"),
+      (
+        sorter,
+        "POST PUT PATCH DELETE /* except /sailings/:id/departure /sailings/:id/cargo/* /items/*",
+      ),
+    ],
     never_changes: [
       ([sorter, crew], "select * from mail_order"),
       ([relative.client], own_orders(member)),
