@@ -8,6 +8,7 @@ The brief is short, so these were decided without the owner.
 3. **Does the address on the envelope matter?** No. Mail follows its recipient, so every chain of orders starts at the household's home landing.
 4. **Who may file for a household?** Any member who has a token, and the postmaster. Any of them may withdraw the order too.
 5. **Does a loop's mail need the postmaster's release?** No. It's held for as long as the loop would be in force on arrival, and moves again when one of the orders is withdrawn, replaced or over.
+6. **How much may others infer about my orders?** Two things. Orders are numbered along the whole coast, so a gap between my own ids shows how many were filed by others, though not by whom or for what. And the lists show staff where my mail is going, even if they live with me, so a sorter can find out by registering an item for me.
 
 ## Rules that must always hold
 1. My mail is only loaded for the landing where my orders put me on the day the boat gets there, and only if the boat stops there in that season.
@@ -15,8 +16,8 @@ The brief is short, so these were decided without the owner.
 3. Somebody else's forwarding never moves my mail. Only my own orders and my household's do.
 4. Mail that's on hold stays ashore, and mail in a forwarding loop is held for the postmaster.
 5. Every waiting item is on exactly one loading or holding list.
-6. An item is only recorded as gone if the crew says that they loaded it, and it never leaves on two boats at once.
-7. No other resident can see or change my own orders, and no other household can see or change ours.
+6. An item is only recorded as gone if the crew says that they loaded it, and it never leaves on two boats at once. An item that has gone is on a boat that has left, and a departure is never undone.
+7. No other resident, not even one who lives with me, can see or change my own orders, and no other household can see or change ours.
 
 ## Other rules
 - If two personal orders, or two of a household's, are in force at one landing, a hold wins. Otherwise the one that was filed later does.

@@ -59,19 +59,42 @@ An order says what to do with mail that would be put ashore at `landing_id`, whi
 An item stays ashore for one of these reasons: `forwarding_loop`, `on_hold`, `out_of_season` (the boat passes without calling), `elsewhere` (the recipient is moving, and the boat would miss them), `no_call` or `no_sailing`.
 
 ## What's proved, and what's tested
-Proved, for any orders, stops and mail that the routing is given:
-- An item is loaded if, and only if, some call is at the landing where the recipient's orders lead on the day of that call. It goes to the earliest such call. So it's never loaded for a day on which its orders end in a hold or a loop.
+### Proved
+Where mail goes, for any orders, sailings, stops and mail that were read from the database:
+- A season has the days from its first to its last and no others, in every year, even over New Year.
+- The next boats are all the open sailings of the earliest day. A late boat counts as leaving today, and its arrivals move with it.
 - A boat calls at a seasonal stop only if the day that it gets there is in the season.
 - Only the recipient's own orders and their household's are followed, and only while they're in force. Adding anybody else's order changes nothing.
-- A personal order wins at its landing, and no household order is followed after it.
-- Following orders always ends. If an item isn't loaded, and its orders loop on a day that a boat is at a stop, the loop is the reason given.
-- Each item is on exactly one loading or holding list.
+- A personal order wins at its landing, and no household order is followed after it. Following orders always ends.
 
-Only tested:
-- Which days a season includes, which day it is in Norway, and which boats are next.
-- Reading the waiting mail, orders and stops from the database, and writing the lists as JSON.
-- The choice among the last four reasons, and the wording of each.
-- Who may see and change what.
-- That a departure sends just what the crew named, whole or not at all, with races, crashes and lost replies. Each departure is checked against the lists as it's recorded, and the database refuses to move an item from one boat to another.
+What `/loading-lists` and `/holding-list` reply, given the same rows and the same day:
+- Between them, they have each waiting item exactly once, and nothing else. `?reason=` leaves out just the other reasons.
+- Every call of the next boats has a loading list, and a stop that's out of season has none.
+- An item is loaded if, and only if, some call is at the landing where the recipient's orders lead on the day of that call. So it's never loaded for a day on which they end in a hold or a loop. The earliest such call takes it, and in a tie, the sailing that was entered first.
+- The `reason` for holding an item is true of the day that's given with it. If its orders loop on a day that a boat is at a stop, the loop is the reason.
 
-The routing is also compared with a plain model. test/largest.py runs 50,000 waiting items through the built program, where a list takes about half a second.
+What a departure asks the database to do:
+- It sends the items that the crew named, for the landing and day that they named, and no others.
+- It sends none unless all are on that boat's lists. That's checked on every call, and the check is proved to pass exactly when they are.
+- It only closes a sailing that it found open and due.
+
+The compiler also checks that only a departure uses the statements that send mail and close a sailing, and that the function which reads everybody's orders is only used to sort the mail. It's proved to refuse a resident. Neither check would notice a new statement that did the same.
+
+### Where the proofs stop
+They begin with the rows that a query returned, and end with a reply's record or a statement's values. They can't see what SQL does, or how JSON is written. They cover requests that finish, so they don't rule out a 500. The two lists are two requests, so if an order is filed or midnight passes between them, an item can be on both or neither until they're fetched again.
+
+### Checked by the database as it runs
+These hold for any route, including one that's added later:
+- An item only goes in the transaction that records its boat's departure. After that it can't be altered, deleted or moved to another boat, until it's taken back.
+- A departure is never before its day, and is never changed or undone.
+- An order's `filed_by` is its owner, a member if it's a household's, or a postmaster. An order is never edited.
+
+### Only tested
+- The SQL that reads the mail, orders, sailings and stops, and that saves a departure, and the lists' JSON. Generated steps compare the whole server with a plain post office (src/desks.tests).
+- Reading a season from text, and which day it is in Norway.
+- The wording of each reason, and which is given if several besides a loop are true.
+- What `/sailings` and the whereabouts routes show.
+- Who may see and change what. One test sends every route as a relative, a neighbor and each kind of staff (src/main.tests). It can't do all its checks around a departure, so a scene does those. Other tests play every route in two worlds that differ in one order, and expect outsiders to be sent the same bytes (src/privacy.tests).
+- That a departure is saved whole or not at all, with races, crashes and lost replies.
+
+test/largest.py runs 50,000 waiting items through the built program. A list takes about half a second, and a departure with 32,000 of them under two.

@@ -23,7 +23,7 @@ import ./routes
 import ./sailings
 import ./whereabouts
 
-// Only a departure sends mail or closes a sailing, so its claims cover every route.
+// These statements are only for a departure, whose claims say when they may be sent.
 claim never uses access.send_items except [departures.depart]
 claim never uses access.close_sailing except [departures.depart]
 
