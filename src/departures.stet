@@ -126,12 +126,6 @@ fn listed_items(sorted: Lists, arrivals: [Arrival]) -> Set<(ItemId, Arrival)> {
 
   var listed = Set<(ItemId, Arrival)>()
   for at, load in sorted.loading {
-    invariant every item: ItemId {
-      every arrival: Arrival {
-        listed.has((item, arrival)) == is_listed(sorted.loading[..at], arrivals, item, arrival)
-      }
-    }
-
     spec earlier = listed
     for i, mail in load {
       invariant every item: ItemId {

@@ -74,9 +74,7 @@ fn loading_lists(desk: Desk, names: Map<LandingId, Text>) -> LoadingLists {
     }
 
     visit = arrival.visit
-    prove if not visit.is_call { sorted.loading[at].is_empty() } by {
-      if sorted.loading[at].size > 0 { prove desk.should_load(sorted.loading[at][0], arrival) }
-    }
+    prove if not visit.is_call { sorted.loading[at].is_empty() }
 
     if not visit.is_call { continue }
     lists.push(LoadingList {
