@@ -1,3 +1,4 @@
+import json
 import keys
 import tasks
 import server/scenarios { day, move_clock }
@@ -63,6 +64,38 @@ test "an order that makes no sense is refused, with the field that's wrong" {
 
     expect coast.ola.file(hold("0001-01-01", "9999-12-31")).status() == 201
     expect postmaster().post("/people/1/orders", hold("2027-03-01", "2027-03-09")).status() == 409
+  })
+}
+
+fn seasonal_hold(starts_on: Str, ends_on: Str?, season: Str) -> Text {
+  json.object()
+    .put("kind", "hold")
+    .put("starts_on", starts_on)
+    .put("ends_on", ends_on)
+    .put("season", season)
+    .finish()
+}
+
+test "a seasonal order is refused unless it has a day left in its season" {
+  with_server(() => {
+    ola = settle_coast().ola
+    for order in [
+      seasonal_hold("2027-03-01", "2027-05-31", "06-01/08-31"),  // It ends before its season.
+      seasonal_hold("2026-06-01", "2027-05-31", "06-01/08-31"),  // Its only summer is over.
+      seasonal_hold("2028-03-01", "2032-02-28", "02-29/02-29"),
+      seasonal_hold("9999-09-01", none, "06-01/08-31"),
+    ] {
+      reply = ola.file(order)
+      expect reply.status() == 400 and reply.text_at("field") == "season"
+    }
+
+    for order in [
+      seasonal_hold("2027-03-01", "2027-06-01", "06-01/08-31"),
+      seasonal_hold("2026-11-01", "2027-03-01", "11-01/03-01"),  // Today is its last day.
+      seasonal_hold("2096-03-01", none, "02-29/02-29"),          // The next leap day is in 2104.
+    ] {
+      expect ola.file(order).status() == 201
+    }
   })
 }
 
