@@ -145,6 +145,23 @@ fn file(edit tx: Tx, caller: SignedIn<Text>, recipient: Recipient, new: NewOrder
 }
 
 fn NewOrder.check(self, landing_id: LandingId, today: Date) {
+  // An order is only accepted if there's still a day on which it will be in force.
+  claim if succeeds {
+    any day: Date { today <= day and covers(self, day) }
+  }
+
+  // And one that has such a day is only refused for where it leads.
+  claim every day: Date {
+    if today <= day and covers(self, day) {
+      succeeds
+        == if @kind is :forward {
+          @to_landing_id is some(to) and to != landing_id
+        } else {
+          @to_landing_id is none
+        }
+    }
+  }
+
   if (@kind is :forward) != (@to_landing_id is not none) {
     fail fields.invalid("to_landing_id", "is needed for a forward, and for no other kind")
   }
@@ -156,6 +173,11 @@ fn NewOrder.check(self, landing_id: LandingId, today: Date) {
   if @ends_on is some(last) and last < max(@starts_on, today) {
     fail fields.invalid("ends_on", "is before starts_on, or has passed")
   }
+}
+
+spec fn covers(order: NewOrder, day: Date) -> Bool {
+  if day < order.starts_on or (order.ends_on is some(last) and last < day) { return false }
+  if order.season is some(season) { season.includes(day) } else { true }
 }
 
 data Filter is http.Query { household_id: HouseholdId? }
