@@ -22,8 +22,8 @@ The brief is short, so these were decided without the owner.
 ## Other rules
 - If two personal orders, or two of a household's, are in force at one landing, a hold wins. Otherwise the one that was filed later does.
 - An order only acts on mail that gets to its landing. So a hold at the island does nothing while the mail is going home.
-- An order can't be edited, only withdrawn. One that's already over, or that forwards a landing to itself, is refused. One that closes a loop is accepted.
-- A person, and a household, may each have 50 orders that aren't over yet.
+- An order can't be edited, only withdrawn. One that has no day left in force, as when its dates miss its season, is refused. So is one that forwards a landing to itself. One that closes a loop is accepted.
+- A person, and a household, may each have 50 orders whose `ends_on` hasn't passed.
 - Mail for a household as a whole follows only the household's orders.
 - A season that should last through February has to end on 02-29, or it misses the leap day.
 - A route has 1 to 100 stops within 30 days, and may pass a landing more than once. It can't be changed, so enter a new one.

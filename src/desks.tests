@@ -140,7 +140,9 @@ fn Office.file(edit self, coast: Coast, form: Form, first: Int, last: Int?, seas
     :berg => postmaster().post("/households/2/orders", order)
   }
 
-  if to == form.at {
+  never_acts = last is some(end)
+    and List.filled_by(end + 1 - first, n => first + n).all(day => not covers(season, day))
+  if to == form.at or never_acts {
     expect reply.status() == 400
   } else {
     @orders.push(Filed { id: created(reply), form, first, last, season })

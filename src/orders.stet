@@ -23,7 +23,7 @@ pub fn add_routes(edit router: http.Router<Text>) {
   router.change("DELETE /orders/:id", withdraw)
 }
 
-// How many orders that aren't over yet one person, or one household, may have.
+// How many orders one person, or one household, may have whose `ends_on` hasn't passed.
 const max_open_orders = 50
 
 pub type Kind = forward | hold | stay
@@ -170,8 +170,13 @@ fn NewOrder.check(self, landing_id: LandingId, today: Date) {
     fail fields.invalid("to_landing_id", "is the landing that the order forwards from")
   }
 
-  if @ends_on is some(last) and last < max(@starts_on, today) {
+  first = max(@starts_on, today)
+  if @ends_on is some(last) and last < first {
     fail fields.invalid("ends_on", "is before starts_on, or has passed")
+  }
+
+  if @season is some(season) and not season.has_day_in(first, @ends_on) {
+    fail fields.invalid("season", "has no day left between starts_on and ends_on")
   }
 }
 

@@ -17,6 +17,25 @@ pub fn Season.includes(self, date: Date) -> Bool {
   if @first <= @last { @first <= day <= @last } else { day >= @first or day <= @last }
 }
 
+// Whether it includes any day from `first` to `last`, or with no `last`, from `first` on. Even a
+// leap day comes round within eight years, so the search is short.
+pub fn Season.has_day_in(self, first: Date, last: Date?) -> Bool {
+  claim result == any date: Date { first <= date <= (last else date) and @includes(date) }
+
+  var day = first
+  while day <= (last else day) {
+    invariant first <= day and every date: Date {
+      if first <= date < day { not @includes(date) }
+    }
+
+    if @includes(day) { return true }
+    proof day_after(day)
+    day = day.plus_days(1) else return false
+  }
+
+  false
+}
+
 // Something that has no season goes on all year.
 pub fn is_in_season(season: Season?, date: Date) -> Bool { season?.includes(date) else true }
 
@@ -56,6 +75,22 @@ spec fn is_in_run(season: Season, year: Int, date: Date) -> Bool {
 
 spec fn is_within_a_year(start: Date, date: Date) -> Bool {
   start <= date and (date.year - 1, date.month, date.day) < (start.year, start.month, start.day)
+}
+
+// Going a day at a time skips no date.
+proof fn day_after(day: Date) {
+  claim if day.plus_days(1) is some(next) { day < next }
+  claim every date: Date {
+    if day < date { day.plus_days(1) is some(next) and next <= date }
+  } by {
+    time.epoch_day_round_trip(date)
+    time.epoch_day_is_monotonic(day, date)
+    if day.plus_days(1) is some(next) { time.epoch_day_is_monotonic(date, next) }
+  }
+
+  time.epoch_day_round_trip(day)
+  time.date_round_trip_from_day(day.day_number() + 1)
+  if day.plus_days(1) is some(next) { time.epoch_day_is_monotonic(day, next) }
 }
 
 // If I'm away from one date to another, my season has every day of that stay, and no other day of
