@@ -32,6 +32,17 @@ test "a resident sees their own household, and a sorter looks up anyone" {
   })
 }
 
+test "a search finds a name whether its å was typed as one character or two" {
+  (stored, sought) = (each("Kåre", "Ka\u{30a}re"), each("kår", "ka\u{30a}r"))
+  with_server(() => {
+    _ = add_resident(stored, add_household(stored, add_landing("Sund")))
+    for list in ["/people", "/households"] {
+      expect postmaster().get("{list}?name={sought.percent_encode()}").int_at("items.size") == 1
+      expect postmaster().get("{list}?name=ka").int_at("items.size") == 0
+    }
+  })
+}
+
 test "a resident needs a household, and a household needs a home" {
   with_server(() => {
     for (path, body, field) in [
