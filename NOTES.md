@@ -26,6 +26,7 @@ The brief is short, so these were decided without the owner.
 - A person, and a household, may each have 50 orders whose `ends_on` hasn't passed.
 - Mail for a household as a whole follows only the household's orders.
 - A season that should last through February has to end on 02-29, or it misses the leap day.
+- A landing's name is refused if another's differs from it only in case, in spaces at either end, or in how a letter such as å was typed.
 - A route has 1 to 100 stops within 30 days, and may pass a landing more than once. It can't be changed, so enter a new one.
 - If several calls would find the recipient on the same day, the sailing that was entered first takes the mail.
 - A boat that hasn't left on its day counts as leaving today, until it leaves or is canceled. Its arrivals move with it.

@@ -8,7 +8,7 @@ A mail boat service that sends each item to where its recipient will be when the
     export POSTMASTER_TOKEN=$(openssl rand -hex 16)
     kit/bin/with-database tmp/main &
 
-That serves http://127.0.0.1:8080, on a development database. To use your own, set `DATABASE_URL` and run the program by itself. `HOST` and `PORT` say where it listens, and `HOSTS` lists the names that it answers to.
+That serves http://127.0.0.1:8080, on a development database. To use your own, whose encoding has to be UTF8, set `DATABASE_URL` and run the program by itself. `HOST` and `PORT` say where it listens, and `HOSTS` lists the names that it answers to.
 
 Next summer, the Hansens are on their island, and Ola's own mail is on hold:
 

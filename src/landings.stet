@@ -2,8 +2,10 @@
 import error
 import json { Json }
 import sql { Row }
+import unicode
 import server/db { Page, Tx }
 import server/http { Created, SignedIn }
+import server/row
 import server/verbs { Verbs }
 import ./access { LandingId, Postmaster }
 import ./fields { Label, Paging }
@@ -21,12 +23,17 @@ fn list_landings(_: SignedIn<Text>, paging: Paging) -> Page<Landing> {
 }
 
 fn create_landing(postmaster: Postmaster, edit tx: Tx, new: NewLanding) -> Created<Landing> {
+  key = unicode.name_key(new.name)
+  if names(edit tx).any((_, name) => unicode.name_key(name) == key) {
+    fail error.conflict("There is already a landing of that name.", code: "name_taken")
+  }
+
   Created(
-    tx.execute_one<Landing>("""
-      insert into {access.editable_landings(postmaster)} (name) values ({new.name})
-      on conflict (name) do nothing returning *
-      """)
-      else fail error.conflict("There is already a landing of that name.", code: "name_taken")
+    row.required(
+      tx.execute_one<Landing>(
+        "insert into {access.editable_landings(postmaster)} (name) values ({new.name}) returning *"
+      )
+    )
   )
 }
 

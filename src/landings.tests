@@ -29,9 +29,9 @@ test "a landing isn't added again under another spelling of its name" {
   })
 }
 
-test "when two spellings of a name are added at once, only one becomes a landing" {
+test "when a name is added twice at once, however it's spelled, there's one landing" {
+  bodies = [`{"name":"Sund"}`, each(`{"name":"Sund"}`, `{"name":"sund "}`)]
   with_server(() => {
-    bodies = [`{"name":"Sund"}`, `{"name":"sund "}`]
     statuses = simulate(
       only: [],
       () => tasks.map(bodies, body => postmaster().post("/landings", body).status()),

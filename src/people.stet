@@ -30,16 +30,17 @@ pub data Person is Json, Row { id: PersonId, name: Text, role: Role, household_i
 // Finds those whose name has this text in it.
 data Search is http.Query { name: Text = "" }
 
+// An å may have been typed as one character or two, on either side.
+fn Search.narrow<T: sql.Named>(self, take rows: sql.Rows<T>) -> sql.Rows<T> {
+  rows.where("normalize(name) ilike '%' || normalize({db.escape_like(@name)}) || '%'")
+}
+
 fn list_households(caller: SignedIn<Text>, search: Search, paging: Paging) -> Page<Household> {
-  households = access.visible_households(caller)
-    .where("name ilike '%' || {db.escape_like(search.name)} || '%'")
-  db.page<Household>(households, "id", paging.page())
+  db.page<Household>(search.narrow(access.visible_households(caller)), "id", paging.page())
 }
 
 fn list_people(caller: SignedIn<Text>, search: Search, paging: Paging) -> Page<Person> {
-  people =
-    access.visible_people(caller).where("name ilike '%' || {db.escape_like(search.name)} || '%'")
-  db.page<Person>(people, "id", paging.page())
+  db.page<Person>(search.narrow(access.visible_people(caller)), "id", paging.page())
 }
 
 fn show_self(caller: SignedIn<Text>) -> Person {
