@@ -35,14 +35,30 @@ fn depart(crew: Crew, edit tx: Tx, id: SailingId, loaded: Loaded) -> Departure {
 
   // Nothing is sent unless all of it is on this boat's lists as they are now.
   claim before access.send_items(_, _, _, _, _) {
-    any desks.load(_, _, _, _) returned found { first_unlisted(found, id, loaded.loads) is none }
+    any desks.load(_, _, _, day) returned found {
+      (any calendar.today() returned now { day == now })
+        and first_unlisted(found, id, loaded.loads) is none
+    }
   }
 
   // All that they named is sent.
   claim if succeeds {
     every load in loaded.loads {
       load.item_ids.is_empty()
-        or access.send_items(_, load.item_ids, id, load.landing_id, load.arrives_on) called
+        or any access.send_items(_, item_ids, boat, landing_id, arrives_on) returned statement {
+          boat == id
+            and load == Load { landing_id, arrives_on, item_ids }
+            and Tx.execute(_, statement) called
+        }
+    }
+  }
+
+  // The boat is recorded as having left today.
+  claim if succeeds {
+    any access.close_sailing(_, boat, day) returned statement {
+      boat == id
+        and Tx.must_change(_, statement) called
+        and any calendar.today() returned now { day == now }
     }
   }
 
@@ -90,8 +106,14 @@ fn first_unlisted(desk: Desk, boat: SailingId, loads: [Load]) -> ItemId? {
   // A crew that loaded by the lists is never turned away.
   claim if result is some(item) {
     any load in loads {
-      load.item_ids.has(item)
-        and not is_listed(desk.sort().loading, desk.boats.arrivals, item, load.arrival(boat))
+      load.item_ids.has(item) and not is_on_list(desk, item, boat, load)
+    }
+  }
+
+  // Nothing leaves for a call that this boat doesn't make, or that another call should take.
+  claim if result is none {
+    every load in loads {
+      every item in load.item_ids { is_on_list(desk, item, boat, load) }
     }
   }
 
@@ -141,6 +163,11 @@ fn listed_items(sorted: Lists, arrivals: [Arrival]) -> Set<(ItemId, Arrival)> {
   }
 
   listed
+}
+
+spec fn is_on_list(desk: Desk, item: ItemId, boat: SailingId, load: Load) -> Bool {
+  visit = Visit { landing_id: load.landing_id, day: load.arrives_on, is_call: true }
+  is_listed(desk.sort().loading, desk.boats.arrivals, item, Arrival { sailing_id: boat, visit })
 }
 
 spec fn is_listed(

@@ -14,6 +14,12 @@ import ./sorting { Lists, Mail, OrderBook }
 pub data Desk { today: Date, boats: NextBoats, waiting: List<Mail>, book: OrderBook }
 
 pub fn load_all(edit tx: Tx, staff: SignedIn<Text>) -> Desk {
+  claim if succeeds {
+    any load(_, _, _, day) returned found {
+      result == found and any calendar.today() returned now { day == now }
+    }
+  }
+
   load(edit tx, staff, access.waiting_mail(staff), calendar.today())
 }
 
