@@ -84,13 +84,7 @@ proof fn day_after(day: Date) {
     if day < date { day.plus_days(1) is some(next) and next <= date }
   } by {
     time.epoch_day_round_trip(date)
-    time.epoch_day_is_monotonic(day, date)
-    if day.plus_days(1) is some(next) { time.epoch_day_is_monotonic(date, next) }
   }
-
-  time.epoch_day_round_trip(day)
-  time.date_round_trip_from_day(day.day_number() + 1)
-  if day.plus_days(1) is some(next) { time.epoch_day_is_monotonic(day, next) }
 }
 
 // If I'm away from one date to another, my season has every day of that stay, and no other day of
