@@ -1,7 +1,7 @@
 import keys
 import tasks
 import server/db
-import server/scenarios { day, move_clock }
+import server/scenarios { day, move_clock, wait }
 import server/test_db
 import ./office {
   Coast, add_sailing, add_staff, created, forward, hold, holding, loading, postmaster, settle_coast,
@@ -133,6 +133,15 @@ test "whatever fails, a departure is saved whole or not at all, and a retry fini
     _ = ready_to_sail()
     crew = postmaster().with_header("idempotency-key", "k")
     _ = simulate(() => office.depart(crew, 1, 1, "2027-03-01", [1, 2]))
+
+    // A departure whose caller was cut off runs on, and may commit between any two reads. So look
+    // at it in one statement, and then let it finish.
+    saved = test_db.rows("""
+      select count(departed_on) || ' left with ' || (select count(sailing_id) from item) from sailing
+      """)
+    expect saved == [["0 left with 0"]] or saved == [["1 left with 2"]]
+    wait(1m)
+
     has_left = test_db.rows("select id from sailing where departed_on is not null").size == 1
     expect loading() == if has_left { List<Text>() } else { ["1 Sund 2027-03-01: [1, 2]"] }
     expect holding().is_empty()
