@@ -73,25 +73,29 @@ What `/loading-lists` and `/holding-list` reply, given the same rows and the sam
 - An item is loaded if, and only if, some call is at the landing where the recipient's orders lead on the day of that call. So it's never loaded for a day on which they end in a hold or a loop. The earliest such call takes it, and in a tie, the sailing that was entered first.
 - The `reason` for holding an item is true of the day that's given with it. If its orders loop on a day that a boat is at a stop, the loop is the reason.
 
+What the check of a new order lets through:
+- Only an order with a day left on which it will be in force. One that has such a day is never refused for its dates or its season.
+
 What a departure asks the database to do:
 - It sends the items that the crew named, for the landing and day that they named, and no others.
-- It sends none unless all are on that boat's lists. That's checked on every call, and the check is proved to pass exactly when they are.
-- It only closes a sailing that it found open and due.
+- It sends none unless all are on that boat's lists for today. That's checked on every call, and the check is proved to pass exactly when they are.
+- It records the boat as having left today, and only if it found it open and due.
 
 The compiler also checks that only a departure uses the statements that send mail and close a sailing, and that the function which reads everybody's orders is only used to sort the mail. It's proved to refuse a resident. Neither check would notice a new statement that did the same.
 
 ### Where the proofs stop
-They begin with the rows that a query returned, and end with a reply's record or a statement's values. They can't see what SQL does, or how JSON is written. They cover requests that finish, so they don't rule out a 500. The two lists are two requests, so if an order is filed or midnight passes between them, an item can be on both or neither until they're fetched again.
+They begin once the database's rows have been turned into orders, routes, sailings and mail, and end with a reply's record or a statement's values. They can't see what SQL does, or how JSON is written. They cover requests that finish, so they don't rule out a 500. The two lists are two requests, so if an order is filed or midnight passes between them, an item can be on both or neither until they're fetched again.
 
 ### Checked by the database as it runs
 These hold for any route, including one that's added later:
 - An item only goes in the transaction that records its boat's departure. After that it can't be altered, deleted or moved to another boat, until it's taken back.
-- A departure is never before its day, and is never changed or undone.
+- A departure is never dated before its day, and is never changed or undone.
 - An order's `filed_by` is its owner, a member if it's a household's, or a postmaster. An order is never edited.
 
 ### Only tested
-- The SQL that reads the mail, orders, sailings and stops, and that saves a departure, and the lists' JSON. Generated steps compare the whole server with a plain post office (src/desks.tests).
+- Reading the mail, orders, sailings and stops from the database, including whose each order is. So too the SQL that saves a departure, and the lists' JSON. Generated steps compare the whole server with a plain post office (src/desks.tests).
 - Reading a season from text, and which day it is in Norway.
+- That every new order goes through its check, and that two spellings of a name count as one.
 - The wording of each reason, and which is given if several besides a loop are true.
 - What `/sailings` and the whereabouts routes show.
 - Who may see and change what. One test sends every route as a relative, a neighbor and each kind of staff (src/main.tests). It can't do all its checks around a departure, so a scene does those. Other tests play every route in two worlds that differ in one order, and expect outsiders to be sent the same bytes (src/privacy.tests).
