@@ -30,7 +30,7 @@ Next summer, the Hansens are on their island, and Ola's own mail is on hold:
     api /holding-list     # the letter is on hold
 
 ## The API
-Send `Authorization: Bearer TOKEN`. The roles are `resident`, `crew`, `sorter` and `postmaster`, and each may do all that the ones before it may. Dates are days in Norway, as in `2027-06-01`, and a season is two days of the year, as in `11-01/02-29`. Both ends of a period count. A write that's repeated with the same `Idempotency-Key` is done once, apart from issuing a token. The lists of records come in pages of 100: pass a reply's `next` as `?after=`.
+Send `Authorization: Bearer TOKEN`. The roles are `resident`, `crew`, `sorter` and `postmaster`, and each may do all that the ones before it may. Dates are days in Norway, as in `2027-06-01`, and a season is two days of the year, as in `11-01/02-29`. Both ends of a period count, and a season that ends on `02-28` includes the leap day. A write that's repeated with the same `Idempotency-Key` is done once, apart from issuing a token. The lists of records come in pages of 100: pass a reply's `next` as `?after=`.
 
 | Request | Who | What it takes or does |
 |-|-|-|
@@ -61,7 +61,7 @@ An item stays ashore for one of these reasons: `forwarding_loop`, `on_hold`, `ou
 ## What's proved, and what's tested
 ### Proved
 Where mail goes, for any orders, sailings, stops and mail that were read from the database:
-- A season has the days from its first to its last and no others, in every year, even over New Year.
+- A season has the days from its first to its last and no others, in every year, even over New Year. The one exception is that a season which ends on 02-28 has 29 February too.
 - The next boats are all the open sailings of the earliest day. A late boat counts as leaving today, and its arrivals move with it.
 - A boat calls at a seasonal stop only if the day that it gets there is in the season.
 - Only the recipient's own orders and their household's are followed, and only while they're in force. Adding anybody else's order changes nothing.

@@ -93,6 +93,7 @@ test "a seasonal order is refused unless it has a day left in its season" {
       seasonal_hold("2027-03-01", "2027-06-01", "06-01/08-31"),
       seasonal_hold("2026-11-01", "2027-03-01", "11-01/03-01"),  // Today is its last day.
       seasonal_hold("2096-03-01", none, "02-29/02-29"),          // The next leap day is in 2104.
+      seasonal_hold("2028-02-29", "2028-03-31", "11-01/02-28"),  // It only has the leap day.
     ] {
       expect ola.file(order).status() == 201
     }

@@ -1,6 +1,8 @@
 import keys
 import server/scenarios { day, move_clock }
-import ./office { add_sailing, add_staff, enter_sailing, postmaster, settle_coast, with_server }
+import ./office {
+  add_sailing, add_staff, created, enter_sailing, postmaster, settle_coast, with_server,
+}
 
 with scenarios
 with Keys, keys.KeyChecks = office.fake_keys()
@@ -12,6 +14,18 @@ test "a sailing calls at a seasonal stop only in its season" {
       == `[{"landing_id":1,"arrives_on":"2027-05-30"},{"landing_id":3,"arrives_on":"2027-06-01"}]`
     expect enter_sailing(route, "2027-05-31").json_at("calls.1")
       == `{"landing_id":2,"arrives_on":"2027-06-01"}`
+  })
+}
+
+test "a stop whose season ends on 02-28 is called at on the leap day" {
+  with_server(() => {
+    _ = settle_coast()
+    winter = `{"name":"Winter","stops":[{"landing_id":1,"days_out":1,"season":"11-01/02-28"}]}`
+    route = created(postmaster().post("/routes", winter))
+    expect enter_sailing(route, "2028-02-28").json_at("calls")
+      == `[{"landing_id":1,"arrives_on":"2028-02-29"}]`
+    expect enter_sailing(route, "2028-02-29").json_at("calls") == "[]"
+    expect postmaster().get("/routes").text_at("items.0.stops.0.season") == "11-01/02-28"
   })
 }
 

@@ -5,7 +5,7 @@ import time { Date }
 type MonthDay = Int where 101 <= it <= 1231
 
 // It's written as "06-15/08-15", and includes both days. If `last` is before `first`, it runs over
-// New Year.
+// New Year. One that ends on 02-28 lasts to the end of February, even in a leap year.
 pub type Season { first: MonthDay, last: MonthDay }
 
 pub Season is Equal
@@ -14,6 +14,7 @@ pub fn Season.includes(self, date: Date) -> Bool {
   claim result == (is_in_run(self, date.year, date) or is_in_run(self, date.year - 1, date))
 
   day = month_day(date)
+  if @last == 228 and day == 229 { return true }
   if @first <= @last { @first <= day <= @last } else { day >= @first or day <= @last }
 }
 
@@ -66,16 +67,20 @@ fn read_day(text: Str) -> Date? { Date.parse("2000-{text}") }
 // ## The rules, as the claims state them
 
 // The season's run for `year` opens in that year, and lasts until its last day next comes round.
+// If that's 28 February, it lasts until March.
 spec fn is_in_run(season: Season, year: Int, date: Date) -> Bool {
   closing_year = if season.last < season.first { year + 1 } else { year }
+  closing_day = if season.last == 228 { 29 } else { season.last % 100 }
   day = (Int(date.year), Int(date.month), Int(date.day))
   (year, season.first / 100, season.first % 100) <= day
-    and day <= (closing_year, season.last / 100, season.last % 100)
+    and day <= (closing_year, season.last / 100, closing_day)
 }
 
 spec fn is_within_a_year(start: Date, date: Date) -> Bool {
   start <= date and (date.year - 1, date.month, date.day) < (start.year, start.month, start.day)
 }
+
+spec fn is_in_february(date: Date, day: Int) -> Bool { Int(date.month) == 2 and date.day == day }
 
 // Going a day at a time skips no date.
 proof fn day_after(day: Date) {
@@ -88,11 +93,18 @@ proof fn day_after(day: Date) {
 }
 
 // If I'm away from one date to another, my season has every day of that stay, and no other day of
-// the twelve months that it begins.
+// the twelve months that it begins, apart from the leap day if I leave on 28 February.
 pub proof fn a_season_is_just_the_stay(arrives: Date, leaves: Date, date: Date) {
   require is_within_a_year(arrives, leaves), is_within_a_year(arrives, date)
 
-  claim Season.between(arrives, leaves).includes(date) == (date <= leaves)
+  claim Season.between(arrives, leaves).includes(date)
+    == (date <= leaves or (is_in_february(leaves, 28) and is_in_february(date, 29)))
+}
+
+// If one of my seasons ends on 02-28 and the next begins on 03-01, no day falls between them.
+pub proof fn no_gap_before_march(turn: MonthDay, date: Date) {
+  claim Season { first: turn, last: 228 }.includes(date)
+    or Season { first: 301, last: turn }.includes(date)
 }
 
 pub proof fn a_season_is_the_same_every_year(season: Season, a: Date, b: Date) {

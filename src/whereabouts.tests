@@ -1,3 +1,4 @@
+import json
 import keys
 import server/scenarios
 import ./office { User, created, forward, hold, settle_coast, summer_address, with_server }
@@ -38,5 +39,24 @@ test "a resident sees that their orders make a loop" {
     _ = created(coast.ola.file(forward(coast.island, coast.sund)))
     expect whereabouts(coast.ola, "2027-03-02")
       == `{"on":"2027-03-02","outcome":"forwarding_loop","order_ids":[1,2]}`
+  })
+}
+
+test "an order for a season that ends on 02-28 is followed on the leap day" {
+  (season, is_away) = each(("11-01/02-28", true), ("11-01/02-27", false))
+  with_server(() => {
+    coast = settle_coast()
+    order = json.object()
+      .put("kind", "forward")
+      .put("to_landing_id", coast.island)
+      .put("starts_on", "2027-03-01")
+      .put("season", season)
+    _ = created(coast.file_for_family(order.finish()))
+
+    landings = ["2028-02-29", "2028-03-01"].map(
+      on => json.parse(whereabouts(coast.ola, on)).at("landing_id").int()
+    )
+    expect landings == [if is_away { coast.island } else { coast.sund }, coast.sund]
+    expect coast.ola.client.get("/orders").text_at("items.0.season") == season
   })
 }
