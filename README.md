@@ -26,8 +26,9 @@ Next summer, the Hansens are on their island, and Ola's own mail is on hold:
     api /items --json '{"description": "Parcel", "household_id": 1}'
     api /items --json '{"description": "Letter", "person_id": 2}'
 
-    api /loading-lists    # the parcel goes to Sommarøy
-    api /holding-list     # the letter is on hold
+    api /lists    # the parcel goes to Sommarøy, and the letter is on hold
+
+**In the office, print from `/lists`.** It has the loading lists and the holding list from one moment. `/loading-lists` and `/holding-list` are two requests, so if an order is filed or midnight passes between them, an item can be on both printouts or on neither.
 
 ## The API
 Send `Authorization: Bearer TOKEN`. The roles are `resident`, `crew`, `sorter` and `postmaster`, and each may do all that the ones before it may. Dates are days in Norway, as in `2027-06-01`, and a season is two days of the year, as in `11-01/02-29`. Both ends of a period count, and a season that ends on `02-28` includes the leap day. A write that's repeated with the same `Idempotency-Key` is done once, apart from issuing a token. The lists of records come in pages of 100: pass a reply's `next` as `?after=`.
@@ -48,6 +49,7 @@ Send `Authorization: Bearer TOKEN`. The roles are `resident`, `crew`, `sorter` a
 | `GET /people/:id/whereabouts`, `/households/:id/whereabouts` | whoever could file for them | Where mail would go today, or `?on=` another day |
 | `POST /items` | sorter | `description`, and either `person_id` or `household_id` |
 | `GET /items/:id`, `DELETE /items/:id` | sorter | Shows an item, or removes one that's waiting |
+| `GET /lists` | sorter | `leaves_on`, the loading `lists`, and the `holding` list's items, all from one moment |
 | `GET /loading-lists` | crew | A list for each call of the next boats |
 | `GET /holding-list` | sorter | All other waiting mail, with reasons. `?reason=forwarding_loop` is the postmaster's pile |
 | `POST /sailings/:id/departure` | crew | `loads`, each with `landing_id`, `arrives_on` and the `item_ids` that are aboard |
@@ -73,6 +75,9 @@ What `/loading-lists` and `/holding-list` reply, given the same rows and the sam
 - An item is loaded if, and only if, some call is at the landing where the recipient's orders lead on the day of that call. So it's never loaded for a day on which they end in a hold or a loop. The earliest such call takes it, and in a tie, the sailing that was entered first.
 - The `reason` for holding an item is true of the day that's given with it. If its orders loop on a day that a boat is at a stop, the loop is the reason.
 
+What `/lists` replies:
+- Just those loading lists and that holding list, from one reading of the rows and the day. So it has each waiting item that was read exactly once, and nothing else.
+
 What the check of a new order lets through:
 - Only an order with a day left on which it will be in force. One that has such a day is never refused for its dates or its season.
 
@@ -84,7 +89,7 @@ What a departure asks the database to do:
 The compiler also checks that only a departure uses the statements that send mail and close a sailing, and that the function which reads everybody's orders is only used to sort the mail. It's proved to refuse a resident. Neither check would notice a new statement that did the same.
 
 ### Where the proofs stop
-They begin once the database's rows have been turned into orders, routes, sailings and mail, and end with a reply's record or a statement's values. They can't see what SQL does, or how JSON is written. They cover requests that finish, so they don't rule out a 500. The two lists are two requests, so if an order is filed or midnight passes between them, an item can be on both or neither until they're fetched again.
+They begin once the database's rows have been turned into orders, routes, sailings and mail, and end with a reply's record or a statement's values. They can't see what SQL does, or how JSON is written. They cover requests that finish, so they don't rule out a 500.
 
 ### Checked by the database as it runs
 These hold for any route, including one that's added later:
@@ -94,6 +99,7 @@ These hold for any route, including one that's added later:
 
 ### Only tested
 - Reading the mail, orders, sailings and stops from the database, including whose each order is. So too the SQL that saves a departure, and the lists' JSON. Generated steps compare the whole server with a plain post office (src/desks.tests).
+- That the rows behind one reply from `/lists` are of one moment. They're read in one Postgres snapshot, and a test races that with an order, a departure and midnight.
 - Reading a season from text, and which day it is in Norway.
 - That every new order goes through its check, and that two spellings of a name count as one.
 - The wording of each reason, and which is given if several besides a loop are true.

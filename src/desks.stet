@@ -67,6 +67,7 @@ pub fn Desk.sort(self) -> Lists {
 }
 
 pub spec fn Desk.should_load(self, mail: Mail, arrival: Arrival) -> Bool {
+  opaque
   @waiting.has(mail)
     and is_first_to_reach(
       arrival,
@@ -77,6 +78,7 @@ pub spec fn Desk.should_load(self, mail: Mail, arrival: Arrival) -> Bool {
 }
 
 pub spec fn Desk.should_hold(self, mail: Mail, holdup: Holdup) -> Bool {
+  opaque
   @waiting.has(mail)
     and is_why_ashore(
       holdup,

@@ -6,7 +6,7 @@ import keys
 import server/scenarios { move_clock }
 import ./model { Fate, Form, Place, Whose }
 import ./office {
-  Coast, add_household, add_sailing, created, postmaster, settle_coast, with_server,
+  Coast, add_household, add_sailing, created, ids_of, postmaster, settle_coast, with_server,
 }
 
 with scenarios
@@ -227,8 +227,6 @@ fn Office.step(edit self, coast: Coast, step: Step) {
 
 // ## Comparing them
 
-fn ids_of(items: json.Node) -> List<Int> { items.items().map(item => item.at("id").int()) }
-
 fn day_of(date: json.Node) -> Int { date.text()[8..].to_int() else panic("a date") }
 
 fn Office.expect_same_lists(self) {
@@ -259,6 +257,11 @@ fn Office.expect_same_lists(self) {
 
     expect told == @fate(ashore[i].whose, day_of(line.at("on")))
   }
+
+  both = json.parse(postmaster().get("/lists").body)
+  expect both.at("leaves_on").opt_text() == loading.at("leaves_on").opt_text()
+  expect both.at("lists").json() == loading.at("lists").json()
+  expect both.at("holding").json() == holding.at("items").json()
 }
 
 // It begins with an item for everybody, and a boat on each line.

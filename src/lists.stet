@@ -9,12 +9,13 @@ import ./access { Crew, ItemId, LandingId, OrderId, SailingId, Sorter }
 import ./desks { Desk }
 import ./landings
 import ./placement { Arrival, Holdup, Reason }
-import ./sorting { Held, Mail }
+import ./sorting { Held, Lists, Mail }
 import ./voyage { Visit }
 
 pub fn add_routes(edit router: http.Router<Text>) {
   // A list isn't paged, since an item could then slip between two pages.
   router.with(http.Options { cpu: 10s }, group => {
+    group.query("GET /lists", show_both_lists)
     group.query("GET /loading-lists", show_loading_lists)
     group.query("GET /holding-list", show_holding_list)
   })
@@ -35,15 +36,17 @@ data LoadingLists is Json { leaves_on: Date?, lists: List<LoadingList> }
 fn show_loading_lists(crew: Crew, edit tx: Tx) -> LoadingLists {
   claim if succeeds {
     any desks.load_all(_, _) returned found {
-      any landings.names(_) returned names { result == loading_lists(found, names) }
+      any landings.names(_) returned names { result == loading_lists(found, found.sort(), names) }
     }
   }
 
   desk = desks.load_all(edit tx, crew.caller)
-  loading_lists(desk, landings.names(edit tx))
+  loading_lists(desk, desk.sort(), landings.names(edit tx))
 }
 
-fn loading_lists(desk: Desk, names: Map<LandingId, Text>) -> LoadingLists {
+// Sorting is the slow part, so the caller does it once for both kinds of list.
+fn loading_lists(desk: Desk, sorted: Lists, names: Map<LandingId, Text>) -> LoadingLists {
+  proved require desk.sort() returns _, sorted == desk.sort()
   claim result.leaves_on == desk.boats.leaves_on
 
   // Every call has a list, even if it's empty, and a stop that's out of season has none.
@@ -66,7 +69,6 @@ fn loading_lists(desk: Desk, names: Map<LandingId, Text>) -> LoadingLists {
     }
   }
 
-  sorted = desk.sort()
   var lists = List<LoadingList>()
   for at, arrival in desk.boats.arrivals {
     invariant every id: ItemId {
@@ -112,15 +114,23 @@ data Filter is http.Query { reason: Reason? }
 fn show_holding_list(sorter: Sorter, edit tx: Tx, filter: Filter) -> HoldingList {
   claim if succeeds {
     any desks.load_all(_, _) returned found {
-      any landings.names(_) returned names { result == holding_list(found, names, filter.reason) }
+      any landings.names(_) returned names {
+        result == holding_list(found, found.sort(), names, filter.reason)
+      }
     }
   }
 
   desk = desks.load_all(edit tx, sorter.caller)
-  holding_list(desk, landings.names(edit tx), filter.reason)
+  holding_list(desk, desk.sort(), landings.names(edit tx), filter.reason)
 }
 
-fn holding_list(desk: Desk, names: Map<LandingId, Text>, only: Reason?) -> HoldingList {
+fn holding_list(
+  desk: Desk,
+  sorted: Lists,
+  names: Map<LandingId, Text>,
+  only: Reason?,
+) -> HoldingList {
+  proved require desk.sort() returns _, sorted == desk.sort()
   claim result.leaves_on == desk.boats.leaves_on
 
   // A filter leaves out the other reasons, and nothing else.
@@ -136,7 +146,7 @@ fn holding_list(desk: Desk, names: Map<LandingId, Text>, only: Reason?) -> Holdi
     }
   }
 
-  items = desk.sort().holding
+  items = sorted.holding
     .filter(held => only is none or only == held.holdup.reason)
     .map(held => held_line(held, names))
   HoldingList { leaves_on: desk.boats.leaves_on, items }
@@ -175,12 +185,42 @@ fn explanation(holdup: Holdup, names: Map<LandingId, Text>) -> Text {
   }
 }
 
+data BothLists is Json { leaves_on: Date?, lists: List<LoadingList>, holding: List<HeldLine> }
+
+// A query sees the database as it was at one moment, and the desk is read once, with one date.
+fn show_both_lists(sorter: Sorter, edit tx: Tx) -> BothLists {
+  claim if succeeds {
+    any desks.load_all(_, _) returned found {
+      any landings.names(_) returned names { result == both_lists(found, names) }
+    }
+  }
+
+  desk = desks.load_all(edit tx, sorter.caller)
+  both_lists(desk, landings.names(edit tx))
+}
+
+fn both_lists(desk: Desk, names: Map<LandingId, Text>) -> BothLists {
+  claim result.leaves_on == desk.boats.leaves_on
+  claim result.lists == loading_lists(desk, desk.sort(), names).lists
+  claim result.holding == holding_list(desk, desk.sort(), names, none).items
+
+  // One printout has each waiting item once, and has nothing else.
+  claim every id: ItemId {
+    times_loaded(result.lists, id) + result.holding.count(line => line.id == id)
+      == desk.waiting.count(mail => mail.id == id)
+  }
+
+  sorted = desk.sort()
+  LoadingLists { leaves_on, lists } = loading_lists(desk, sorted, names)
+  BothLists { leaves_on, lists, holding: holding_list(desk, sorted, names, none).items }
+}
+
 // ## The rules, as the claims state them
 
 // Between them, the two replies have each waiting item once, and have nothing else.
 pub proof fn each_item_is_on_one_list(desk: Desk, names: Map<LandingId, Text>, id: ItemId) {
-  claim if loading_lists(desk, names) returns loading {
-    if holding_list(desk, names, none) returns holding {
+  claim if loading_lists(desk, desk.sort(), names) returns loading {
+    if holding_list(desk, desk.sort(), names, none) returns holding {
       times_loaded(loading.lists, id) + holding.items.count(line => line.id == id)
         == desk.waiting.count(mail => mail.id == id)
     }

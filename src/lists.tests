@@ -1,8 +1,10 @@
+import json
 import keys
+import tasks
 import server/scenarios { day, move_clock }
 import ./office {
-  add_sailing, add_staff, created, forward, hold, holding, loading, postmaster, settle_coast,
-  summer_address, with_server,
+  add_sailing, add_staff, created, forward, hold, holding, ids_of, loading, postmaster,
+  settle_coast, summer_address, three_letters_and_a_boat, with_server,
 }
 
 with scenarios
@@ -118,5 +120,64 @@ test "mail waits if its recipient will have moved when the boat gets there" {
     expect loading().is_empty() and holding() == ["1 elsewhere"]
     expect first_explanation()
       == "The recipient is moving. On 2027-03-01 it is due at Station, and no boat calls there that day."
+  })
+}
+
+test "sorters and the postmaster get both lists in one reply" {
+  with_server(() => {
+    coast = three_letters_and_a_boat()
+    _ = created(coast.ola.file(`{"kind":"hold","starts_on":"2027-03-01"}`))
+    for reader in [add_staff("sorter"), postmaster()] {
+      expect reader.get("/lists").body
+        == `{"leaves_on":"2027-03-01","lists":[`
+          + `{"sailing_id":1,"landing_id":1,"landing":"Sund","arrives_on":"2027-03-02","items":[`
+          + `{"id":2,"description":"letter","addressee":"Kari"},`
+          + `{"id":3,"description":"letter","addressee":"Kari"}]}],"holding":[`
+          + `{"id":1,"description":"letter","addressee":"Ola","reason":"on_hold",`
+          + `"explanation":"On 2027-03-02 it is on hold, by order 1.","on":"2027-03-02","order_ids":[1]}]}`
+    }
+
+    for other in [add_staff("crew"), coast.ola.client] {
+      expect other.get("/lists").status() == 403
+    }
+  })
+}
+
+// The ids on each loading list, and on the holding list.
+fn printout() -> Text {
+  reply = json.parse(postmaster().get("/lists").body)
+  loads = reply.at("lists").items().map(list => ids_of(list.at("items")))
+  "load {loads}, hold {ids_of(reply.at("holding"))}"
+}
+
+type Meanwhile = hold_filed | hold_withdrawn | boat_leaves | midnight
+
+test "one reply is from before a change or from after it, and never from both" {
+  (change, after): (Meanwhile, Str) = each(
+    (:hold_filed, "load [[]], hold [1, 2, 3]"),
+    (:hold_withdrawn, "load [[1, 2, 3]], hold []"),
+    (:boat_leaves, "load [], hold [1, 3]"),
+    (:midnight, "load [[1, 2, 3]], hold []"),
+  )
+  with_server(() => {
+    coast = three_letters_and_a_boat()
+    until_tomorrow = hold("2027-03-01", "2027-03-02")
+    _ = created(coast.ola.file(until_tomorrow))
+    before = "load [[2, 3]], hold [1]"
+    expect printout() == before
+
+    seen = simulate(only: [], () => tasks.map_index(3, i => {
+      if i > 0 { return printout() }
+      match change {
+        :hold_filed => _ = created(coast.kari.file(until_tomorrow))
+        :hold_withdrawn => _ = postmaster().delete("/orders/1")
+        :boat_leaves => _ = office.depart(postmaster(), 1, coast.sund, "2027-03-02", [2])
+        :midnight => move_clock(day)
+      }
+
+      printout()
+    }))
+
+    expect seen[0] == after and seen.all(lists => lists == before or lists == after)
   })
 }

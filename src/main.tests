@@ -83,12 +83,14 @@ fn set_up_household(name: Str) -> Customer {
       "POST /sailings",
       "/sailings/:id/*",
       "/items/*",
+      "/lists",
       "/loading-lists",
       "/holding-list",
     ],
     // Whoever could issue a token or add a postmaster could reach anybody's orders.
     refused: [
       (crew, "POST PUT PATCH DELETE /* except /sailings/:id/departure"),
+      (crew, "GET /lists"),
       (crew, "GET /holding-list"),
       (crew, "GET /items/*"),
       (

@@ -113,6 +113,20 @@ pub fn Coast.add_route(self) -> Int {
   )
 }
 
+// The boat is at Sund a day after it leaves, and at the island a day later, in summer only.
+pub fn Coast.add_island_route(self) -> Int {
+  created(
+    postmaster().post(
+      "/routes",
+      """
+        \{"name":"Inner","stops":[
+          \{"landing_id":{@sund},"days_out":1},
+          \{"landing_id":{@island},"days_out":2,"season":"05-15/09-15"}]}
+        """,
+    )
+  )
+}
+
 pub fn enter_sailing(route: Int, departs_on: Str) -> Reply {
   body = json.object().put("route_id", route).put("departs_on", departs_on).finish()
   postmaster().post("/sailings", body)
@@ -134,12 +148,22 @@ pub fn Coast.add_family_parcel(self) -> Int {
   created(postmaster().post("/items", parcel_to(@hansens)))
 }
 
+// Sailing 1 is due today on the island route. Item 1 is for Ola, and items 2 and 3 are for Kari.
+pub fn three_letters_and_a_boat() -> Coast {
+  coast = settle_coast()
+  _ = (coast.ola.add_letter(), coast.kari.add_letter(), coast.kari.add_letter())
+  _ = add_sailing(coast.add_island_route(), "2027-03-01")
+  coast
+}
+
+pub fn ids_of(items: json.Node) -> List<Int> { items.items().map(item => item.at("id").int()) }
+
 // The loading lists that have mail, each as "sailing landing day: item ids".
 pub fn loading() -> List<Text> {
   reply = json.parse(postmaster().get("/loading-lists").body)
   var lines = List<Text>()
   for list in reply.at("lists").items() {
-    ids = list.at("items").items().map(item => item.at("id").int())
+    ids = ids_of(list.at("items"))
     if ids.is_empty() { continue }
     (sailing, landing) = (list.at("sailing_id").int(), list.at("landing").text())
     lines.push("{sailing} {landing} {list.at("arrives_on").text()}: {ids}")

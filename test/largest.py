@@ -84,6 +84,8 @@ def norwegian_date():
 def listed():
     lists = ask("GET", "/loading-lists")["lists"]
     held = ask("GET", "/holding-list", copy=1)["items"]
+    both = ask("GET", "/lists")
+    assert both["lists"] == lists and both["holding"] == held
     ids = [item["id"] for each in lists for item in each["items"]] + [item["id"] for item in held]
     return lists, held, sorted(ids)
 
