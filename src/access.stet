@@ -237,12 +237,15 @@ pub fn cargo_of(_: Crew, sailing: SailingId) -> sql.Rows<cargo.Line> {
 
 // These are the only two changes that the crew make.
 pub fn send_items(
-  _: Crew,
+  staff: SignedIn<Text>,
   ids: [ItemId],
   sailing: SailingId,
   landing: LandingId,
   arrives_on: Date,
 ) -> sql.Statement {
+  claim succeeds == (staff.role > Int(Role.resident))
+
+  check_is_staff(staff)
   """
     update {Items.rows()}
     set sailing_id = {sailing}, landing_id = {landing}, arrives_on = {arrives_on}
@@ -250,6 +253,9 @@ pub fn send_items(
     """
 }
 
-pub fn close_sailing(_: Crew, id: SailingId, today: Date) -> sql.Statement {
-  "update {Sailings.rows()} set departed_on = {today} where id = {id} and departed_on is null"
+pub fn close_sailing(staff: SignedIn<Text>, id: SailingId, day: Date) -> sql.Statement {
+  claim succeeds == (staff.role > Int(Role.resident))
+
+  check_is_staff(staff)
+  "update {Sailings.rows()} set departed_on = {day} where id = {id} and departed_on is null"
 }

@@ -5,7 +5,7 @@ import error
 import json { Json }
 import time { Date }
 import server/db { Tx }
-import server/http
+import server/http { SignedIn }
 import server/verbs { Verbs }
 import ./access { Crew, ItemId, LandingId, SailingId }
 import ./calendar
@@ -23,7 +23,7 @@ pub fn add_routes(edit router: http.Router<Text>) {
 }
 
 // What was loaded for one call.
-data Load is Json { landing_id: LandingId, arrives_on: Date, item_ids: List<ItemId> }
+pub data Load is Json { landing_id: LandingId, arrives_on: Date, item_ids: List<ItemId> }
 data Loaded is Json { loads: List<Load> }
 data Departure is Json { sailing_id: SailingId, departed_on: Date, item_count: Int }
 
@@ -70,13 +70,8 @@ fn depart(crew: Crew, edit tx: Tx, id: SailingId, loaded: Loaded) -> Departure {
   }
 
   today = calendar.today()
-  sailing = sailings.find_open(edit tx, id)
-  if sailing.departs_on > today {
-    fail error.conflict("That boat isn't due to leave yet.", code: "not_due")
-  }
-
-  ids = loaded.loads.flat_map(load => load.item_ids)
-  if Set.of(ids).size != ids.size { fail fields.invalid("loads", "names an item twice") }
+  _ = sailings.find_due(edit tx, id, today)
+  ids = named_items(loaded.loads)
 
   // No item's place depends on another's, so the rest of the mail needn't be read.
   named = access.waiting_mail(crew.caller).where("id = any({ids})")
@@ -88,13 +83,25 @@ fn depart(crew: Crew, edit tx: Tx, id: SailingId, loaded: Loaded) -> Departure {
     )
   }
 
-  for load in loaded.loads {
+  save(edit tx, crew.caller, id, today, loaded.loads)
+  Departure { sailing_id: id, departed_on: today, item_count: ids.size }
+}
+
+// Fails with 400 if an item is named twice.
+pub fn named_items(loads: [Load]) -> List<ItemId> {
+  ids = loads.flat_map(load => load.item_ids)
+  if Set.of(ids).size != ids.size { fail fields.invalid("loads", "names an item twice") }
+  ids
+}
+
+// The mail goes first, since the database lets nothing aboard a boat that has left.
+pub fn save(edit tx: Tx, staff: SignedIn<Text>, id: SailingId, day: Date, loads: [Load]) {
+  for load in loads {
     if load.item_ids.is_empty() { continue }
-    tx.execute(access.send_items(crew, load.item_ids, id, load.landing_id, load.arrives_on))
+    tx.execute(access.send_items(staff, load.item_ids, id, load.landing_id, load.arrives_on))
   }
 
-  tx.must_change(access.close_sailing(crew, id, today))
-  Departure { sailing_id: id, departed_on: today, item_count: ids.size }
+  tx.must_change(access.close_sailing(staff, id, day))
 }
 
 fn Load.arrival(self, sailing_id: SailingId) -> Arrival {

@@ -89,6 +89,16 @@ pub fn find_open(edit tx: Tx, id: SailingId) -> Sailing {
   sailing
 }
 
+// The same, but it also fails with 409 if the boat isn't due by that day.
+pub fn find_due(edit tx: Tx, id: SailingId, day: Date) -> Sailing {
+  sailing = find_open(edit tx, id)
+  if sailing.departs_on > day {
+    fail error.conflict("That boat isn't due to leave yet.", code: "not_due")
+  }
+
+  sailing
+}
+
 fn cancel(postmaster: Postmaster, edit tx: Tx, id: SailingId) {
   sailing = find_open(edit tx, id)
   tx.delete(access.editable_sailings(postmaster), sailing)
