@@ -53,12 +53,15 @@ Send `Authorization: Bearer TOKEN`. The roles are `resident`, `crew`, `sorter` a
 | `GET /loading-lists` | crew | A list for each call of the next boats |
 | `GET /holding-list` | sorter | All other waiting mail, with reasons. `?reason=forwarding_loop` is the postmaster's pile |
 | `POST /sailings/:id/departure` | crew | `loads`, each with `landing_id`, `arrives_on` and the `item_ids` that are aboard |
+| `POST /sailings/:id/sailed` | postmaster | Records a boat that has already sailed: `departed_on`, and `loads` as in a departure |
 | `GET /sailings/:id/cargo` | crew | What the boat left with |
 | `DELETE /sailings/:id/cargo/:item_id` | sorter | The item came back, and waits again |
 
 An order says what to do with mail that would be put ashore at `landing_id`, which is home if it's left out. Its `kind` is `forward` (with a `to_landing_id`), `hold`, or `stay`, which keeps one person's mail where it is while the family's moves. It has a `starts_on`, and may have an `ends_on`. With a `season` it comes back every year, which makes a summer address.
 
 An item stays ashore for one of these reasons: `forwarding_loop`, `on_hold`, `out_of_season` (the boat passes without calling), `elsewhere` (the recipient is moving, and the boat would miss them), `no_call` or `no_sailing`.
+
+If a boat has sailed and the crew's departure gets `not_listed`, the postmaster reports what happened to `/sailed`. Orders and the lists can't refuse that. A `departed_on` after today gets 400, as does an item that's named twice. It gets 409 for `already_departed`, `not_due`, `no_such_call` (the route makes no such call, in season, when it leaves that day) and `not_waiting`, which names the item.
 
 ## What's proved, and what's tested
 ### Proved
@@ -86,7 +89,12 @@ What a departure asks the database to do:
 - It sends none unless all are on that boat's lists for today. That's checked on every call, and the check is proved to pass exactly when they are.
 - It records the boat as having left today, and only if it found it open and due.
 
-The compiler also checks that only a departure uses the statements that send mail and close a sailing, and that the function which reads everybody's orders is only used to sort the mail. It's proved to refuse a resident. Neither check would notice a new statement that did the same.
+What the postmaster's report asks the database to do:
+- It sends the items that were named, for the landing and day that were named, and no others.
+- It only sends an item that it found waiting, for a call that the route makes in season when it leaves on `departed_on`. That's checked on every call, and the check of the calls is proved to pass exactly when the boat makes them all.
+- It records the boat as having left on `departed_on`, and only if it found it open and due by then, and that day has come.
+
+The compiler also checks that only a departure and a report use the statements that send mail and close a sailing, and that the function which reads everybody's orders is only used to sort the mail. It's proved to refuse a resident. Neither check would notice a new statement that did the same.
 
 ### Where the proofs stop
 They begin once the database's rows have been turned into orders, routes, sailings and mail, and end with a reply's record or a statement's values. They can't see what SQL does, or how JSON is written. They cover requests that finish, so they don't rule out a 500.
@@ -105,6 +113,6 @@ These hold for any route, including one that's added later:
 - The wording of each reason, and which is given if several besides a loop are true.
 - What `/sailings` and the whereabouts routes show.
 - Who may see and change what. One test sends every route as a relative, a neighbor and each kind of staff (src/main.tests). It can't do all its checks around a departure, so a scene does those. Other tests play every route in two worlds that differ in one order, and expect outsiders to be sent the same bytes (src/privacy.tests).
-- That a departure is saved whole or not at all, with races, crashes and lost replies.
+- That a departure or a report is saved whole or not at all, with races, crashes and lost replies.
 
 test/largest.py runs 50,000 waiting items through the built program. A list takes about half a second, and a departure with 32,000 of them under two.

@@ -4,8 +4,8 @@ import server/db
 import server/scenarios { day, move_clock, wait }
 import server/test_db
 import ./office {
-  Coast, add_sailing, add_staff, created, forward, hold, holding, loading, postmaster, settle_coast,
-  summer_address, with_server,
+  Coast, add_sailing, add_staff, created, forward, hold, holding, loading, other_rows, postmaster,
+  settle_coast, summer_address, with_server,
 }
 
 with scenarios
@@ -69,18 +69,6 @@ test "a refused departure sends nothing" {
     expect sail(1, [1, 1]).status() == 400
     expect loading() == ["1 Sund 2027-03-01: [1, 2]"]
   })
-}
-
-// The rows that a departure of sailing 1 with item 1 has no business with.
-fn other_rows() -> List<List<Text?>> {
-  test_db.rows("""
-    select mail_order::text from mail_order
-    union all select item::text from item where id <> 1
-    union all select sailing::text from sailing where id <> 1
-    union all select person::text from person
-    union all select household::text from household
-    order by 1
-    """)
 }
 
 // The access test can't run its `never_changes` and `never_sees` around a request that works once.

@@ -19,13 +19,14 @@ import ./landings
 import ./lists
 import ./orders
 import ./people
+import ./reports
 import ./routes
 import ./sailings
 import ./whereabouts
 
-// These statements are only for a departure, whose claims say when they may be sent.
-claim never uses access.send_items except [departures.depart]
-claim never uses access.close_sailing except [departures.depart]
+// These statements are only for a departure and a report, whose claims say when they may be sent.
+claim never uses access.send_items except [departures.depart, reports.record]
+claim never uses access.close_sailing except [departures.depart, reports.record]
 
 // Everybody's orders are only read to sort the mail. Any other route gets its caller's own.
 claim never uses access.orders_for_routing except [desks.load]
@@ -40,6 +41,7 @@ fn add_routes(edit router: http.Router<Text>) {
   items.add_routes(edit router)
   lists.add_routes(edit router)
   departures.add_routes(edit router)
+  reports.add_routes(edit router)
   cargo.add_routes(edit router)
   router.health("/healthz", () => true)
 }

@@ -70,6 +70,9 @@ fn set_up_household(name: Str) -> Customer {
   expect office.depart(crew, sailing, home, "2027-03-01", [item]).status() == 200
   _ = (member.add_letter(), add_sailing(route, "2027-03-08"))
   _ = created(sorter.post("/items", office.parcel_to(household)))
+  (late, aboard) = (add_sailing(route, "2027-03-01"), [member.add_letter()])
+  loads = [office.load(home, "2027-03-01", aboard)]
+  expect office.report(postmaster(), late, "2027-03-01", loads).status() == 200
 
   Customer {
     people: [member.client, relative.client],

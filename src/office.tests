@@ -178,6 +178,14 @@ pub fn holding() -> List<Text> {
   reply.at("items").items().map(item => "{item.at("id").int()} {item.at("reason").text()}")
 }
 
+pub fn load(landing: Int, arrives_on: Str, items: [Int]) -> Text {
+  json.object()
+    .put("landing_id", landing)
+    .put("arrives_on", arrives_on)
+    .put("item_ids", items)
+    .finish()
+}
+
 // Records a departure with one load.
 pub fn depart(
   crew: TestClient,
@@ -186,7 +194,23 @@ pub fn depart(
   arrives_on: Str,
   items: [Int],
 ) -> Reply {
-  load =
-    json.object().put("landing_id", landing).put("arrives_on", arrives_on).put("item_ids", items)
-  crew.post("/sailings/{sailing}/departure", `{"loads":[` + load.finish() + "]}")
+  crew.post("/sailings/{sailing}/departure", `{"loads":[` + load(landing, arrives_on, items) + "]}")
+}
+
+// Records a boat that has already sailed.
+pub fn report(sender: TestClient, sailing: Int, departed_on: Str, loads: [Text]) -> Reply {
+  body = `{"departed_on":"` + departed_on + `","loads":[` + loads.join(",") + "]}"
+  sender.post("/sailings/{sailing}/sailed", body)
+}
+
+// The rows that a departure of sailing 1 with item 1 has no business with.
+pub fn other_rows() -> List<List<Text?>> {
+  test_db.rows("""
+    select mail_order::text from mail_order
+    union all select item::text from item where id <> 1
+    union all select sailing::text from sailing where id <> 1
+    union all select person::text from person
+    union all select household::text from household
+    order by 1
+    """)
 }

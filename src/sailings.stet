@@ -1,4 +1,4 @@
-// A sailing is one trip along a route. It's open until the crew records that it has left.
+// A sailing is one trip along a route. It's open until it's recorded as having left.
 import error
 import json { Json }
 import time { Date }

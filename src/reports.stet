@@ -1,0 +1,132 @@
+// The postmaster reports a boat that has already sailed. The mail is at sea whatever the orders and
+// the lists say now, so a report is only checked against the route and against what's waiting.
+import error
+import json { Json }
+import time { Date }
+import server/db { Tx }
+import server/http { SignedIn }
+import server/verbs { Verbs }
+import ./access { ItemId, Postmaster, SailingId }
+import ./calendar
+import ./departures { Load }
+import ./fields
+import ./forwarding { Recipient }
+import ./routes
+import ./sailings
+import ./sorting { Mail }
+import ./voyage { Stop, Visit }
+
+pub fn add_routes(edit router: http.Router<Text>) {
+  router.with(http.Options { max_body: 2 << 20, cpu: 10s }, group => {
+    group.change("POST /sailings/:id/sailed", record)
+  })
+}
+
+data Report is Json { departed_on: Date, loads: List<Load> }
+data Sailed is Json { sailing_id: SailingId, departed_on: Date, item_count: Int }
+
+fn record(postmaster: Postmaster, edit tx: Tx, id: SailingId, report: Report) -> Sailed {
+  // An item is only sent if the postmaster named it, and only where and when they said.
+  claim before access.send_items(_, item_ids, boat, landing_id, arrives_on) {
+    boat == id and report.loads.has(Load { landing_id, arrives_on, item_ids })
+  }
+
+  // It's only sent for a call that this boat makes, when it leaves on the day that's reported.
+  claim before access.send_items(_, item_ids, _, landing_id, arrives_on) {
+    any sailings.find_open(_, asked) returned sailing {
+      asked == id and any routes.stops_of(_, _) returned book {
+        book.get(sailing.route_id) is some(stops)
+          and makes_call(stops, report.departed_on, Load { landing_id, arrives_on, item_ids })
+      }
+    }
+  }
+
+  // And only if it was found waiting.
+  claim before access.send_items(_, item_ids, _, _, _) {
+    any read_waiting(_, _, _) returned found {
+      every item in item_ids { found.has(item) }
+    }
+  }
+
+  // All that they named is sent.
+  claim if succeeds {
+    every load in report.loads {
+      load.item_ids.is_empty()
+        or any access.send_items(_, item_ids, boat, landing_id, arrives_on) returned statement {
+          boat == id
+            and load == Load { landing_id, arrives_on, item_ids }
+            and Tx.execute(_, statement) called
+        }
+    }
+  }
+
+  // The boat is recorded as having left on the day that's reported.
+  claim if succeeds {
+    any access.close_sailing(_, boat, day) returned statement {
+      boat == id and day == report.departed_on and Tx.must_change(_, statement) called
+    }
+  }
+
+  // No boat leaves twice, before its day, or on a day that's still to come.
+  claim before access.close_sailing(_, boat, day) {
+    boat == id
+      and (any calendar.today() returned now { day <= now })
+      and any sailings.find_open(_, asked) returned found {
+        asked == id and found.departed_on is none and found.departs_on <= day
+      }
+  }
+
+  (staff, departed_on) = (http.caller_of_staff(postmaster), report.departed_on)
+  if departed_on > calendar.today() { fail fields.invalid("departed_on", "is after today") }
+  sailing = sailings.find_due(edit tx, id, departed_on)
+  ids = departures.named_items(report.loads)
+
+  stops = routes.stops_of(edit tx, [sailing.route_id])
+  route = stops.get(sailing.route_id) else panic("every route has a stop")
+  if first_without_call(route, departed_on, report.loads) is some(at) {
+    fail error.conflict(
+      "loads[{at}] is for a call that this boat doesn't make.",
+      code: "no_such_call",
+    )
+  }
+
+  recipients = read_waiting(edit tx, staff, ids)
+  if ids.first_where(item => not recipients.has(item)) is some(item) {
+    fail error.conflict("Item {item.value} isn't waiting.", code: "not_waiting")
+  }
+
+  departures.save(edit tx, staff, id, departed_on, report.loads)
+  Sailed { sailing_id: id, departed_on, item_count: ids.size }
+}
+
+// The position of the first load, even an empty one, that's for a call which the boat doesn't make.
+fn first_without_call(stops: [Stop], leaves_on: Date, loads: [Load]) -> Size? {
+  claim (result is none) == every load in loads { makes_call(stops, leaves_on, load) }
+  claim if result is some(at) {
+    at < loads.size and not makes_call(stops, leaves_on, loads[at])
+  }
+
+  visits = voyage.visits(stops, leaves_on)
+    else panic("a boat that has left by today arrives before the year 10000")
+  loads.find_where(load => not visits.has(Visit {
+    landing_id: load.landing_id,
+    day: load.arrives_on,
+    is_call: true,
+  }))
+}
+
+// Whom each of these items is for. One that has gone, or doesn't exist, is left out.
+fn read_waiting(edit tx: Tx, staff: SignedIn<Text>, ids: [ItemId]) -> Map<ItemId, Recipient> {
+  waiting = tx.all<Mail>("select * from {access.waiting_mail(staff)} where id = any({ids})")
+  Map.of(waiting, mail => (mail.id, mail.recipient))
+}
+
+// ## The rules, as the claims state them
+
+spec fn makes_call(stops: [Stop], leaves_on: Date, load: Load) -> Bool {
+  any stop in stops {
+    stop.landing_id == load.landing_id
+      and leaves_on.plus_days(stop.days_out) == load.arrives_on
+      and if stop.season is some(season) { season.includes(load.arrives_on) } else { true }
+  }
+}

@@ -1,0 +1,177 @@
+import keys
+import tasks
+import server/scenarios { Reply, day, move_clock, wait }
+import server/test_db
+import ./office {
+  add_sailing, add_staff, created, hold, holding, load, loading, other_rows, postmaster, report,
+  three_letters_and_a_boat, with_server,
+}
+
+with scenarios
+with Keys, keys.KeyChecks = office.fake_keys()
+
+// Sailing 1 left on its day, with these items for Sund.
+fn report_items(items: [Int]) -> Reply {
+  report(postmaster(), 1, "2027-03-01", [load(1, "2027-03-02", items)])
+}
+
+fn conflict(reply: Reply) -> Text {
+  expect reply.status() == 409
+  reply.text_at("code")
+}
+
+fn all_rows() -> List<List<Text?>> {
+  test_db.rows("select item::text from item union all select sailing::text from sailing order by 1")
+}
+
+test "after midnight, the postmaster can record the departure that the crew no longer can" {
+  with_server(() => {
+    (coast, crew) = (three_letters_and_a_boat(), add_staff("crew"))
+    move_clock(day)
+    expect conflict(office.depart(crew, 1, coast.sund, "2027-03-02", [1, 2])) == "not_listed"
+    reply = report_items([1, 2])
+    expect reply.status() == 200
+    expect reply.body == `{"sailing_id":1,"departed_on":"2027-03-01","item_count":2}`
+
+    expect crew.get("/sailings/1/cargo").json_at("items")
+      == `[{"id":1,"description":"letter","addressee":"Ola","landing_id":1,"arrives_on":"2027-03-02"},`
+        + `{"id":2,"description":"letter","addressee":"Kari","landing_id":1,"arrives_on":"2027-03-02"}]`
+    expect test_db.rows("select departed_on::text from sailing") == [["2027-03-01"]]
+    expect loading().is_empty() and holding() == ["3 no_sailing"]
+    expect conflict(report_items([1, 2])) == "already_departed"
+  })
+}
+
+// The access test can't run its `never_changes` and `never_sees` around a request that works once.
+test "only the postmaster reports a boat, and that changes only the boat and its cargo" {
+  with_server(() => {
+    coast = three_letters_and_a_boat()
+    _ = (add_sailing(1, "2027-03-01"), created(coast.ola.file(hold("2027-03-01", "2031-07-19"))))
+    move_clock(day)
+    outsiders = [add_staff("sorter"), add_staff("crew"), coast.ola.client]
+    (before, others) = (all_rows(), other_rows())
+    for other in outsiders {
+      expect report(other, 1, "2027-03-01", [load(coast.sund, "2027-03-02", [1, 2])]).status()
+        == 403
+    }
+
+    expect all_rows() == before
+    expect report_items([1]).status() == 200 and other_rows() == others
+  })
+}
+
+test "a report that can't be true is refused, and changes nothing" {
+  with_server(() => {
+    coast = three_letters_and_a_boat()
+    move_clock(day)
+    (before, good) = (all_rows(), load(coast.sund, "2027-03-02", [3]))
+
+    for on in ["2027-03-03", "9999-12-31"] {
+      reply = report(postmaster(), 1, on, [])
+      expect reply.status() == 400 and reply.text_at("field") == "departed_on"
+    }
+
+    for on in ["2027-02-28", "0000-01-01"] {
+      expect conflict(report(postmaster(), 1, on, [])) == "not_due"
+    }
+
+    for bad in [
+      load(coast.sund, "2027-03-03", [1, 2]),    // It would get there then if it left today.
+      load(coast.island, "2027-03-03", [1, 2]),  // That stop is out of season.
+      load(coast.station, "2027-03-02", [1]),
+      load(9, "0000-01-01", [1]),
+      load(coast.sund, "2027-03-03", []),
+    ] {
+      expect conflict(report(postmaster(), 1, "2027-03-01", [bad])) == "no_such_call"
+      expect conflict(report(postmaster(), 1, "2027-03-01", [good, bad])) == "no_such_call"
+    }
+
+    expect report(postmaster(), 9, "2027-03-01", []).status() == 404
+    expect report_items([1, 1]).status() == 400
+    expect report(postmaster(), 1, "2027-03-01", [good, good]).status() == 400
+    expect report_items([1, 9]).body == `{"error":"Item 9 isn't waiting.","code":"not_waiting"}`
+    expect all_rows() == before and loading() == ["1 Sund 2027-03-03: [1, 2, 3]"]
+  })
+}
+
+test "a boat that left late makes the calls of the day that it left" {
+  with_server(() => {
+    coast = three_letters_and_a_boat()
+    move_clock(day * 300)  // The island's season has come and gone.
+    expect conflict(report(postmaster(), 1, "2027-05-12", [load(coast.island, "2027-05-14", [1])]))
+      == "no_such_call"
+    reply = report(postmaster(), 1, "2027-05-13", [load(coast.island, "2027-05-15", [1])])
+    expect reply.text_at("departed_on") == "2027-05-13"
+    expect postmaster().get("/items/1").contains(`"landing_id":2,"arrives_on":"2027-05-15"`)
+  })
+}
+
+test "an item may have gone with a boat that it wasn't listed for, but not with two" {
+  with_server(() => {
+    coast = three_letters_and_a_boat()
+    _ = add_sailing(1, "2027-03-01")
+    expect loading() == ["1 Sund 2027-03-02: [1, 2, 3]"]
+    expect report(postmaster(), 2, "2027-03-01", [load(coast.sund, "2027-03-02", [2])]).body
+      == `{"sailing_id":2,"departed_on":"2027-03-01","item_count":1}`
+
+    refused = report_items([1, 2])
+    expect conflict(refused) == "not_waiting"
+      and refused.text_at("error") == "Item 2 isn't waiting."
+    expect loading() == ["1 Sund 2027-03-02: [1, 3]"]
+  })
+}
+
+type Rival = same_report | other_report | departure | removal | cancellation
+
+test "when a report races another change to its boat or its item, just one of them happens" {
+  rival = each(Rival.all)
+  with_server(() => {
+    _ = (three_letters_and_a_boat(), add_sailing(1, "2027-03-01"))
+    loads = [load(1, "2027-03-02", [1])]
+    statuses = simulate(only: [], () => tasks.map_index(2, i => {
+      if i == 0 { return report(postmaster(), 2, "2027-03-01", loads).status() }
+      reply = match rival {
+        :same_report => report(postmaster(), 2, "2027-03-01", loads)
+        :other_report => report_items([1])
+        :departure => office.depart(postmaster(), 1, 1, "2027-03-02", [1])
+        :removal => postmaster().delete("/items/1")
+        :cancellation => postmaster().delete("/sailings/2")
+      }
+
+      reply.status()
+    }))
+
+    (lost, winner): (List<Int>, List<List<Text?>>) = match rival {
+      :same_report => ([409, 200], [["2"]])
+      :other_report | :departure => ([409, 200], [["1"]])
+      :removal => ([409, 204], [])
+      :cancellation => ([404, 204], [])
+    }
+
+    gone = test_db.rows("select id::text from sailing where departed_on is not null")
+    expect gone == test_db.rows("select sailing_id::text from item where sailing_id is not null")
+    expect (statuses == [200, 409] and gone == [["2"]]) or (statuses == lost and gone == winner)
+  })
+}
+
+test "whatever fails, a report is saved whole or not at all, and a retry finishes it" {
+  set_time_limit(120s)
+  with_server(() => {
+    coast = three_letters_and_a_boat()
+    move_clock(day)
+    sender = postmaster().with_header("idempotency-key", "k")
+    loads = [load(coast.sund, "2027-03-02", [1]), load(coast.sund, "2027-03-02", [2])]
+    _ = simulate(() => report(sender, 1, "2027-03-01", loads))
+
+    // A request whose caller was cut off runs on, so this has to be one statement.
+    saved = test_db.rows("""
+      select count(departed_on) || ' left with ' || (select count(sailing_id) from item) from sailing
+      """)
+    expect saved == [["0 left with 0"]] or saved == [["1 left with 2"]]
+    wait(1m)
+
+    expect report(sender, 1, "2027-03-01", loads).body
+      == `{"sailing_id":1,"departed_on":"2027-03-01","item_count":2}`
+    expect loading().is_empty() and holding() == ["3 no_sailing"]
+  })
+}
