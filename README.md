@@ -63,6 +63,8 @@ An item stays ashore for one of these reasons: `forwarding_loop`, `on_hold`, `ou
 
 If a boat has sailed and the crew's departure gets `not_listed`, the postmaster reports what happened to `/sailed`. Orders and the lists can't refuse that. A `departed_on` after today gets 400, as does an item that's named twice. It gets 409 for `already_departed`, `not_due`, `no_such_call` (the route makes no such call, in season, when it leaves that day) and `not_waiting`, which names the item.
 
+The reply is a departure's, plus `misdirected`: the ids, lowest first, of the items whose orders don't lead to their load's landing on its `arrives_on`. The cargo shows which landings those are. `misdirected` isn't stored with the cargo, so send an `Idempotency-Key`, and repeat the request if the reply is lost.
+
 ## What's proved, and what's tested
 ### Proved
 Where mail goes, for any orders, sailings, stops and mail that were read from the database:
@@ -93,6 +95,7 @@ What the postmaster's report asks the database to do:
 - It sends the items that were named, for the landing and day that were named, and no others.
 - It only sends an item that it found waiting, for a call that the route makes in season when it leaves on `departed_on`. That's checked on every call, and the check of the calls is proved to pass exactly when the boat makes them all.
 - It records the boat as having left on `departed_on`, and only if it found it open and due by then, and that day has come.
+- Its `misdirected` has every item aboard whose recipient's orders don't lead to that landing on that day, and no other, lowest first. It asks the database for the orders of all their households, back to the day that the boat left.
 
 The compiler also checks that only a departure and a report use the statements that send mail and close a sailing, and that the function which reads everybody's orders is only used to sort the mail. It's proved to refuse a resident. Neither check would notice a new statement that did the same.
 

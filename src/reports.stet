@@ -1,19 +1,21 @@
 // The postmaster reports a boat that has already sailed. The mail is at sea whatever the orders and
 // the lists say now, so a report is only checked against the route and against what's waiting.
+// The reply says which items have gone against their orders.
 import error
 import json { Json }
 import time { Date }
 import server/db { Tx }
 import server/http { SignedIn }
 import server/verbs { Verbs }
-import ./access { ItemId, Postmaster, SailingId }
+import ./access { HouseholdId, ItemId, Postmaster, SailingId }
 import ./calendar
 import ./departures { Load }
 import ./fields
-import ./forwarding { Recipient }
+import ./forwarding { Order, Recipient, trail_on }
+import ./orders
 import ./routes
 import ./sailings
-import ./sorting { Mail }
+import ./sorting { Mail, OrderBook }
 import ./voyage { Stop, Visit }
 
 pub fn add_routes(edit router: http.Router<Text>) {
@@ -23,7 +25,13 @@ pub fn add_routes(edit router: http.Router<Text>) {
 }
 
 data Report is Json { departed_on: Date, loads: List<Load> }
-data Sailed is Json { sailing_id: SailingId, departed_on: Date, item_count: Int }
+
+data Sailed is Json {
+  sailing_id: SailingId,
+  departed_on: Date,
+  item_count: Int,
+  misdirected: List<ItemId>,
+}
 
 fn record(postmaster: Postmaster, edit tx: Tx, id: SailingId, report: Report) -> Sailed {
   // An item is only sent if the postmaster named it, and only where and when they said.
@@ -76,6 +84,17 @@ fn record(postmaster: Postmaster, edit tx: Tx, id: SailingId, report: Report) ->
       }
   }
 
+  // Each item is judged by its household's orders, even those that have ended since it arrived.
+  claim if succeeds {
+    any read_waiting(_, _, _) returned found {
+      any orders.load(_, _, asked, since) returned on_file {
+        result.misdirected == misdirected(report.loads, found, by_household(on_file))
+          and (every _, recipient in found { asked.has(recipient.household_id) })
+          and every load in report.loads { since <= load.arrives_on }
+      }
+    }
+  }
+
   (staff, departed_on) = (http.caller_of_staff(postmaster), report.departed_on)
   if departed_on > calendar.today() { fail fields.invalid("departed_on", "is after today") }
   sailing = sailings.find_due(edit tx, id, departed_on)
@@ -95,8 +114,16 @@ fn record(postmaster: Postmaster, edit tx: Tx, id: SailingId, report: Report) ->
     fail error.conflict("Item {item.value} isn't waiting.", code: "not_waiting")
   }
 
+  households = Set.of(recipients.values().map(recipient => recipient.household_id)).keys()
+  filed = orders.load(edit tx, access.orders(staff).read_only(), households, since: departed_on)
+
   departures.save(edit tx, staff, id, departed_on, report.loads)
-  Sailed { sailing_id: id, departed_on, item_count: ids.size }
+  Sailed {
+    sailing_id: id,
+    departed_on,
+    item_count: ids.size,
+    misdirected: misdirected(report.loads, recipients, by_household(filed)),
+  }
 }
 
 // The position of the first load, even an empty one, that's for a call which the boat doesn't make.
@@ -121,7 +148,81 @@ fn read_waiting(edit tx: Tx, staff: SignedIn<Text>, ids: [ItemId]) -> Map<ItemId
   Map.of(waiting, mail => (mail.id, mail.recipient))
 }
 
+fn by_household(filed: [Order]) -> OrderBook {
+  claim every id: HouseholdId {
+    (result.get(id) else []) == filed.filter(order => order.household_id == id)
+  }
+
+  filed.group_by(order => order.household_id)
+}
+
+fn misdirected(loads: [Load], recipients: Map<ItemId, Recipient>, book: OrderBook) -> List<ItemId> {
+  proved require every load in loads {
+    every item in load.item_ids { recipients.has(item) }
+  }
+
+  // The postmaster is told of every item that its recipient's orders don't send there.
+  claim every load in loads {
+    every item in load.item_ids {
+      if not is_expected(recipients[item], load, book) { result.has(item) }
+    }
+  }
+
+  // And of no other.
+  claim every item in result {
+    any load in loads {
+      load.item_ids.has(item) and not is_expected(recipients[item], load, book)
+    }
+  }
+
+  claim result.map(item => item.value).is_sorted()
+
+  var found = List<ItemId>()
+  for load in loads {
+    invariant every item in found {
+      any other in loads {
+        other.item_ids.has(item) and not is_expected(recipients[item], other, book)
+      }
+    }
+
+    found.append(misdirected_in(load, recipients, book))
+  }
+
+  found.sorted_by(item => item.value)
+}
+
+// Many items share a recipient, so each recipient's orders are followed once.
+fn misdirected_in(load: Load, recipients: Map<ItemId, Recipient>, book: OrderBook) -> List<ItemId> {
+  claim every item: ItemId {
+    result.has(item) == (load.item_ids.has(item) and not is_expected(recipients[item], load, book))
+  }
+
+  var answers = Map<Recipient, Bool>(), found = List<ItemId>()
+  for item in load.item_ids {
+    invariant every recipient, answer in answers { answer == is_expected(recipient, load, book) }
+
+    recipient = recipients[item]
+    if not answers.has(recipient) { answers[recipient] = is_led_there(recipient, load, book) }
+    if not answers[recipient] { found.push(item) }
+  }
+
+  found
+}
+
+fn is_led_there(recipient: Recipient, load: Load, book: OrderBook) -> Bool {
+  claim result == is_expected(recipient, load, book)
+
+  theirs = book.get(recipient.household_id) else []
+  trail_on(load.arrives_on, recipient, theirs).end == :at(load.landing_id)
+}
+
 // ## The rules, as the claims state them
+
+spec fn is_expected(recipient: Recipient, load: Load, book: OrderBook) -> Bool {
+  opaque
+  theirs = book.get(recipient.household_id) else []
+  trail_on(load.arrives_on, recipient, theirs).end is :at(landing) and landing == load.landing_id
+}
 
 spec fn makes_call(stops: [Stop], leaves_on: Date, load: Load) -> Bool {
   any stop in stops {

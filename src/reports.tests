@@ -3,8 +3,8 @@ import tasks
 import server/scenarios { Reply, day, move_clock, wait }
 import server/test_db
 import ./office {
-  add_sailing, add_staff, created, hold, holding, load, loading, other_rows, postmaster, report,
-  three_letters_and_a_boat, with_server,
+  add_sailing, add_staff, created, forward, hold, holding, load, loading, other_rows, postmaster,
+  report, three_letters_and_a_boat, with_server,
 }
 
 with scenarios
@@ -31,7 +31,8 @@ test "after midnight, the postmaster can record the departure that the crew no l
     expect conflict(office.depart(crew, 1, coast.sund, "2027-03-02", [1, 2])) == "not_listed"
     reply = report_items([1, 2])
     expect reply.status() == 200
-    expect reply.body == `{"sailing_id":1,"departed_on":"2027-03-01","item_count":2}`
+    expect reply.body
+      == `{"sailing_id":1,"departed_on":"2027-03-01","item_count":2,"misdirected":[]}`
 
     expect crew.get("/sailings/1/cargo").json_at("items")
       == `[{"id":1,"description":"letter","addressee":"Ola","landing_id":1,"arrives_on":"2027-03-02"},`
@@ -112,12 +113,68 @@ test "an item may have gone with a boat that it wasn't listed for, but not with 
     _ = add_sailing(1, "2027-03-01")
     expect loading() == ["1 Sund 2027-03-02: [1, 2, 3]"]
     expect report(postmaster(), 2, "2027-03-01", [load(coast.sund, "2027-03-02", [2])]).body
-      == `{"sailing_id":2,"departed_on":"2027-03-01","item_count":1}`
+      == `{"sailing_id":2,"departed_on":"2027-03-01","item_count":1,"misdirected":[]}`
 
     refused = report_items([1, 2])
     expect conflict(refused) == "not_waiting"
       and refused.text_at("error") == "Item 2 isn't waiting."
     expect loading() == ["1 Sund 2027-03-02: [1, 3]"]
+  })
+}
+
+fn misdirected_by(reply: Reply) -> Text {
+  expect reply.status() == 200
+  reply.json_at("misdirected")
+}
+
+test "an item is misdirected by a hold that has ended since, and can be taken back" {
+  with_server(() => {
+    coast = three_letters_and_a_boat()
+    _ = created(coast.ola.file(hold("2027-03-02", "2027-03-02")))
+    move_clock(day * 4)
+    reply = report_items([1, 2])
+    expect misdirected_by(reply) == "[1]" and reply.int_at("item_count") == 2
+
+    expect add_staff("sorter").delete("/sailings/1/cargo/1").status() == 204
+    expect holding() == ["1 no_sailing", "3 no_sailing"]
+  })
+}
+
+test "when the family has moved, only the mail of one who stayed behind is expected at home" {
+  with_server(() => {
+    coast = three_letters_and_a_boat()
+    _ = created(coast.file_for_family(forward(coast.sund, coast.island)))
+    _ = created(coast.kari.file(`{"kind":"stay","starts_on":"2027-03-01"}`))
+    expect misdirected_by(report_items([1, 2])) == "[1]"
+  })
+}
+
+test "it's the orders on file for the day of arrival that count" {
+  with_server(() => {
+    coast = three_letters_and_a_boat()
+    _ = created(coast.kari.file(hold("2027-03-01", "2027-03-01")))
+    _ = created(coast.kari.file(hold("2027-03-03", "2027-03-09")))
+    withdrawn = created(coast.kari.file(hold("2027-03-02", "2027-03-02")))
+    move_clock(day * 4)
+    expect postmaster().delete("/orders/{withdrawn}").status() == 204
+    _ = created(coast.ola.file(hold("2027-03-02", "2027-03-09")))  // It's dated back.
+    expect misdirected_by(report_items([1, 2])) == "[1]"
+  })
+}
+
+test "each load is judged by its own landing and day, and the ids come lowest first" {
+  with_server(() => {
+    coast = three_letters_and_a_boat()
+    _ = (coast.add_family_parcel(), coast.add_family_parcel(), coast.ola.add_letter())
+    _ = created(coast.file_for_family(forward(coast.sund, coast.island, starts_on: "2027-06-03")))
+    for (from, to) in [(coast.sund, coast.station), (coast.station, coast.sund)] {
+      _ = created(coast.ola.file(forward(from, to)))  // Items 1 and 6 are in a loop.
+    }
+
+    _ = created(coast.kari.file(`{"kind":"stay","starts_on":"2027-03-01"}`))
+    move_clock(day * 100)
+    loads = [load(coast.island, "2027-06-03", [6, 4, 3]), load(coast.sund, "2027-06-02", [5, 2, 1])]
+    expect misdirected_by(report(postmaster(), 1, "2027-06-01", loads)) == "[1,3,6]"
   })
 }
 
@@ -158,6 +215,7 @@ test "whatever fails, a report is saved whole or not at all, and a retry finishe
   set_time_limit(120s)
   with_server(() => {
     coast = three_letters_and_a_boat()
+    _ = created(coast.ola.file(hold("2027-03-02", "2027-03-02")))
     move_clock(day)
     sender = postmaster().with_header("idempotency-key", "k")
     loads = [load(coast.sund, "2027-03-02", [1]), load(coast.sund, "2027-03-02", [2])]
@@ -171,7 +229,7 @@ test "whatever fails, a report is saved whole or not at all, and a retry finishe
     wait(1m)
 
     expect report(sender, 1, "2027-03-01", loads).body
-      == `{"sailing_id":1,"departed_on":"2027-03-01","item_count":2}`
+      == `{"sailing_id":1,"departed_on":"2027-03-01","item_count":2,"misdirected":[1]}`
     expect loading().is_empty() and holding() == ["3 no_sailing"]
   })
 }
