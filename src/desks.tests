@@ -25,6 +25,7 @@ type Step =
   | add_sailing(line: Line, leaves_in: Few)
   | cancel(Few)
   | depart(boat: Few, left_behind: Few)
+  | report(boat: Few, days_ago: Few, shift: Few, is_careless: Bool)
   | take_back
   | next_day
 
@@ -77,15 +78,18 @@ fn Office.fate(self, who: Whose, day: Int) -> Fate {
   model.fate(who, if who is :berg { 3 } else { 1 }, in_force.map(order => order.form))
 }
 
+fn Boat.calls(self, leaves: Int) -> List<Call> {
+  @line.halts()
+    .filter(halt => covers(halt.season, leaves + halt.days_out))
+    .map(halt => Call { boat: @id, at: halt.at, day: leaves + halt.days_out })
+}
+
 fn Office.calls(self) -> List<Call> {
   var calls = List<Call>()
   for boat in @open_boats {
     leaves = max(boat.day, @today)
     if @open_boats.any(other => max(other.day, @today) < leaves) { continue }
-    for halt in boat.line.halts() {
-      day = leaves + halt.days_out
-      if covers(halt.season, day) { calls.push(Call { boat: boat.id, at: halt.at, day }) }
-    }
+    calls.extend(boat.calls(leaves))
   }
 
   calls
@@ -157,13 +161,7 @@ fn Office.depart(edit self, at: Int, left_behind: Int) {
     listed = @load_for(call)
     ids = listed.last_items(max(listed.size - left_behind, 0))
     aboard.extend(ids)
-    loads.push(
-      json.object()
-        .put("landing_id", call.at)
-        .put("arrives_on", march(call.day))
-        .put("item_ids", ids)
-        .finish()
-    )
+    loads.push(office.load(call.at, march(call.day), ids))
   }
 
   reply = postmaster().post("/sailings/{boat.id}/departure", `{"loads":[` + loads.join(",") + "]}")
@@ -172,6 +170,41 @@ fn Office.depart(edit self, at: Int, left_behind: Int) {
     return
   }
 
+  @record_departure(at, aboard, reply)
+}
+
+// The boat took most of the waiting mail, whatever the lists said. A careless report has a load for
+// each of the line's stops, even one that's out of season.
+fn Office.report(edit self, at: Int, left: Int, shift: Int, is_careless: Bool) {
+  boat = @open_boats[at]
+  stops =
+    boat.line.halts().map(halt => Call { boat: boat.id, at: halt.at, day: left + halt.days_out })
+  calls = if is_careless { stops } else { boat.calls(left) }
+  var loads = List<Text>(), aboard = List<Int>(), misdirected = List<Int>()
+  for i, call in calls {
+    items = @items.filter(item => item.aboard is none and (item.id + shift) % (calls.size + 1) == i)
+    for item in items {
+      aboard.push(item.id)
+      if @fate(item.whose, call.day) != :at(call.at) { misdirected.push(item.id) }
+    }
+
+    loads.push(office.load(call.at, march(call.day), items.map(item => item.id)))
+  }
+
+  reply = office.report(postmaster(), boat.id, march(left), loads)
+  if left < boat.day {
+    expect reply.text_at("code") == "not_due"
+  } else if calls != boat.calls(left) {
+    expect reply.text_at("code") == "no_such_call"
+  } else {
+    expect reply.text_at("departed_on") == march(left)
+    expect reply.json_at("misdirected") == json.encode(misdirected.sorted())
+    @record_departure(at, aboard, reply)
+  }
+}
+
+fn Office.record_departure(edit self, at: Int, aboard: [Int], reply: scenarios.Reply) {
+  boat = @open_boats[at]
   expect reply.int_at("item_count") == aboard.size
   cargo = json.parse(postmaster().get("/sailings/{boat.id}/cargo").body)
   expect ids_of(cargo.at("items")).sorted() == aboard.sorted()
@@ -211,6 +244,9 @@ fn Office.step(edit self, coast: Coast, step: Step) {
     }
     :depart(pick, left_behind) => if not @open_boats.is_empty() {
       @depart(pick % @open_boats.size, left_behind)
+    }
+    :report(pick, days_ago, shift, is_careless) => if not @open_boats.is_empty() {
+      @report(pick % @open_boats.size, max(@today - days_ago, 1), shift, is_careless)
     }
     :take_back => for edit item in @items {
       boat = item.aboard else continue
@@ -307,5 +343,22 @@ test "they agree through a week with every kind of step" {
     :next_day,
     :next_day,
     :cancel(0),
+  ])
+}
+
+test "they agree about boats that are reported days after they sailed" {
+  shift = each(0..3)
+  play([
+    :file(Form { whose: :hansens, at: 1, wish: :forward(2) }, 1, 1, none),
+    :file(Form { whose: :ola, at: 1, wish: :hold }, 0, 1, none),
+    :file(Form { whose: :berg, at: 3, wish: :forward(1) }, 0, 2, none),
+    :report(1, 0, shift, false),  // It isn't due.
+    :next_day,
+    :next_day,
+    :report(0, 2, shift, true),  // The island was out of season.
+    :next_day,
+    :report(0, 2, shift, false),
+    :take_back,
+    :report(0, 2, shift, false),
   ])
 }

@@ -66,6 +66,11 @@ def ask(method, path, body=None, copy=0):
     return json.loads(text)
 
 
+def run_sql(statements):
+    psql = ["psql", "-q", "-v", "ON_ERROR_STOP=1", os.environ["DATABASE_URL"]]
+    subprocess.run(psql, input=statements.encode(), check=True)
+
+
 def wait_until_up(copy):
     for _ in range(300):
         try:
@@ -120,6 +125,34 @@ def check(today):
     sent = [item["id"] for item in ask("GET", f"/sailings/{first}/cargo")["items"]]
     assert len(sent) == ITEMS - len(held)
     assert sorted(sent + listed()[2]) == ids
+    return first + 1, held
+
+
+def check_report(today, sailing, held):
+    """The first boat's mail has come back, and the next takes every item, even those held."""
+    run_sql("update item set sailing_id = null, landing_id = null, arrives_on = null")
+    loads = {
+        each["landing_id"]: {
+            "landing_id": each["landing_id"],
+            "arrives_on": each["arrives_on"],
+            "item_ids": [item["id"] for item in each["items"]],
+        }
+        for each in ask("GET", "/lists")["lists"]
+        if each["sailing_id"] == sailing
+    }
+    assert len(loads) == 100
+    for n, item in enumerate(held):
+        loads[1 + n % 100]["item_ids"].append(item["id"])
+
+    path, report = f"/sailings/{sailing}/sailed", {"departed_on": today, "loads": list(loads.values())}
+    with ThreadPoolExecutor() as pool:
+        replies = sorted(pool.map(lambda copy: call("POST", path, report, copy), [0, 1]))
+    assert [status for status, _ in replies] == [200, 409], replies
+
+    sailed = json.loads(replies[0][1])
+    assert sailed["item_count"] == ITEMS
+    assert sailed["misdirected"] == [item["id"] for item in held]
+    assert listed()[2] == []
 
 
 def main():
@@ -138,9 +171,9 @@ def main():
     try:
         for copy in (0, 1):
             wait_until_up(copy)
-        psql = ["psql", "-q", "-v", "ON_ERROR_STOP=1", os.environ["DATABASE_URL"]]
-        subprocess.run(psql, input=FILL.encode(), check=True)
-        check(norwegian_date())
+        run_sql(FILL)
+        today = norwegian_date()
+        check_report(today, *check(today))
     finally:
         for server in servers:
             server.terminate()
