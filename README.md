@@ -97,7 +97,7 @@ What the postmaster's report asks the database to do:
 - It records the boat as having left on `departed_on`, and only if it found it open and due by then, and that day has come.
 - Its `misdirected` has every item aboard whose recipient's orders don't lead to that landing on that day, and no other, lowest first. It asks the database for the orders of all their households, back to the day that the boat left.
 
-The compiler also checks that only a departure and a report use the statements that send mail and close a sailing, and that the function which reads everybody's orders is only used to sort the mail. It's proved to refuse a resident. Neither check would notice a new statement that did the same.
+The compiler also checks that only a departure and a report use the statements that send mail and close a sailing, and that the function which reads everybody's orders is only used to sort the mail. All three are proved to refuse a resident. Neither check would notice a new statement that did the same. A report reads orders by the postmaster's own right to see them.
 
 ### Where the proofs stop
 They begin once the database's rows have been turned into orders, routes, sailings and mail, and end with a reply's record or a statement's values. They can't see what SQL does, or how JSON is written. They cover requests that finish, so they don't rule out a 500.
@@ -109,13 +109,16 @@ These hold for any route, including one that's added later:
 - An order's `filed_by` is its owner, a member if it's a household's, or a postmaster. An order is never edited.
 
 ### Only tested
-- Reading the mail, orders, sailings and stops from the database, including whose each order is. So too the SQL that saves a departure, and the lists' JSON. Generated steps compare the whole server with a plain post office (src/desks.tests).
+- Reading the mail, orders, sailings and stops from the database, including whose each order is. So too the SQL that saves a departure or a report, and the replies' JSON. Generated steps compare the whole server with a plain post office (src/desks.tests).
 - That the rows behind one reply from `/lists` are of one moment. They're read in one Postgres snapshot, and a test races that with an order, a departure and midnight.
+- That a true report is accepted whatever the orders and the lists say, and which refusal a false one gets.
 - Reading a season from text, and which day it is in Norway.
 - That every new order goes through its check, and that two spellings of a name count as one.
 - The wording of each reason, and which is given if several besides a loop are true.
 - What `/sailings` and the whereabouts routes show.
-- Who may see and change what. One test sends every route as a relative, a neighbor and each kind of staff (src/main.tests). It can't do all its checks around a departure, so a scene does those. Other tests play every route in two worlds that differ in one order, and expect outsiders to be sent the same bytes (src/privacy.tests).
+- Who may see and change what. One test sends every route as a relative, a neighbor and each kind of staff (src/main.tests). It can't do all its checks around a departure or a report, so scenes do those. Other tests play every route in two worlds that differ in one order, and expect outsiders to be sent the same bytes (src/privacy.tests).
 - That a departure or a report is saved whole or not at all, with races, crashes and lost replies.
 
-test/largest.py runs 50,000 waiting items through the built program. A list takes about half a second, and a departure with 32,000 of them under two.
+test/largest.py runs 50,000 waiting items through the built program. A list, or both from `/lists`, takes about half a second. A departure with 32,000 of them takes under two, and a report with all of them about four.
+
+By hand, with the longest descriptions, `/lists` served 200,000 waiting items and got 507 at 250,000, where a request's memory ran out. The largest report that fits in a 2 MiB body has about 310,000 items, and took 30 seconds. A reply of over 1 MiB, or about 160,000 misdirected items, isn't kept for a repeat.
