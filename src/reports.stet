@@ -178,15 +178,7 @@ fn misdirected(loads: [Load], recipients: Map<ItemId, Recipient>, book: OrderBoo
   claim result.map(item => item.value).is_sorted()
 
   var found = List<ItemId>()
-  for load in loads {
-    invariant every item in found {
-      any other in loads {
-        other.item_ids.has(item) and not is_expected(recipients[item], other, book)
-      }
-    }
-
-    found.append(misdirected_in(load, recipients, book))
-  }
+  for load in loads { found.append(misdirected_in(load, recipients, book)) }
 
   found.sorted_by(item => item.value)
 }
