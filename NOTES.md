@@ -1,19 +1,19 @@
 # Notes
 
 ## Open questions
-The owner has let this one stand for now.
-
-1. **Which boats are the lists for?** The next ones: every sailing on the earliest day that one is due to leave. So there is one set of lists, and a later sailing has none until the boats before it have left or been canceled. Mail goes on today's boat even if that takes 20 days and tomorrow's would take one. The alternative is to choose the earliest arrival among all open sailings.
+1. **Should a doubtful boat give way to a sure one that leaves on the same day?** For now it doesn't, since it's only left out for a boat that leaves on an earlier day. So if it would arrive first, the sure boat sails without that mail, and a gale can still strand it. Overdue boats all count as leaving today, so the same goes for them. Canceling the doubtful sailing before the other leaves moves the mail over.
 
 ## Rules that must always hold
-1. The lists, and the crew's departure, only send my mail to the landing where my orders put me on the day the boat gets there, and only if the boat stops there in that season.
+1. The lists, the plans and the crew's departure only send my mail to the landing where my orders put me on the day the boat gets there, and only if the boat stops there in that season.
 2. My own order beats my household's.
 3. Somebody else's forwarding never moves my mail. Only my own orders and my household's do.
 4. The lists, and the crew's departure, keep mail that's on hold ashore, and hold mail in a forwarding loop for the postmaster.
-5. At any one moment, every waiting item is on exactly one loading or holding list. One reply from `/lists` has each of them exactly once, whatever is filed or recorded meanwhile.
+5. At any one moment, every waiting item is on exactly one loading or holding list, and in one boat's plan at most. The lists, the plans and the crew's departure agree on its call. One reply from `/lists` has each of them exactly once, whatever is filed or recorded meanwhile.
 6. An item is only recorded as gone if the crew or the postmaster named it, for a call that its boat makes, and it's never on two boats at once. An item that has gone is on a boat that has left. A departure is saved whole or not at all, and is never undone.
 7. No other resident, not even one who lives with me, can see or change my own orders, and no other household can see or change ours.
 8. Only the postmaster may record a boat that has already sailed. They're then told of every item aboard that its recipient's orders don't send there, and of no other.
+9. No sailing that isn't doubtful would reach me on an earlier day than the call that my mail is planned for.
+10. If a next boat could take my mail, it only waits for a later one that isn't doubtful, and that reaches me on an earlier day.
 
 ## Other rules
 - Mail follows its recipient, and not the address on the envelope. So every chain of orders starts at the household's home landing.
@@ -29,13 +29,17 @@ The owner has let this one stand for now.
 - Mail for a household as a whole follows only the household's orders.
 - A landing's name is refused if another's differs from it only in case, in spaces at either end, or in how a letter such as å was typed.
 - A route has 1 to 100 stops within 30 days, and may pass a landing more than once. It can't be changed, so enter a new one.
-- If several calls would find the recipient on the same day, the sailing that was entered first takes the mail.
-- A boat that hasn't left on its day counts as leaving today, until it leaves or is canceled. Its arrivals move with it.
+- The next boats are all the open sailings of the earliest day that one leaves, which is the lists' `leaves_on`. Only they have loading lists.
+- Mail is planned over every open sailing's calls, up to and including the 30th day after that. It's planned for the earliest call that finds its recipient. In a tie, the boat that leaves first takes it, and then the sailing that was entered first. A plan reserves nothing, and follows every change at once.
+- Only the postmaster marks a sailing as doubtful, or clears the mark. A doubtful sailing is left out of an item's plan if any boat that leaves on an earlier day, even another doubtful one, could take that item within those 30 days. Otherwise it's like any other.
+- Mail that's planned for a later boat is held as `later_boat`. But if the next boats alone would hold it as `on_hold` or `forwarding_loop`, its line says that, beside the plan.
+- Mail with no plan gets its reason from every sailing's stops in those days. If several stops show the same reason, `on` is the day of the first, going by the order in which the sailings were entered.
+- A boat that hasn't left on its day counts as leaving today, until it leaves or is canceled. Its arrivals move with it, and it doesn't leave before today's other boats, in a tie or against a doubtful one.
 - A departure can't be recorded before its day. The crew's is refused whole if an item that it names isn't on that boat's list for that landing and day.
 - The postmaster's report of a boat that has sailed may be for any day from its `departs_on` to today. Each load, even an empty one, must be for a call that the route makes in season when it leaves on that day, and each item must be waiting. Orders and the lists are never grounds for refusing it.
 - An item in a report is misdirected if, on its load's `arrives_on`, its recipient's orders lead elsewhere, to a hold or into a loop. That goes by the orders on file when the report is made. So one that has ended or was filed since counts, and one that was withdrawn doesn't.
 - An order that's filed after a boat has left doesn't change its cargo.
-- Sorters see where held mail is due and the ids of the orders behind that. The crew see only the loading lists and the cargo.
-- Others may infer two things about my orders. Orders are numbered along the whole coast, so a gap between someone's own ids shows how many were filed by others, though not by whom or for what. And the lists show staff where my mail is going, even if they live with me, so a sorter can find out by registering an item for me.
+- Sorters see where held mail is due and the ids of the orders behind that. The crew see only the loading lists, each boat's plan and the cargo.
+- Others may infer two things about my orders. Orders are numbered along the whole coast, so a gap between someone's own ids shows how many were filed by others, though not by whom or for what. And the lists and the plans show staff where my mail is going, even if they live with me, so a sorter can find out by registering an item for me.
 - A household's home, and a person's household and role, can't be changed. A household that moves for good files a forward with no end.
 - POSTMASTER_TOKEN always signs in person 1, the first postmaster. Only changing the setting ends it.
