@@ -5,7 +5,14 @@ import ./access { RouteId, SailingId }
 import ./placement { Arrival }
 import ./voyage { Stop, Visit }
 
-pub data Sailing is Row { id: SailingId, route_id: RouteId, departs_on: Date, departed_on: Date? }
+// A doubtful sailing is one that a gale may stop.
+pub data Sailing is Row {
+  id: SailingId,
+  route_id: RouteId,
+  departs_on: Date,
+  departed_on: Date?,
+  is_doubtful: Bool,
+}
 
 // Each route's stops, in order.
 pub type RouteBook = Map<RouteId, List<Stop>>

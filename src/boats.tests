@@ -1,7 +1,13 @@
 import ./samples { call, home, island, july }
 
 fn sailing(id: Int, day: Int) -> Sailing {
-  Sailing { id: SailingId(id), route_id: RouteId(1), departs_on: july(day), departed_on: none }
+  Sailing {
+    id: SailingId(id),
+    route_id: RouteId(1),
+    departs_on: july(day),
+    departed_on: none,
+    is_doubtful: false,
+  }
 }
 
 // The day in July on which the next boats leave, and their ids.

@@ -155,5 +155,9 @@ pub Migrations is db.Schema {
         """,
     ),
     db_rules.on_update("order_is_never_edited", "mail_order", "false"),
+    db.step(
+      "sailing_may_be_doubtful",
+      "alter table sailing add column is_doubtful boolean not null default false",
+    ),
   ]
 }

@@ -134,6 +134,12 @@ pub fn enter_sailing(route: Int, departs_on: Str) -> Reply {
 
 pub fn add_sailing(route: Int, departs_on: Str) -> Int { created(enter_sailing(route, departs_on)) }
 
+pub fn mark_doubtful(sailing: Int) -> Reply {
+  postmaster().post("/sailings/{sailing}/doubtful", "")
+}
+
+pub fn clear_doubtful(sailing: Int) -> Reply { postmaster().delete("/sailings/{sailing}/doubtful") }
+
 pub fn letter_to(person: Int) -> Text {
   json.object().put("description", "letter").put("person_id", person).finish()
 }

@@ -18,16 +18,31 @@ pub fn add_routes(edit router: http.Router<Text>) {
   router.query("GET /sailings", list_open)
   router.change("POST /sailings", create_sailing)
   router.change("DELETE /sailings/:id", cancel)
+  router.change("POST /sailings/:id/doubtful", mark_doubtful)
+  router.change("DELETE /sailings/:id/doubtful", clear_doubtful)
 }
 
 data Call is Json { landing_id: LandingId, arrives_on: Date }
-data Timetable is Json { id: SailingId, route_id: RouteId, departs_on: Date, calls: List<Call> }
+
+data Timetable is Json {
+  id: SailingId,
+  route_id: RouteId,
+  departs_on: Date,
+  doubtful: Bool,
+  calls: List<Call>,
+}
 
 fn timetable(sailing: Sailing, stops: RouteBook, today: Date) -> Timetable {
   calls = sailing.visits(stops, today)
     .filter(visit => visit.is_call)
     .map(visit => Call { landing_id: visit.landing_id, arrives_on: visit.day })
-  Timetable { id: sailing.id, route_id: sailing.route_id, departs_on: sailing.departs_on, calls }
+  Timetable {
+    id: sailing.id,
+    route_id: sailing.route_id,
+    departs_on: sailing.departs_on,
+    doubtful: sailing.is_doubtful,
+    calls,
+  }
 }
 
 // The open sailings that leave first, and their stops. With none open, `leaves_on` is none.
@@ -102,4 +117,17 @@ pub fn find_due(edit tx: Tx, id: SailingId, day: Date) -> Sailing {
 fn cancel(postmaster: Postmaster, edit tx: Tx, id: SailingId) {
   sailing = find_open(edit tx, id)
   tx.delete(access.editable_sailings(postmaster), sailing)
+}
+
+fn mark_doubtful(postmaster: Postmaster, edit tx: Tx, id: SailingId) {
+  set_doubtful(postmaster, edit tx, id, true)
+}
+
+fn clear_doubtful(postmaster: Postmaster, edit tx: Tx, id: SailingId) {
+  set_doubtful(postmaster, edit tx, id, false)
+}
+
+fn set_doubtful(postmaster: Postmaster, edit tx: Tx, id: SailingId, is_doubtful: Bool) {
+  sailing = find_open(edit tx, id)
+  tx.save(access.editable_sailings(postmaster), sailing, Sailing { ..sailing, is_doubtful })
 }

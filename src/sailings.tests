@@ -1,3 +1,4 @@
+import json
 import keys
 import server/scenarios { day, move_clock }
 import ./office {
@@ -56,5 +57,51 @@ test "only the postmaster cancels a sailing" {
     expect postmaster().delete("/sailings/{id}").status() == 204
     expect postmaster().delete("/sailings/{id}").status() == 404
     expect postmaster().get("/sailings").int_at("items.size") == 0
+  })
+}
+
+// Whether each open sailing is shown as doubtful.
+fn marks() -> List<Bool> {
+  json.parse(postmaster().get("/sailings").body)
+    .at("items")
+    .items()
+    .map(item => item.at("doubtful").bool())
+}
+
+test "only the postmaster marks a sailing as doubtful or clears the mark, and may do so twice" {
+  with_server(() => {
+    coast = settle_coast()
+    route = coast.add_route()
+    _ = (add_sailing(route, "2027-03-01"), add_sailing(route, "2027-03-02"))
+    others = [coast.ola.client, add_staff("crew"), add_staff("sorter")]
+    for other in others {
+      expect other.post("/sailings/2/doubtful", "").status() == 403
+    }
+
+    expect marks() == [false, false]
+
+    for _ in 0..2 {
+      expect office.mark_doubtful(2).status() == 204 and marks() == [false, true]
+    }
+
+    for other in others { expect other.delete("/sailings/2/doubtful").status() == 403 }
+    expect marks() == [false, true]
+
+    for _ in 0..2 {
+      expect office.clear_doubtful(2).status() == 204 and marks() == [false, false]
+    }
+  })
+}
+
+test "a doubtful boat can leave, and only an open sailing's mark can be changed" {
+  with_server(() => {
+    coast = office.three_letters_and_a_boat()
+    expect office.mark_doubtful(1).status() == 204
+    expect office.depart(postmaster(), 1, coast.sund, "2027-03-02", [1]).status() == 200
+    for reply in [office.mark_doubtful(1), office.clear_doubtful(1)] {
+      expect reply.status() == 409 and reply.text_at("code") == "already_departed"
+    }
+
+    expect office.mark_doubtful(9).status() == 404 and office.clear_doubtful(9).status() == 404
   })
 }
