@@ -2,7 +2,7 @@
 import sql { Row }
 import time { Date }
 import ./access { RouteId, SailingId }
-import ./placement { Arrival }
+import ./timetable { Arrival }
 import ./voyage { Stop, Visit }
 
 // A doubtful sailing is one that a gale may stop.

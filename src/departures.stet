@@ -11,7 +11,7 @@ import ./access { Crew, ItemId, LandingId, SailingId }
 import ./calendar
 import ./desks { Desk }
 import ./fields
-import ./placement { Arrival }
+import ./timetable { Arrival }
 import ./sailings
 import ./sorting { Lists, Mail }
 import ./voyage { Visit }

@@ -6,7 +6,8 @@ import server/http { SignedIn }
 import ./access { HouseholdId, ItemId }
 import ./calendar
 import ./orders
-import ./placement { Arrival, Holdup, is_first_to_reach, is_why_ashore }
+import ./timetable { Arrival, Timetable }
+import ./placement { Holdup, is_first_to_reach, is_why_ashore }
 import ./sailings { NextBoats }
 import ./sorting { Lists, Mail, OrderBook }
 
@@ -63,7 +64,7 @@ pub fn Desk.sort(self) -> Lists {
 
   claim every held in result.holding { @should_hold(held.mail, held.holdup) }
 
-  sorting.sort_mail(@waiting, @book, @boats.arrivals, @today)
+  sorting.sort_mail(@waiting, @book, Timetable(@boats.arrivals), @today)
 }
 
 pub spec fn Desk.should_load(self, mail: Mail, arrival: Arrival) -> Bool {

@@ -8,7 +8,8 @@ import server/verbs { Verbs }
 import ./access { Crew, ItemId, LandingId, OrderId, SailingId, Sorter }
 import ./desks { Desk }
 import ./landings
-import ./placement { Arrival, Holdup, Reason }
+import ./placement { Holdup, Reason }
+import ./timetable { Arrival }
 import ./sorting { Held, Lists, Mail }
 import ./voyage { Visit }
 

@@ -1,12 +1,8 @@
 // Decides whether one recipient's mail goes with the next boats, and if it doesn't, why.
 import time { Date }
-import ./access { SailingId }
 import ./forwarding { Order, Recipient, Trail, trail_on }
+import ./timetable { Arrival, Timetable }
 import ./voyage { Visit }
-
-pub data Arrival { sailing_id: SailingId, visit: Visit }
-
-fn Arrival.turn(self) -> (Date, Int) { (@visit.day, @sailing_id.value) }
 
 pub type Reason =
   | forwarding_loop
@@ -19,12 +15,18 @@ pub type Reason =
 // `trail` is where the orders lead on `day`, which is the day that the reason is about.
 pub data Holdup { reason: Reason, day: Date, trail: Trail }
 
-// `load` has a position in the list of arrivals.
+// `load` has a position in the timetable's arrivals.
 pub type Placement = load(Size) | hold(Frozen<Holdup>)
 
-// The mail goes to the earliest call that finds the recipient there. `arrivals` may be in any
+// The mail goes to the earliest call that finds the recipient there. The arrivals may be in any
 // order.
-pub fn place(recipient: Recipient, orders: [Order], arrivals: [Arrival], today: Date) -> Placement {
+pub fn place(
+  recipient: Recipient,
+  orders: [Order],
+  timetable: Timetable,
+  today: Date,
+) -> Placement {
+  spec arrivals = timetable.arrivals
   claim (result is :load(_))
     == any arrival in arrivals { reaches(arrival.visit, recipient, orders) }
   claim if result is :load(at) {
@@ -33,25 +35,11 @@ pub fn place(recipient: Recipient, orders: [Order], arrivals: [Arrival], today: 
 
   claim if result is :hold(holdup) { is_why_ashore(holdup, recipient, orders, arrivals, today) }
 
-  trails = trails_by_day(recipient, orders, arrivals)
-  var best: Size? = none
-  for i, arrival in arrivals {
-    invariant if best is some(at) { at < i and reaches(arrivals[at].visit, recipient, orders) }
-    invariant every other in arrivals[..i] {
-      if reaches(other.visit, recipient, orders) {
-        best is some(at) and not comes_before(other, arrivals[at])
-      }
-    }
+  trails = trails_by_day(recipient, orders, timetable)
+  calls = meetings(trails, timetable, is_call: true)
+  if calls.min_by(at => turn(timetable.arrivals[at])) is some(at) { return :load(at) }
 
-    visit = arrival.visit
-    if not visit.is_call or trails[visit.day].end != :at(visit.landing_id) { continue }
-    if best is some(earlier) and arrivals[earlier].turn() <= arrival.turn() { continue }
-    best = i
-  }
-
-  if best is some(i) { return :load(i) }
-
-  (reason, day) = explain(trails, arrivals) else (:no_sailing, today)
+  (reason, day) = explain(trails, timetable) else (:no_sailing, today)
   trail = trail_on(day, recipient, orders)
   :hold(Frozen.of(match trail.end {
     :in_loop => Holdup { reason: :forwarding_loop, day, trail }
@@ -60,26 +48,44 @@ pub fn place(recipient: Recipient, orders: [Order], arrivals: [Arrival], today: 
   }))
 }
 
+fn turn(arrival: Arrival) -> (Date, Int) { (arrival.visit.day, arrival.sailing_id.value) }
+
 // Many stops share a day, so each day's orders are followed once.
-fn trails_by_day(recipient: Recipient, orders: [Order], arrivals: [Arrival]) -> Map<Date, Trail> {
-  claim every arrival in arrivals { result.has(arrival.visit.day) }
+fn trails_by_day(recipient: Recipient, orders: [Order], timetable: Timetable) -> Map<Date, Trail> {
+  claim every day: Date { result.has(day) == timetable.days.has(day) }
   claim every day, trail in result { trail == trail_on(day, recipient, orders) }
-  claim every day, _ in result {
-    any arrival in arrivals { arrival.visit.day == day }
-  }
 
   var trails = Map<Date, Trail>()
-  for arrival in arrivals {
-    day = arrival.visit.day
-    if not trails.has(day) { trails[day] = trail_on(day, recipient, orders) }
-  }
-
+  for day in timetable.days { trails[day] = trail_on(day, recipient, orders) }
   trails
 }
 
+// The positions at which a boat is where that day's trail ends, and either calls or passes by.
+fn meetings(trails: Map<Date, Trail>, timetable: Timetable, is_call: Bool) -> List<Size> {
+  spec arrivals = timetable.arrivals
+  claim every at in result {
+    at < arrivals.size and meets(arrivals[at].visit, trails, is_call)
+  }
+
+  claim every at, arrival in arrivals {
+    if meets(arrival.visit, trails, is_call) { result.has(at) }
+  }
+
+  var found = List<Size>()
+  for day in timetable.days {
+    :at(landing_id) = trails[day].end else continue
+    found.extend(timetable.positions_of(Visit { landing_id, day, is_call }))
+  }
+
+  found
+}
+
 // For mail that no call can take: the day that best shows why, and the reason to give unless the
-// mail is on hold that day. It's none if there are no arrivals.
-fn explain(trails: Map<Date, Trail>, arrivals: [Arrival]) -> (Reason, Date)? {
+// mail is on hold that day. Of the stops that show it, the first in the timetable is chosen. It's
+// none if there are no arrivals.
+fn explain(trails: Map<Date, Trail>, timetable: Timetable) -> (Reason, Date)? {
+  spec arrivals = timetable.arrivals
+  proved require every day: Date { trails.has(day) == timetable.days.has(day) }
   claim (result is none) == arrivals.is_empty()
   claim if result is some((reason, day)) {
     any arrival in arrivals {
@@ -93,22 +99,21 @@ fn explain(trails: Map<Date, Trail>, arrivals: [Arrival]) -> (Reason, Date)? {
     }
   }
 
-  visits = arrivals.map(arrival => arrival.visit)
-  if visits.first_where(visit => trails[visit.day].end is :in_loop) is some(visit) {
-    return (:forwarding_loop, visit.day)
+  if timetable.days.first_where(day => trails[day].end is :in_loop) is some(day) {
+    return (:forwarding_loop, day)
   }
 
-  if visits.first_where(visit => trails[visit.day].end == :at(visit.landing_id)) is some(visit) {
-    return (:out_of_season, visit.day)
+  if meetings(trails, timetable, is_call: false).min() is some(at) {
+    return (:out_of_season, timetable.arrivals[at].visit.day)
   }
 
-  for visit in visits {
-    if visit.is_call and trails.any((_, trail) => trail.end == :at(visit.landing_id)) {
-      return (:elsewhere, visit.day)
-    }
-  }
+  missed = timetable.days.filter_map(day => {
+    :at(landing) = trails[day].end else return none
+    timetable.first_call_at(landing)
+  })
 
-  (:no_call, try visits.map(visit => visit.day).min())
+  if missed.min() is some(at) { return (:elsewhere, timetable.arrivals[at].visit.day) }
+  (:no_call, try timetable.days.min())
 }
 
 // ## The rules, as the claims state them
@@ -178,6 +183,12 @@ spec fn shows_why(
   }
 }
 
+spec fn meets(visit: Visit, trails: Map<Date, Trail>, is_call: Bool) -> Bool {
+  visit.is_call == is_call
+    and trails.get(visit.day) is some(trail)
+    and trail.end == :at(visit.landing_id)
+}
+
 // What `explain` has found out, in terms of the trails that it was given.
 spec fn suggests(
   visit: Visit,
@@ -189,7 +200,7 @@ spec fn suggests(
   end = that_day.end
   match reason {
     :forwarding_loop => end is :in_loop
-    :out_of_season => end == :at(visit.landing_id)
+    :out_of_season => not visit.is_call and end == :at(visit.landing_id)
     :elsewhere => visit.is_call and any _, trail in trails { trail.end == :at(visit.landing_id) }
     :no_call => every other in arrivals {
       not (other.visit.is_call and end == :at(other.visit.landing_id))

@@ -2,7 +2,7 @@ import ./forwarding { Instruction }
 import ./samples { call, home, island, july, ola, order, station }
 
 fn placed(orders: [Order], arrivals: [Arrival]) -> Placement {
-  place(ola, orders, arrivals, july(1))
+  place(ola, orders, Timetable(arrivals), july(1))
 }
 
 // The reason, and its day in July.

@@ -10,7 +10,7 @@ import ./access { LandingId, Postmaster, RouteId, SailingId }
 import ./boats { RouteBook, Sailing }
 import ./calendar
 import ./fields { Paging }
-import ./placement { Arrival }
+import ./timetable { Arrival }
 import ./routes
 import ./voyage
 
@@ -24,7 +24,7 @@ pub fn add_routes(edit router: http.Router<Text>) {
 
 data Call is Json { landing_id: LandingId, arrives_on: Date }
 
-data Timetable is Json {
+data ShownSailing is Json {
   id: SailingId,
   route_id: RouteId,
   departs_on: Date,
@@ -32,11 +32,11 @@ data Timetable is Json {
   calls: List<Call>,
 }
 
-fn timetable(sailing: Sailing, stops: RouteBook, today: Date) -> Timetable {
+fn shown(sailing: Sailing, stops: RouteBook, today: Date) -> ShownSailing {
   calls = sailing.visits(stops, today)
     .filter(visit => visit.is_call)
     .map(visit => Call { landing_id: visit.landing_id, arrives_on: visit.day })
-  Timetable {
+  ShownSailing {
     id: sailing.id,
     route_id: sailing.route_id,
     departs_on: sailing.departs_on,
@@ -67,17 +67,17 @@ fn read_open(edit tx: Tx) -> List<Sailing> {
   tx.all<Sailing>("select * from {access.sailings()} where departed_on is null order by id")
 }
 
-fn list_open(_: SignedIn<Text>, edit tx: Tx, paging: Paging) -> Page<Timetable> {
+fn list_open(_: SignedIn<Text>, edit tx: Tx, paging: Paging) -> Page<ShownSailing> {
   open = access.sailings().where("departed_on is null")
   page = tx.page<Sailing>(open, "departs_on, id", paging.page())
   stops = routes.stops_of(edit tx, page.items.map(sailing => sailing.route_id))
   today = calendar.today()
-  Page { items: page.items.map(sailing => timetable(sailing, stops, today)), next: page.next }
+  Page { items: page.items.map(sailing => shown(sailing, stops, today)), next: page.next }
 }
 
 data NewSailing is Json { route_id: RouteId, departs_on: Date }
 
-fn create_sailing(postmaster: Postmaster, edit tx: Tx, new: NewSailing) -> Created<Timetable> {
+fn create_sailing(postmaster: Postmaster, edit tx: Tx, new: NewSailing) -> Created<ShownSailing> {
   today = calendar.today()
   if new.departs_on < today { fail fields.invalid("departs_on", "has passed") }
 
@@ -91,7 +91,7 @@ fn create_sailing(postmaster: Postmaster, edit tx: Tx, new: NewSailing) -> Creat
     insert into {access.editable_sailings(postmaster)} (route_id, departs_on)
     values ({new.route_id}, {new.departs_on}) returning *
     """))
-  Created(timetable(sailing, stops, today))
+  Created(shown(sailing, stops, today))
 }
 
 // Fails with 404 if there's no such sailing, and with 409 if it has left.

@@ -2,7 +2,7 @@
 import time { Date }
 import ./access { HouseholdId, LandingId, OrderId, PersonId, SailingId }
 import ./forwarding { Instruction, Order, Recipient }
-import ./placement { Arrival }
+import ./timetable { Arrival }
 import ./voyage { Visit }
 
 pub const home = LandingId(1)

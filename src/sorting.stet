@@ -3,7 +3,8 @@ import sql { Row }
 import time { Date }
 import ./access { HouseholdId, ItemId }
 import ./forwarding { Order, Recipient }
-import ./placement { Arrival, Holdup, Placement, is_first_to_reach, is_why_ashore, place }
+import ./placement { Holdup, Placement, is_first_to_reach, is_why_ashore, place }
+import ./timetable { Timetable }
 
 pub data Mail is Row { id: ItemId, description: Text, addressee: Text, recipient: Recipient }
 
@@ -19,18 +20,18 @@ pub type OrderBook = Map<HouseholdId, List<Order>>
 fn place_by_book(
   recipient: Recipient,
   book: OrderBook,
-  arrivals: [Arrival],
+  timetable: Timetable,
   today: Date,
 ) -> Placement {
-  claim result == place(recipient, book.get(recipient.household_id) else [], arrivals, today)
-  claim is_right(result, recipient, book, arrivals, today)
+  claim result == place(recipient, book.get(recipient.household_id) else [], timetable, today)
+  claim is_right(result, recipient, book, timetable, today)
 
-  orders = book.get(recipient.household_id) else return place(recipient, [], arrivals, today)
-  place(recipient, orders, arrivals, today)
+  orders = book.get(recipient.household_id) else return place(recipient, [], timetable, today)
+  place(recipient, orders, timetable, today)
 }
 
-pub fn sort_mail(waiting: [Mail], book: OrderBook, arrivals: [Arrival], today: Date) -> Lists {
-  claim result.loading.size == arrivals.size
+pub fn sort_mail(waiting: [Mail], book: OrderBook, timetable: Timetable, today: Date) -> Lists {
+  claim result.loading.size == timetable.arrivals.size
 
   // No item is lost, listed twice, altered or made up.
   claim every item: Mail {
@@ -44,36 +45,36 @@ pub fn sort_mail(waiting: [Mail], book: OrderBook, arrivals: [Arrival], today: D
   // Each is on the list that was chosen for its own recipient.
   claim every at, load in result.loading {
     every mail in load {
-      place_by_book(mail.recipient, book, arrivals, today) == :load(at)
+      place_by_book(mail.recipient, book, timetable, today) == :load(at)
     }
   }
 
   claim every held in result.holding {
-    place_by_book(held.mail.recipient, book, arrivals, today) == :hold(held.holdup)
+    place_by_book(held.mail.recipient, book, timetable, today) == :hold(held.holdup)
   }
 
   // And that list is the one that the rules call for.
   claim every at, load in result.loading {
     every mail in load {
-      waiting.has(mail) and is_right(:load(at), mail.recipient, book, arrivals, today)
+      waiting.has(mail) and is_right(:load(at), mail.recipient, book, timetable, today)
     }
   }
 
   claim every held in result.holding {
     waiting.has(held.mail)
-      and is_right(:hold(held.holdup), held.mail.recipient, book, arrivals, today)
+      and is_right(:hold(held.holdup), held.mail.recipient, book, timetable, today)
   }
 
-  var lists = Lists { loading: List.filled(arrivals.size, List<Mail>()), holding: [] }
+  var lists = Lists { loading: List.filled(timetable.arrivals.size, List<Mail>()), holding: [] }
   var placements = Map<Recipient, Placement>()
   for mail in waiting {
     invariant every recipient, placed in placements {
-      placed == place_by_book(recipient, book, arrivals, today)
-        and is_right(placed, recipient, book, arrivals, today)
+      placed == place_by_book(recipient, book, timetable, today)
+        and is_right(placed, recipient, book, timetable, today)
     }
 
     if not placements.has(mail.recipient) {
-      placements[mail.recipient] = place_by_book(mail.recipient, book, arrivals, today)
+      placements[mail.recipient] = place_by_book(mail.recipient, book, timetable, today)
     }
 
     match placements[mail.recipient] {
@@ -89,10 +90,11 @@ pub spec fn is_right(
   placed: Placement,
   recipient: Recipient,
   book: OrderBook,
-  arrivals: [Arrival],
+  timetable: Timetable,
   today: Date,
 ) -> Bool {
   orders = book.get(recipient.household_id) else []
+  arrivals = timetable.arrivals
   match placed {
     :load(at) => at < arrivals.size and is_first_to_reach(arrivals[at], recipient, orders, arrivals)
     :hold(holdup) => is_why_ashore(holdup, recipient, orders, arrivals, today)

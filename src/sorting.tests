@@ -16,7 +16,7 @@ test "a family's mail is split among the lists" {
   orders = [order(1, hansens, home, :forward(island)), order(2, kari, home, :hold)]
   mail = letters([ola, kari, berg, hansens, ola])
   boat = [call(home, 1), call(island, 2), call(station, 3)]
-  lists = sort_mail(mail, orders.group_by(order => order.household_id), boat, july(1))
+  lists = sort_mail(mail, orders.group_by(order => order.household_id), Timetable(boat), july(1))
   expect lists.loading.map(load => load.map(item => item.id.value)) == [[2], [0, 3, 4], []]
   expect lists.holding.map(held => (held.mail.id.value, held.holdup.reason)) == [(1, :on_hold)]
 }
@@ -65,8 +65,12 @@ test "the lists agree with a plain model" (forms: List<Dated>, halts: List<Halt>
   })
 
   mail = letters(Whose.all.map(who => recipient_of(who)))
-  lists =
-    sort_mail(mail, orders.reversed().group_by(order => order.household_id), arrivals, july(1))
+  lists = sort_mail(
+    mail,
+    orders.reversed().group_by(order => order.household_id),
+    Timetable(arrivals),
+    july(1),
+  )
 
   for i, who in Whose.all {
     met = halts.filter(halt => halt.is_call and model_fate(who, forms, halt.day) == :at(halt.at))
