@@ -60,18 +60,30 @@ pub fn first_out(open: [Sailing], today: Date) -> FirstOut {
 pub fn arrivals(sailings: [Sailing], routes: RouteBook, today: Date) -> List<Arrival> {
   claim every arrival in result {
     any sailing in sailings {
-      sailing.id == arrival.sailing_id and sailing.visits(routes, today).has(arrival.visit)
+      arrival == arrival_of(sailing, arrival.visit, today)
+        and sailing.visits(routes, today).has(arrival.visit)
     }
   }
 
   claim every sailing in sailings {
-    every visit in sailing.visits(routes, today) {
-      result.has(Arrival { sailing_id: sailing.id, visit })
-    }
+    every visit in sailing.visits(routes, today) { result.has(arrival_of(sailing, visit, today)) }
   }
 
-  sailings.flat_map(sailing => sailing.visits(routes, today)
-    .map(visit => Arrival { sailing_id: sailing.id, visit }))
+  sailings.flat_map(sailing => sailing.visits(routes, today).map(visit => Arrival {
+    sailing_id: sailing.id,
+    leaves_on: sailing.leaving_day(today),
+    is_doubtful: sailing.is_doubtful,
+    visit,
+  }))
+}
+
+spec fn arrival_of(sailing: Sailing, visit: Visit, today: Date) -> Arrival {
+  Arrival {
+    sailing_id: sailing.id,
+    leaves_on: due_day(sailing, today),
+    is_doubtful: sailing.is_doubtful,
+    visit,
+  }
 }
 
 // A boat leaves on its day, and one that has missed it counts as leaving today.

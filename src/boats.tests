@@ -1,4 +1,4 @@
-import ./samples { call, home, island, july }
+import ./samples { call, doubtful, home, island, july }
 
 fn sailing(id: Int, day: Int) -> Sailing {
   Sailing {
@@ -30,6 +30,11 @@ test "each boat's stops are counted from the day that it can leave" {
     Stop { landing_id: island, days_out: 2, season: none },
   ]
   routes = Map.of_pairs([(RouteId(1), stops)])
-  expect arrivals([sailing(1, 1), sailing(2, 9)], routes, july(4))
-    == [call(home, 4), call(island, 6), call(home, 9, sailing: 2), call(island, 11, sailing: 2)]
+  expect arrivals([sailing(1, 1), Sailing { ..sailing(2, 9), is_doubtful: true }], routes, july(4))
+    == [
+      call(home, 4, leaves: 4),
+      call(island, 6, leaves: 4),
+      doubtful(call(home, 9, sailing: 2, leaves: 9)),
+      doubtful(call(island, 11, sailing: 2, leaves: 9)),
+    ]
 }

@@ -11,10 +11,9 @@ import ./access { Crew, ItemId, LandingId, SailingId }
 import ./calendar
 import ./desks { Desk }
 import ./fields
-import ./timetable { Arrival }
 import ./sailings
 import ./sorting { Lists, Mail }
-import ./voyage { Visit }
+import ./timetable { Arrival, Call }
 
 pub fn add_routes(edit router: http.Router<Text>) {
   router.with(http.Options { max_body: 2 << 20, cpu: 10s }, group => {
@@ -104,8 +103,8 @@ pub fn save(edit tx: Tx, staff: SignedIn<Text>, id: SailingId, day: Date, loads:
   tx.must_change(access.close_sailing(staff, id, day))
 }
 
-fn Load.arrival(self, sailing_id: SailingId) -> Arrival {
-  Arrival { sailing_id, visit: Visit { landing_id: @landing_id, day: @arrives_on, is_call: true } }
+fn Load.call(self, sailing_id: SailingId) -> Call {
+  Call { sailing_id, landing_id: @landing_id, arrives_on: @arrives_on }
 }
 
 // The first item that's named for a call, and isn't on that call's loading list.
@@ -128,9 +127,7 @@ fn first_unlisted(desk: Desk, boat: SailingId, loads: [Load]) -> ItemId? {
   claim if result is none {
     every load in loads {
       every item in load.item_ids {
-        any mail in desk.waiting {
-          mail.id == item and desk.should_load(mail, load.arrival(boat))
-        }
+        any mail in desk.waiting { mail.id == item and desk.should_load(mail, load.call(boat)) }
       }
     }
   }
@@ -138,34 +135,34 @@ fn first_unlisted(desk: Desk, boat: SailingId, loads: [Load]) -> ItemId? {
   listed = listed_items(desk.sort(), desk.boats.arrivals)
   for load in loads {
     for item in load.item_ids {
-      if not listed.has((item, load.arrival(boat))) { return item }
+      if not listed.has((item, load.call(boat))) { return item }
     }
   }
 
   none
 }
 
-fn listed_items(sorted: Lists, arrivals: [Arrival]) -> Set<(ItemId, Arrival)> {
+fn listed_items(sorted: Lists, arrivals: [Arrival]) -> Set<(ItemId, Call)> {
   require sorted.loading.size == arrivals.size
   claim every item: ItemId {
-    every arrival: Arrival {
-      result.has((item, arrival)) == is_listed(sorted.loading, arrivals, item, arrival)
+    every call: Call {
+      result.has((item, call)) == is_listed(sorted.loading, arrivals, item, call)
     }
   }
 
-  var listed = Set<(ItemId, Arrival)>()
+  var listed = Set<(ItemId, Call)>()
   for at, load in sorted.loading {
     spec earlier = listed
     for i, mail in load {
       invariant every item: ItemId {
-        every arrival: Arrival {
-          listed.has((item, arrival))
-            == (earlier.has((item, arrival))
-              or (arrival == arrivals[at] and load[..i].any(other => other.id == item)))
+        every call: Call {
+          listed.has((item, call))
+            == (earlier.has((item, call))
+              or (call == arrivals[at].call() and load[..i].any(other => other.id == item)))
         }
       }
 
-      listed.add((mail.id, arrivals[at]))
+      listed.add((mail.id, arrivals[at].call()))
     }
   }
 
@@ -173,17 +170,12 @@ fn listed_items(sorted: Lists, arrivals: [Arrival]) -> Set<(ItemId, Arrival)> {
 }
 
 spec fn is_on_list(desk: Desk, item: ItemId, boat: SailingId, load: Load) -> Bool {
-  visit = Visit { landing_id: load.landing_id, day: load.arrives_on, is_call: true }
-  is_listed(desk.sort().loading, desk.boats.arrivals, item, Arrival { sailing_id: boat, visit })
+  call = Call { sailing_id: boat, landing_id: load.landing_id, arrives_on: load.arrives_on }
+  is_listed(desk.sort().loading, desk.boats.arrivals, item, call)
 }
 
-spec fn is_listed(
-  loading: [List<Mail>],
-  arrivals: [Arrival],
-  item: ItemId,
-  arrival: Arrival,
-) -> Bool {
+spec fn is_listed(loading: [List<Mail>], arrivals: [Arrival], item: ItemId, call: Call) -> Bool {
   any at, load in loading {
-    arrivals.get(at) == arrival and any mail in load { mail.id == item }
+    arrivals.get(at)?.call() == call and any mail in load { mail.id == item }
   }
 }

@@ -6,10 +6,10 @@ import server/http { SignedIn }
 import ./access { HouseholdId, ItemId }
 import ./calendar
 import ./orders
-import ./timetable { Arrival, Timetable }
-import ./placement { Holdup, is_first_to_reach, is_why_ashore }
+import ./placement { Holdup, is_best_call, is_why_ashore }
 import ./sailings { NextBoats }
 import ./sorting { Lists, Mail, OrderBook }
+import ./timetable { Timetable }
 
 // `book` has the orders of every household that has mail in `waiting`.
 pub data Desk { today: Date, boats: NextBoats, waiting: List<Mail>, book: OrderBook }
@@ -59,7 +59,7 @@ pub fn Desk.sort(self) -> Lists {
   }
 
   claim every at, load in result.loading {
-    every mail in load { @should_load(mail, @boats.arrivals[at]) }
+    every mail in load { @should_load(mail, @boats.arrivals[at].call()) }
   }
 
   claim every held in result.holding { @should_hold(held.mail, held.holdup) }
@@ -67,15 +67,12 @@ pub fn Desk.sort(self) -> Lists {
   sorting.sort_mail(@waiting, @book, Timetable(@boats.arrivals), @today)
 }
 
-pub spec fn Desk.should_load(self, mail: Mail, arrival: Arrival) -> Bool {
+pub spec fn Desk.should_load(self, mail: Mail, call: timetable.Call) -> Bool {
   opaque
-  @waiting.has(mail)
-    and is_first_to_reach(
-      arrival,
-      mail.recipient,
-      @book.get(mail.recipient.household_id) else [],
-      @boats.arrivals,
-    )
+  orders = @book.get(mail.recipient.household_id) else []
+  @waiting.has(mail) and any arrival in @boats.arrivals {
+    arrival.call() == call and is_best_call(arrival, mail.recipient, orders, @boats.arrivals)
+  }
 }
 
 pub spec fn Desk.should_hold(self, mail: Mail, holdup: Holdup) -> Bool {

@@ -9,9 +9,8 @@ import ./access { Crew, ItemId, LandingId, OrderId, SailingId, Sorter }
 import ./desks { Desk }
 import ./landings
 import ./placement { Holdup, Reason }
-import ./timetable { Arrival }
 import ./sorting { Held, Lists, Mail }
-import ./voyage { Visit }
+import ./timetable { Call }
 
 pub fn add_routes(edit router: http.Router<Text>) {
   // A list isn't paged, since an item could then slip between two pages.
@@ -51,8 +50,8 @@ fn loading_lists(desk: Desk, sorted: Lists, names: Map<LandingId, Text>) -> Load
   claim result.leaves_on == desk.boats.leaves_on
 
   // Every call has a list, even if it's empty, and a stop that's out of season has none.
-  claim result.lists.map(list => arrival_of(list))
-    == desk.boats.arrivals.filter(arrival => arrival.visit.is_call)
+  claim result.lists.map(list => call_of(list))
+    == desk.boats.arrivals.filter(arrival => arrival.visit.is_call).map(arrival => arrival.call())
   claim every list in result.lists { names.get(list.landing_id) == list.landing }
 
   // Leaving out those stops loses no mail.
@@ -65,7 +64,7 @@ fn loading_lists(desk: Desk, sorted: Lists, names: Map<LandingId, Text>) -> Load
   claim every list in result.lists {
     every line in list.items {
       any mail in desk.waiting {
-        describes(line, mail) and desk.should_load(mail, arrival_of(list))
+        describes(line, mail) and desk.should_load(mail, call_of(list))
       }
     }
   }
@@ -232,11 +231,8 @@ spec fn times_loaded(lists: [LoadingList], id: ItemId) -> Int {
   lists.sum(list => list.items.count(line => line.id == id))
 }
 
-spec fn arrival_of(list: LoadingList) -> Arrival {
-  Arrival {
-    sailing_id: list.sailing_id,
-    visit: Visit { landing_id: list.landing_id, day: list.arrives_on, is_call: true },
-  }
+spec fn call_of(list: LoadingList) -> Call {
+  Call { sailing_id: list.sailing_id, landing_id: list.landing_id, arrives_on: list.arrives_on }
 }
 
 spec fn describes(line: Line, mail: Mail) -> Bool {

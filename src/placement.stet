@@ -1,4 +1,4 @@
-// Decides whether one recipient's mail goes with the next boats, and if it doesn't, why.
+// Decides which of a timetable's calls takes one recipient's mail, and if none can, why.
 import time { Date }
 import ./forwarding { Order, Recipient, Trail, trail_on }
 import ./timetable { Arrival, Timetable }
@@ -30,14 +30,14 @@ pub fn place(
   claim (result is :load(_))
     == any arrival in arrivals { reaches(arrival.visit, recipient, orders) }
   claim if result is :load(at) {
-    at < arrivals.size and is_first_to_reach(arrivals[at], recipient, orders, arrivals)
+    at < arrivals.size and is_best_call(arrivals[at], recipient, orders, arrivals)
   }
 
   claim if result is :hold(holdup) { is_why_ashore(holdup, recipient, orders, arrivals, today) }
 
   trails = trails_by_day(recipient, orders, timetable)
   calls = meetings(trails, timetable, is_call: true)
-  if calls.min_by(at => turn(timetable.arrivals[at])) is some(at) { return :load(at) }
+  if best_call(calls, timetable.arrivals) is some(at) { return :load(at) }
 
   (reason, day) = explain(trails, timetable) else (:no_sailing, today)
   trail = trail_on(day, recipient, orders)
@@ -48,7 +48,18 @@ pub fn place(
   }))
 }
 
-fn turn(arrival: Arrival) -> (Date, Int) { (arrival.visit.day, arrival.sailing_id.value) }
+// `calls` has the position of each call that could take the mail. A doubtful boat only counts if
+// none of them leaves on an earlier day.
+fn best_call(calls: [Size], arrivals: [Arrival]) -> Size? {
+  first_chance = try calls.map(at => arrivals[at].leaves_on).min()
+  calls
+    .filter(at => not arrivals[at].is_doubtful or arrivals[at].leaves_on == first_chance)
+    .min_by(at => turn(arrivals[at]))
+}
+
+fn turn(arrival: Arrival) -> (Date, Date, Int) {
+  (arrival.visit.day, arrival.leaves_on, arrival.sailing_id.value)
+}
 
 // Many stops share a day, so each day's orders are followed once.
 fn trails_by_day(recipient: Recipient, orders: [Order], timetable: Timetable) -> Map<Date, Trail> {
@@ -118,15 +129,29 @@ fn explain(trails: Map<Date, Trail>, timetable: Timetable) -> (Reason, Date)? {
 
 // ## The rules, as the claims state them
 
-pub spec fn is_first_to_reach(
+pub spec fn is_best_call(
   arrival: Arrival,
   recipient: Recipient,
   orders: [Order],
   arrivals: [Arrival],
 ) -> Bool {
-  reaches(arrival.visit, recipient, orders) and every other in arrivals {
-    if reaches(other.visit, recipient, orders) { not comes_before(other, arrival) }
+  counts(arrival, recipient, orders, arrivals) and every other in arrivals {
+    if counts(other, recipient, orders, arrivals) { not comes_before(other, arrival) }
   }
+}
+
+// A doubtful sailing is left out if any boat that leaves on an earlier day could take the mail.
+spec fn counts(
+  arrival: Arrival,
+  recipient: Recipient,
+  orders: [Order],
+  arrivals: [Arrival],
+) -> Bool {
+  is_left_out = arrival.is_doubtful and any other in arrivals {
+    other.leaves_on < arrival.leaves_on and reaches(other.visit, recipient, orders)
+  }
+
+  reaches(arrival.visit, recipient, orders) and not is_left_out
 }
 
 pub spec fn is_why_ashore(
@@ -209,10 +234,11 @@ spec fn suggests(
   }
 }
 
-// On the same day, the sailing that was entered first has the lower id.
+// The sailing that was entered first has the lower id.
 spec fn comes_before(a: Arrival, b: Arrival) -> Bool {
-  if a.visit.day == b.visit.day { return a.sailing_id.value < b.sailing_id.value }
-  a.visit.day < b.visit.day
+  if a.visit.day != b.visit.day { return a.visit.day < b.visit.day }
+  if a.leaves_on != b.leaves_on { return a.leaves_on < b.leaves_on }
+  a.sailing_id.value < b.sailing_id.value
 }
 
 // The boat calls there, and the orders for that day lead there.

@@ -1,5 +1,5 @@
 import ./forwarding { Instruction }
-import ./samples { call, home, island, july, ola, order, station }
+import ./samples { call, doubtful, home, island, july, ola, order, station }
 
 fn placed(orders: [Order], arrivals: [Arrival]) -> Placement {
   place(ola, orders, Timetable(arrivals), july(1))
@@ -32,6 +32,26 @@ test "the earliest call takes it, whichever boat that is, and the first of a tie
 test "the sailing that was entered first takes a tie, wherever it is in the list" {
   expect placed([], [call(home, 2, sailing: 3), call(home, 2, sailing: 2), call(home, 3)])
     == :load(1)
+}
+
+test "in a tie, the boat that leaves first takes it, even if it was entered later" {
+  expect placed([], [call(home, 6, sailing: 1, leaves: 5), call(home, 6, sailing: 2)]) == :load(1)
+}
+
+test "a doubtful boat is left out if any that leaves on an earlier day could take the mail" {
+  (slow, fast) = (call(home, 6), call(home, 3, sailing: 2, leaves: 2))
+  expect placed([], [slow, fast]) == :load(1)
+  expect placed([], [slow, doubtful(fast)]) == :load(0)
+  expect placed([], [doubtful(slow), doubtful(fast)]) == :load(0)
+  expect placed([], [doubtful(slow), fast]) == :load(1)
+}
+
+test "a doubtful boat counts if the earlier ones can't take the mail, or leave on its own day" {
+  fast = doubtful(call(home, 3, sailing: 2, leaves: 2))
+  expect placed([], [call(island, 6), fast]) == :load(1)
+  expect placed([during(6, 6, :hold)], [call(home, 6), fast]) == :load(1)
+  expect placed([], [call(home, 6, leaves: 2), fast]) == :load(1)
+  expect placed([], [call(home, 6, leaves: 3), fast]) == :load(1)
 }
 
 test "mail is put ashore on the way back if a hold has ended by then" {

@@ -10,8 +10,8 @@ import ./access { LandingId, Postmaster, RouteId, SailingId }
 import ./boats { RouteBook, Sailing }
 import ./calendar
 import ./fields { Paging }
-import ./timetable { Arrival }
 import ./routes
+import ./timetable { Arrival }
 import ./voyage
 
 pub fn add_routes(edit router: http.Router<Text>) {

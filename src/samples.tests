@@ -33,9 +33,13 @@ pub fn order(id: Int, whose: Recipient, landing_id: LandingId, instruction: Inst
 
 pub fn july(day: Int) -> Date { Date.of(2027, 7, day) else panic("a day in July") }
 
-pub fn call(landing_id: LandingId, day: Int, sailing: Int = 1) -> Arrival {
+pub fn call(landing_id: LandingId, day: Int, sailing: Int = 1, leaves: Int = 1) -> Arrival {
   Arrival {
     sailing_id: SailingId(sailing),
+    leaves_on: july(leaves),
+    is_doubtful: false,
     visit: Visit { landing_id, day: july(day), is_call: true },
   }
 }
+
+pub fn doubtful(arrival: Arrival) -> Arrival { Arrival { ..arrival, is_doubtful: true } }

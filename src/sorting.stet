@@ -3,7 +3,7 @@ import sql { Row }
 import time { Date }
 import ./access { HouseholdId, ItemId }
 import ./forwarding { Order, Recipient }
-import ./placement { Holdup, Placement, is_first_to_reach, is_why_ashore, place }
+import ./placement { Holdup, Placement, is_best_call, is_why_ashore, place }
 import ./timetable { Timetable }
 
 pub data Mail is Row { id: ItemId, description: Text, addressee: Text, recipient: Recipient }
@@ -96,7 +96,7 @@ pub spec fn is_right(
   orders = book.get(recipient.household_id) else []
   arrivals = timetable.arrivals
   match placed {
-    :load(at) => at < arrivals.size and is_first_to_reach(arrivals[at], recipient, orders, arrivals)
+    :load(at) => at < arrivals.size and is_best_call(arrivals[at], recipient, orders, arrivals)
     :hold(holdup) => is_why_ashore(holdup, recipient, orders, arrivals, today)
   }
 }

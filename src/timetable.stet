@@ -4,7 +4,15 @@ import time { Date }
 import ./access { LandingId, SailingId }
 import ./voyage { Visit }
 
-pub data Arrival { sailing_id: SailingId, visit: Visit }
+// One stop of one sailing. For a late boat, `leaves_on` is today.
+pub data Arrival { sailing_id: SailingId, leaves_on: Date, is_doubtful: Bool, visit: Visit }
+
+// How a loading list, or a load, names the arrival that it's for.
+pub data Call { sailing_id: SailingId, landing_id: LandingId, arrives_on: Date }
+
+pub fn Arrival.call(self) -> Call {
+  Call { sailing_id: @sailing_id, landing_id: @visit.landing_id, arrives_on: @visit.day }
+}
 
 // `days` has each day on which a boat is at a stop, in the order that `arrivals` first has them.
 // The maps have positions in `arrivals`.
