@@ -56,6 +56,13 @@ pub fn first_out(open: [Sailing], today: Date) -> FirstOut {
   FirstOut { leaves_on, sailings: open.filter(sailing => leaves_on == sailing.leaving_day(today)) }
 }
 
+// The stops that mail may be planned for. The next boats leave on `leaves_on`, which is none if
+// there's no open sailing.
+pub data Outlook { leaves_on: Date?, arrivals: List<Arrival> }
+  where every arrival in @arrivals { @leaves_on is some(day) and day <= arrival.leaves_on }
+
+pub fn Outlook.is_next(self, arrival: Arrival) -> Bool { @leaves_on == arrival.leaves_on }
+
 // Every stop of every one of these sailings.
 pub fn arrivals(sailings: [Sailing], routes: RouteBook, today: Date) -> List<Arrival> {
   claim every arrival in result {

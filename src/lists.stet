@@ -176,6 +176,7 @@ fn explanation(holdup: Holdup, names: Map<LandingId, Text>) -> Text {
   }
 
   match holdup.reason {
+    :later_boat => "On {day} it is due at {name}, by a later boat."
     :out_of_season => "On {day} it is due at {name}, but that stop is out of season."
     :elsewhere =>
       "The recipient is moving. On {day} it is due at {name}, and no boat calls there that day."

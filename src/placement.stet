@@ -7,13 +7,15 @@ import ./voyage { Visit }
 pub type Reason =
   | forwarding_loop
   | on_hold
+  | later_boat     // It's planned for a boat that leaves after the next ones.
   | out_of_season  // The boat passes the recipient's landing without calling.
   | elsewhere      // It calls at the recipient's landing, but they aren't there that day.
   | no_call        // It doesn't call at the recipient's landing.
   | no_sailing
 
-// `trail` is where the orders lead on `day`, which is the day that the reason is about.
-pub data Holdup { reason: Reason, day: Date, trail: Trail }
+// `trail` is where the orders lead on `day`, which is the day that the reason is about. Mail that
+// waits for a later boat has that arrival's position in `planned`.
+pub data Holdup { reason: Reason, day: Date, trail: Trail, planned: Size? = none }
 
 // `load` has a position in the timetable's arrivals.
 pub type Placement = load(Size) | hold(Frozen<Holdup>)
@@ -33,7 +35,9 @@ pub fn place(
     at < arrivals.size and is_best_call(arrivals[at], recipient, orders, arrivals)
   }
 
-  claim if result is :hold(holdup) { is_why_ashore(holdup, recipient, orders, arrivals, today) }
+  claim if result is :hold(holdup) {
+    holdup.planned is none and is_why_ashore(holdup, recipient, orders, arrivals, today)
+  }
 
   trails = trails_by_day(recipient, orders, timetable)
   calls = meetings(trails, timetable, is_call: true)
@@ -204,7 +208,7 @@ spec fn shows_why(
     :no_call => every other in arrivals {
       not (other.visit.is_call and end == :at(other.visit.landing_id))
     }
-    :no_sailing => false
+    :later_boat | :no_sailing => false
   }
 }
 
@@ -230,7 +234,7 @@ spec fn suggests(
     :no_call => every other in arrivals {
       not (other.visit.is_call and end == :at(other.visit.landing_id))
     }
-    :on_hold | :no_sailing => false
+    :on_hold | :later_boat | :no_sailing => false
   }
 }
 
