@@ -1,4 +1,4 @@
-// Which boats leave next, and when they get to each stop.
+// Which boats leave next, which come after them, and when they get to each stop.
 import sql { Row }
 import time { Date }
 import ./access { RouteId, SailingId }
@@ -36,24 +36,35 @@ pub fn Sailing.visits(self, routes: RouteBook, today: Date) -> List<Visit> {
     else panic("a sailing that would end after the year 9999 is refused")
 }
 
-// With no open sailing, `leaves_on` is none.
-pub data FirstOut { leaves_on: Date?, sailings: List<Sailing> }
-
-// Those of the open sailings that leave on the earliest day. `open` may be in any order.
-pub fn first_out(open: [Sailing], today: Date) -> FirstOut {
-  claim (result.leaves_on is none) == open.is_empty()
-  claim result.sailings == open.filter(sailing => result.leaves_on == due_day(sailing, today))
-  claim if result.leaves_on is some(day) {
-    not result.sailings.is_empty() and every sailing in open { day <= due_day(sailing, today) }
+// The earliest day that an open sailing leaves. `open` may be in any order.
+fn first_day(open: [Sailing], today: Date) -> Date? {
+  claim (result is none) == open.is_empty()
+  claim if result is some(day) {
+    (any sailing in open { day == due_day(sailing, today) })
+      and every sailing in open { day <= due_day(sailing, today) }
   }
 
   // A boat that's free to leave today always has lists, and an overdue one doesn't hide it.
   claim every sailing in open {
-    if sailing.departs_on <= today { result.sailings.has(sailing) }
+    if sailing.departs_on <= today { result == due_day(sailing, today) }
   }
 
-  leaves_on = open.map(sailing => sailing.leaving_day(today)).min()
-  FirstOut { leaves_on, sailings: open.filter(sailing => leaves_on == sailing.leaving_day(today)) }
+  open.map(sailing => sailing.leaving_day(today)).min()
+}
+
+// Mail is planned for calls up to this many days after the next boats leave.
+pub const days_ahead = 30
+
+fn is_in_view(day: Date, leaves_on: Date) -> Bool {
+  claim result == is_within_30_days(day, leaves_on)
+
+  Int(day.day_number()) - leaves_on.day_number() <= days_ahead
+}
+
+// Those of the open sailings that leave soon enough to have a stop in the outlook.
+pub fn sailings_in_view(open: [Sailing], today: Date) -> List<Sailing> {
+  leaves_on = first_day(open, today) else return []
+  open.filter(sailing => is_in_view(sailing.leaving_day(today), leaves_on))
 }
 
 // The stops that mail may be planned for. The next boats leave on `leaves_on`, which is none if
@@ -63,8 +74,36 @@ pub data Outlook { leaves_on: Date?, arrivals: List<Arrival> }
 
 pub fn Outlook.is_next(self, arrival: Arrival) -> Bool { @leaves_on == arrival.leaves_on }
 
+// `routes` has to have the route of each sailing that's in view.
+pub fn outlook(open: [Sailing], routes: RouteBook, today: Date) -> Outlook {
+  claim result.leaves_on == first_day(open, today)
+  claim every arrival in result.arrivals {
+    result.leaves_on is some(day)
+      and is_within_30_days(arrival.visit.day, day)
+      and any sailing in open {
+        arrival == arrival_of(sailing, arrival.visit, today)
+          and sailing.visits(routes, today).has(arrival.visit)
+      }
+  }
+
+  // No stop in those days is left out, and nor is any stop of a next boat.
+  claim if result.leaves_on is some(day) {
+    every sailing in open {
+      every visit in sailing.visits(routes, today) {
+        if is_within_30_days(visit.day, day) or due_day(sailing, today) == day {
+          result.arrivals.has(arrival_of(sailing, visit, today))
+        }
+      }
+    }
+  }
+
+  leaves_on = first_day(open, today) else return Outlook { leaves_on: none, arrivals: [] }
+  stops = arrivals(sailings_in_view(open, today), routes, today)
+  Outlook { leaves_on, arrivals: stops.filter(arrival => is_in_view(arrival.visit.day, leaves_on)) }
+}
+
 // Every stop of every one of these sailings.
-pub fn arrivals(sailings: [Sailing], routes: RouteBook, today: Date) -> List<Arrival> {
+fn arrivals(sailings: [Sailing], routes: RouteBook, today: Date) -> List<Arrival> {
   claim every arrival in result {
     any sailing in sailings {
       arrival == arrival_of(sailing, arrival.visit, today)
@@ -82,6 +121,12 @@ pub fn arrivals(sailings: [Sailing], routes: RouteBook, today: Date) -> List<Arr
     is_doubtful: sailing.is_doubtful,
     visit,
   }))
+}
+
+// ## The rules, as the claims state them
+
+spec fn is_within_30_days(day: Date, start: Date) -> Bool {
+  day.day_number() <= start.day_number() + 30
 }
 
 spec fn arrival_of(sailing: Sailing, visit: Visit, today: Date) -> Arrival {

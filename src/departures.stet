@@ -132,7 +132,7 @@ fn first_unlisted(desk: Desk, boat: SailingId, loads: [Load]) -> ItemId? {
     }
   }
 
-  listed = listed_items(desk.sort(), desk.boats.arrivals)
+  listed = listed_items(desk.sort(), desk.outlook.arrivals)
   for load in loads {
     for item in load.item_ids {
       if not listed.has((item, load.call(boat))) { return item }
@@ -171,7 +171,7 @@ fn listed_items(sorted: Lists, arrivals: [Arrival]) -> Set<(ItemId, Call)> {
 
 spec fn is_on_list(desk: Desk, item: ItemId, boat: SailingId, load: Load) -> Bool {
   call = Call { sailing_id: boat, landing_id: load.landing_id, arrives_on: load.arrives_on }
-  is_listed(desk.sort().loading, desk.boats.arrivals, item, call)
+  is_listed(desk.sort().loading, desk.outlook.arrivals, item, call)
 }
 
 spec fn is_listed(loading: [List<Mail>], arrivals: [Arrival], item: ItemId, call: Call) -> Bool {

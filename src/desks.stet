@@ -4,15 +4,16 @@ import time { Date }
 import server/db { Tx }
 import server/http { SignedIn }
 import ./access { HouseholdId, ItemId }
+import ./boats { Outlook }
 import ./calendar
 import ./orders
-import ./placement { Holdup, is_best_call, is_why_ashore }
-import ./sailings { NextBoats }
-import ./sorting { Lists, Mail, OrderBook }
-import ./timetable { Timetable }
+import ./planning { Planner }
+import ./sailings
+import ./sorting { Held, Lists, Mail, OrderBook, is_right }
+import ./timetable
 
 // `book` has the orders of every household that has mail in `waiting`.
-pub data Desk { today: Date, boats: NextBoats, waiting: List<Mail>, book: OrderBook }
+pub data Desk { today: Date, outlook: Outlook, waiting: List<Mail>, book: OrderBook }
 
 pub fn load_all(edit tx: Tx, staff: SignedIn<Text>) -> Desk {
   claim if succeeds {
@@ -26,8 +27,9 @@ pub fn load_all(edit tx: Tx, staff: SignedIn<Text>) -> Desk {
 
 pub fn load(edit tx: Tx, staff: SignedIn<Text>, rows: sql.Rows<Mail>, today: Date) -> Desk {
   claim if succeeds {
-    result.today == today
-      and any sailings.next_boats(_, day) returned next { day == today and next == result.boats }
+    result.today == today and any sailings.read_outlook(_, day) returned found {
+      day == today and found == result.outlook
+    }
   }
 
   claim if succeeds {
@@ -45,44 +47,37 @@ pub fn load(edit tx: Tx, staff: SignedIn<Text>, rows: sql.Rows<Mail>, today: Dat
     }
   }
 
-  boats = sailings.next_boats(edit tx, today)
+  outlook = sailings.read_outlook(edit tx, today)
   waiting = tx.all<Mail>("select * from {rows} order by id")
   households = Set.of(waiting.map(mail => mail.recipient.household_id)).keys()
   filed = orders.load(edit tx, access.orders_for_routing(staff), households, since: today)
-  Desk { today, boats, waiting, book: filed.group_by(order => order.household_id) }
+  Desk { today, outlook, waiting, book: filed.group_by(order => order.household_id) }
 }
 
 pub fn Desk.sort(self) -> Lists {
-  claim result.loading.size == @boats.arrivals.size
+  claim result.loading.size == @outlook.arrivals.size
   claim every id: ItemId {
     sorting.times_listed_by_id(result, id) == @waiting.count(mail => mail.id == id)
   }
 
   claim every at, load in result.loading {
-    every mail in load { @should_load(mail, @boats.arrivals[at].call()) }
+    every mail in load { @should_load(mail, @outlook.arrivals[at].call()) }
   }
 
-  claim every held in result.holding { @should_hold(held.mail, held.holdup) }
+  claim every held in result.holding { @should_hold(held) }
 
-  sorting.sort_mail(@waiting, @book, Timetable(@boats.arrivals), @today)
+  sorting.sort_mail(@waiting, @book, Planner(@outlook), @today)
 }
 
 pub spec fn Desk.should_load(self, mail: Mail, call: timetable.Call) -> Bool {
   opaque
-  orders = @book.get(mail.recipient.household_id) else []
-  @waiting.has(mail) and any arrival in @boats.arrivals {
-    arrival.call() == call and is_best_call(arrival, mail.recipient, orders, @boats.arrivals)
+  @waiting.has(mail) and any at, arrival in @outlook.arrivals {
+    arrival.call() == call and is_right(:load(at), mail.recipient, @book, @outlook, @today)
   }
 }
 
-pub spec fn Desk.should_hold(self, mail: Mail, holdup: Holdup) -> Bool {
+pub spec fn Desk.should_hold(self, held: Held) -> Bool {
   opaque
-  @waiting.has(mail)
-    and is_why_ashore(
-      holdup,
-      mail.recipient,
-      @book.get(mail.recipient.household_id) else [],
-      @boats.arrivals,
-      @today,
-    )
+  @waiting.has(held.mail)
+    and is_right(:hold(held.holdup), held.mail.recipient, @book, @outlook, @today)
 }

@@ -1,8 +1,9 @@
 // The proofs begin where the rows have been read. This covers the SQL before that and the JSON
 // after it, by taking generated steps on both the real server and a plain post office. A day here
-// is a day of March 2027.
+// is counted from the start of March 2027.
 import json
 import keys
+import time { Date }
 import server/scenarios { move_clock }
 import ./model { Fate, Form, Place, Whose }
 import ./office {
@@ -15,7 +16,7 @@ with Keys, keys.KeyChecks = office.fake_keys()
 type Few = Int where 0 <= it <= 2
 type EarlyDay = Int where 1 <= it <= 5
 data Span { first: EarlyDay, last: EarlyDay }
-type Line = outer | inner
+type Line = outer | inner | far
 
 // A `Few` that picks a record counts round those that there are.
 type Step =
@@ -24,6 +25,7 @@ type Step =
   | add_item(Whose)
   | add_sailing(line: Line, leaves_in: Few)
   | cancel(Few)
+  | doubt(boat: Few, is_doubtful: Bool)
   | depart(boat: Few, left_behind: Few)
   | report(boat: Few, days_ago: Few, shift: Few, is_careless: Bool)
   | take_back
@@ -35,7 +37,7 @@ type Steps = List<Step> where it.size <= 12
 
 data Filed { id: Int, form: Form, first: Int, last: Int?, season: Span? }
 data Item { id: Int, whose: Whose, aboard: Int? = none }
-data Boat { id: Int, line: Line, day: Int }
+data Boat { id: Int, line: Line, day: Int, is_doubtful: Bool = false }
 data Halt { at: Place, days_out: Int, season: Span? = none }
 data Call { boat: Int, at: Place, day: Int }
 
@@ -57,6 +59,11 @@ fn Line.halts(self) -> List<Halt> {
       Halt { at: 2, days_out: 0 },
       Halt { at: 1, days_out: 0 },
       Halt { at: 2, days_out: 1 },
+    ]
+    :far => [
+      Halt { at: 2, days_out: 3 },
+      Halt { at: 3, days_out: 29 },
+      Halt { at: 1, days_out: 30 },
     ]
   }
 }
@@ -84,21 +91,32 @@ fn Boat.calls(self, leaves: Int) -> List<Call> {
     .map(halt => Call { boat: @id, at: halt.at, day: leaves + halt.days_out })
 }
 
-fn Office.calls(self) -> List<Call> {
-  var calls = List<Call>()
-  for boat in @open_boats {
-    leaves = max(boat.day, @today)
-    if @open_boats.any(other => max(other.day, @today) < leaves) { continue }
-    calls.extend(boat.calls(leaves))
-  }
-
-  calls
+fn Office.boat(self, id: Int) -> Boat {
+  @open_boats.first_where(boat => boat.id == id) else panic("an open boat")
 }
 
+fn Office.leaves(self, boat: Int) -> Int { max(@boat(boat).day, @today) }
+
+fn Office.is_next(self, boat: Int) -> Bool {
+  @open_boats.all(other => @leaves(boat) <= @leaves(other.id))
+}
+
+fn Office.calls(self) -> List<Call> {
+  @open_boats
+    .flat_map(boat => boat.calls(@leaves(boat.id)))
+    .filter(call => @open_boats.all(boat => call.day <= @leaves(boat.id) + 30))
+}
+
+fn Office.next_calls(self) -> List<Call> { @calls().filter(call => @is_next(call.boat)) }
+
 fn Office.call_for(self, item: Item) -> Call? {
-  @calls()
-    .filter(call => @fate(item.whose, call.day) == :at(call.at))
-    .min_by(call => (call.day, call.boat))
+  able = @calls().filter(call => @fate(item.whose, call.day) == :at(call.at))
+  able
+    .filter(
+      call => not (@boat(call.boat).is_doubtful
+        and able.any(other => @leaves(other.boat) < @leaves(call.boat)))
+    )
+    .min_by(call => (call.day, @leaves(call.boat), call.boat))
 }
 
 fn Office.load_for(self, call: Call) -> List<Int> {
@@ -107,7 +125,9 @@ fn Office.load_for(self, call: Call) -> List<Int> {
 
 // ## Taking a step in both
 
-fn march(day: Int) -> Text { "2027-03-{day.zero_pad(2)}" }
+const day_zero = Date.of(2027, 2, 28) else panic("a date")
+
+fn march(day: Int) -> Text { "{day_zero.plus_days(day) else panic("a date")}" }
 
 fn Span.text(self) -> Text { "03-0{@first}/03-0{@last}" }
 
@@ -157,7 +177,7 @@ fn Office.file(edit self, coast: Coast, form: Form, first: Int, last: Int?, seas
 fn Office.depart(edit self, at: Int, left_behind: Int) {
   boat = @open_boats[at]
   var loads = List<Text>(), aboard = List<Int>()
-  for call in @calls().filter(call => call.boat == boat.id) {
+  for call in @next_calls().filter(call => call.boat == boat.id) {
     listed = @load_for(call)
     ids = listed.last_items(max(listed.size - left_behind, 0))
     aboard.extend(ids)
@@ -242,6 +262,17 @@ fn Office.step(edit self, coast: Coast, step: Step) {
       boat = @open_boats.remove(pick % @open_boats.size)
       expect postmaster().delete("/sailings/{boat.id}").status() == 204
     }
+    :doubt(pick, is_doubtful) => if not @open_boats.is_empty() {
+      edit boat = @open_boats[pick % @open_boats.size]
+      reply = if is_doubtful {
+        office.mark_doubtful(boat.id)
+      } else {
+        office.clear_doubtful(boat.id)
+      }
+
+      expect reply.status() == 204
+      boat.is_doubtful = is_doubtful
+    }
     :depart(pick, left_behind) => if not @open_boats.is_empty() {
       @depart(pick % @open_boats.size, left_behind)
     }
@@ -263,26 +294,30 @@ fn Office.step(edit self, coast: Coast, step: Step) {
 
 // ## Comparing them
 
-fn day_of(date: json.Node) -> Int { date.text()[8..].to_int() else panic("a date") }
+fn day_of(date: json.Node) -> Int {
+  Int(Date.parse(date.text())?.day_number() else panic("a date")) - day_zero.day_number()
+}
+
+fn call_of(node: json.Node) -> Call {
+  Call {
+    boat: node.at("sailing_id").int(),
+    at: node.at("landing_id").int(),
+    day: day_of(node.at("arrives_on")),
+  }
+}
+
+fn loads_of(lists: json.Node) -> List<(Call, List<Int>)> {
+  lists.items().map(list => (call_of(list), ids_of(list.at("items"))))
+}
 
 fn Office.expect_same_lists(self) {
   loading = json.parse(postmaster().get("/loading-lists").body)
-  sent = loading.at("lists")
-    .items()
-    .map(
-      list => (
-        Call {
-          boat: list.at("sailing_id").int(),
-          at: list.at("landing_id").int(),
-          day: day_of(list.at("arrives_on")),
-        },
-        ids_of(list.at("items")),
-      )
-    )
-  expect sent == @calls().map(call => (call, @load_for(call)))
+  expect loads_of(loading.at("lists")) == @next_calls().map(call => (call, @load_for(call)))
 
   holding = json.parse(postmaster().get("/holding-list").body)
-  ashore = @items.filter(item => item.aboard is none and @call_for(item) is none)
+  ashore = @items.filter(
+    item => item.aboard is none and not @next_calls().any(call => @call_for(item) == call)
+  )
   expect ids_of(holding.at("items")) == ashore.map(item => item.id)
   for i, line in holding.at("items").items() {
     told: Fate = match line.at("reason").text() {
@@ -292,6 +327,12 @@ fn Office.expect_same_lists(self) {
     }
 
     expect told == @fate(ashore[i].whose, day_of(line.at("on")))
+    planned = line.at("planned")
+    if @call_for(ashore[i]) is some(call) {
+      expect call_of(planned) == call and day_of(planned.at("leaves_on")) == @leaves(call.boat)
+    } else {
+      expect planned.at("sailing_id").opt_int() is none
+    }
   }
 
   both = json.parse(postmaster().get("/lists").body)
@@ -300,15 +341,15 @@ fn Office.expect_same_lists(self) {
   expect both.at("holding").json() == holding.at("items").json()
 }
 
-// It begins with an item for everybody, and a boat on each line.
+// It begins with an item for everybody, and a boat on each of the two short lines.
 fn play(steps: [Step]) {
   with_server(() => {
     coast = settle_coast()
     _ = add_household("Berg", coast.station)
     var plain = Office {}
     for whose in Whose.all { plain.step(coast, :add_item(whose)) }
-    for line in Line.all {
-      add_route(line)
+    for line in Line.all { add_route(line) }
+    for line in [Line.outer, Line.inner] {
       plain.step(coast, :add_sailing(line, leaves_in: Int(line)))
     }
 
@@ -360,5 +401,22 @@ test "they agree about boats that are reported days after they sailed" {
     :report(0, 2, shift, false),
     :take_back,
     :report(0, 2, shift, false),
+  ])
+}
+
+test "they agree about doubtful boats, and calls at the end of the 30 days" {
+  play([
+    :file(Form { whose: :kari, at: 1, wish: :forward(2) }, 0, none, none),
+    :add_sailing(:far, 0),
+    :add_sailing(:far, 2),
+    :doubt(1, true),
+    :cancel(0),
+    :add_sailing(:outer, 2),
+    :doubt(0, false),
+    :doubt(1, true),
+    :depart(1, 0),
+    :next_day,
+    :next_day,
+    :depart(0, 0),
   ])
 }

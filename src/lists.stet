@@ -6,11 +6,12 @@ import server/db { Tx }
 import server/http { SignedIn }
 import server/verbs { Verbs }
 import ./access { Crew, ItemId, LandingId, OrderId, SailingId, Sorter }
+import ./boats
 import ./desks { Desk }
 import ./landings
 import ./placement { Holdup, Reason }
 import ./sorting { Held, Lists, Mail }
-import ./timetable { Call }
+import ./timetable { Arrival, Call }
 
 pub fn add_routes(edit router: http.Router<Text>) {
   // A list isn't paged, since an item could then slip between two pages.
@@ -47,20 +48,23 @@ fn show_loading_lists(crew: Crew, edit tx: Tx) -> LoadingLists {
 // Sorting is the slow part, so the caller does it once for both kinds of list.
 fn loading_lists(desk: Desk, sorted: Lists, names: Map<LandingId, Text>) -> LoadingLists {
   proved require desk.sort() returns _, sorted == desk.sort()
-  claim result.leaves_on == desk.boats.leaves_on
+  claim result.leaves_on == desk.outlook.leaves_on
 
-  // Every call has a list, even if it's empty, and a stop that's out of season has none.
+  // Every call of a next boat has a list, even if it's empty, and a stop that's out of season has
+  // none.
   claim result.lists.map(list => call_of(list))
-    == desk.boats.arrivals.filter(arrival => arrival.visit.is_call).map(arrival => arrival.call())
+    == desk.outlook.arrivals
+      .filter(arrival => arrival.visit.is_call and desk.outlook.leaves_on == arrival.leaves_on)
+      .map(arrival => arrival.call())
   claim every list in result.lists { names.get(list.landing_id) == list.landing }
 
-  // Leaving out those stops loses no mail.
+  // Leaving out the other stops loses no mail.
   claim every id: ItemId {
     times_loaded(result.lists, id)
       == desk.sort().loading.sum(load => load.count(mail => mail.id == id))
   }
 
-  // The crew are only told to load an item for the first call that finds its recipient.
+  // The crew are only told to load an item for the call that it's planned for.
   claim every list in result.lists {
     every line in list.items {
       any mail in desk.waiting {
@@ -70,15 +74,16 @@ fn loading_lists(desk: Desk, sorted: Lists, names: Map<LandingId, Text>) -> Load
   }
 
   var lists = List<LoadingList>()
-  for at, arrival in desk.boats.arrivals {
+  for at, arrival in desk.outlook.arrivals {
     invariant every id: ItemId {
       times_loaded(lists, id) == sorted.loading[..at].sum(load => load.count(mail => mail.id == id))
     }
 
     visit = arrival.visit
-    prove if not visit.is_call { sorted.loading[at].is_empty() }
+    has_list = visit.is_call and desk.outlook.is_next(arrival)
+    prove if not has_list { sorted.loading[at].is_empty() }
 
-    if not visit.is_call { continue }
+    if not has_list { continue }
     lists.push(LoadingList {
       sailing_id: arrival.sailing_id,
       landing_id: visit.landing_id,
@@ -88,7 +93,7 @@ fn loading_lists(desk: Desk, sorted: Lists, names: Map<LandingId, Text>) -> Load
     })
   }
 
-  LoadingLists { leaves_on: desk.boats.leaves_on, lists }
+  LoadingLists { leaves_on: desk.outlook.leaves_on, lists }
 }
 
 fn line_of(mail: Mail) -> Line {
@@ -106,6 +111,14 @@ data HeldLine is Json {
   on: Date,
   landing_id: LandingId?,
   order_ids: List<OrderId>,
+  planned: Planned?,
+}
+
+data Planned is Json {
+  sailing_id: SailingId,
+  leaves_on: Date,
+  landing_id: LandingId,
+  arrives_on: Date,
 }
 
 data HoldingList is Json { leaves_on: Date?, items: List<HeldLine> }
@@ -131,7 +144,7 @@ fn holding_list(
   only: Reason?,
 ) -> HoldingList {
   proved require desk.sort() returns _, sorted == desk.sort()
-  claim result.leaves_on == desk.boats.leaves_on
+  claim result.leaves_on == desk.outlook.leaves_on
 
   // A filter leaves out the other reasons, and nothing else.
   claim every id: ItemId {
@@ -139,34 +152,43 @@ fn holding_list(
       .count(held => held.mail.id == id and (only is none or only == held.holdup.reason))
   }
 
-  // Sorters are only told to keep an item that no call can take, and they're told the true reason.
+  // Sorters are only told to keep an item that isn't planned for a next boat, and they're told the
+  // true reason and plan.
   claim every line in result.items {
     any held in desk.sort().holding {
-      reports(line, held) and desk.should_hold(held.mail, held.holdup)
+      reports(line, held, desk.outlook.arrivals) and desk.should_hold(held)
     }
   }
 
   items = sorted.holding
     .filter(held => only is none or only == held.holdup.reason)
-    .map(held => held_line(held, names))
-  HoldingList { leaves_on: desk.boats.leaves_on, items }
+    .map(held => held_line(held, desk.outlook.arrivals, names))
+  HoldingList { leaves_on: desk.outlook.leaves_on, items }
 }
 
-fn held_line(held: Held, names: Map<LandingId, Text>) -> HeldLine {
+fn held_line(held: Held, arrivals: [Arrival], names: Map<LandingId, Text>) -> HeldLine {
   trail = held.holdup.trail
+  planned = held.holdup.planned.map(at => Planned {
+    sailing_id: arrivals[at].sailing_id,
+    leaves_on: arrivals[at].leaves_on,
+    landing_id: arrivals[at].visit.landing_id,
+    arrives_on: arrivals[at].visit.day,
+  })
+
   HeldLine {
     id: held.mail.id,
     description: held.mail.description,
     addressee: held.mail.addressee,
     reason: held.holdup.reason,
-    explanation: explanation(held.holdup, names),
+    explanation: explanation(held.holdup, planned, names),
     on: held.holdup.day,
     landing_id: if trail.end is :at(landing) { landing } else { none },
     order_ids: trail.followed.map(order => order.id),
+    planned,
   }
 }
 
-fn explanation(holdup: Holdup, names: Map<LandingId, Text>) -> Text {
+fn explanation(holdup: Holdup, planned: Planned?, names: Map<LandingId, Text>) -> Text {
   day = holdup.day
   name = match holdup.trail.end {
     :in_loop =>
@@ -176,11 +198,14 @@ fn explanation(holdup: Holdup, names: Map<LandingId, Text>) -> Text {
   }
 
   match holdup.reason {
-    :later_boat => "On {day} it is due at {name}, by a later boat."
+    :later_boat => {
+      leaves_on = planned?.leaves_on else panic("mail only waits for a later boat that's planned")
+      "It waits for a later boat, which leaves on {leaves_on} and gets to {name} on {day}."
+    }
     :out_of_season => "On {day} it is due at {name}, but that stop is out of season."
     :elsewhere =>
       "The recipient is moving. On {day} it is due at {name}, and no boat calls there that day."
-    :no_call => "It is due at {name}, and the next boats don't call there."
+    :no_call => "It is due at {name}, and no boat calls there within {boats.days_ahead} days of the next sailing."
     :no_sailing => "It is due at {name}, and no sailing has been entered."
     :forwarding_loop | :on_hold => panic("place only gives these for a trail that ends that way")
   }
@@ -201,7 +226,7 @@ fn show_both_lists(sorter: Sorter, edit tx: Tx) -> BothLists {
 }
 
 fn both_lists(desk: Desk, names: Map<LandingId, Text>) -> BothLists {
-  claim result.leaves_on == desk.boats.leaves_on
+  claim result.leaves_on == desk.outlook.leaves_on
   claim result.lists == loading_lists(desk, desk.sort(), names).lists
   claim result.holding == holding_list(desk, desk.sort(), names, none).items
 
@@ -240,7 +265,7 @@ spec fn describes(line: Line, mail: Mail) -> Bool {
   line.id == mail.id and line.description == mail.description and line.addressee == mail.addressee
 }
 
-spec fn reports(line: HeldLine, held: Held) -> Bool {
+spec fn reports(line: HeldLine, held: Held, arrivals: [Arrival]) -> Bool {
   (mail, holdup) = (held.mail, held.holdup)
   line.id == mail.id
     and line.description == mail.description
@@ -253,4 +278,18 @@ spec fn reports(line: HeldLine, held: Held) -> Bool {
     } else {
       line.landing_id is none
     }
+    and if holdup.planned is some(at) {
+      line.planned is some(planned)
+        and arrivals.get(at) is some(arrival)
+        and is_plan_for(planned, arrival)
+    } else {
+      line.planned is none
+    }
+}
+
+spec fn is_plan_for(planned: Planned, arrival: Arrival) -> Bool {
+  planned.sailing_id == arrival.sailing_id
+    and planned.leaves_on == arrival.leaves_on
+    and planned.landing_id == arrival.visit.landing_id
+    and planned.arrives_on == arrival.visit.day
 }

@@ -53,14 +53,15 @@ test "mail for a summer island waits until the boat calls there" {
     coast = settle_coast()
     route = coast.add_route()
     _ = (created(coast.ola.file(forward(coast.sund, coast.island))), coast.ola.add_letter())
-    _ = add_sailing(route, "2027-05-31")
     spring = add_sailing(route, "2027-05-30")
     expect loading().is_empty() and holding() == ["1 out_of_season"]
     expect first_explanation()
       == "On 2027-05-31 it is due at Island, but that stop is out of season."
 
+    _ = add_sailing(route, "2027-05-31")
+    expect loading().is_empty() and holding() == ["1 later_boat"]
     expect postmaster().delete("/sailings/{spring}").status() == 204
-    expect loading() == ["1 Island 2027-06-01: [1]"] and holding().is_empty()
+    expect loading() == ["2 Island 2027-06-01: [1]"] and holding().is_empty()
   })
 }
 
@@ -95,7 +96,8 @@ test "when two boats leave on one day, an item is on the list of the one that ge
 
     _ = postmaster().delete("/sailings/1")
     expect holding() == ["2 no_call"]
-    expect first_explanation() == "It is due at Sund, and the next boats don't call there."
+    expect first_explanation()
+      == "It is due at Sund, and no boat calls there within 30 days of the next sailing."
   })
 }
 

@@ -7,11 +7,10 @@ import server/http { Created, SignedIn }
 import server/row
 import server/verbs { Verbs }
 import ./access { LandingId, Postmaster, RouteId, SailingId }
-import ./boats { RouteBook, Sailing }
+import ./boats { Outlook, RouteBook, Sailing }
 import ./calendar
 import ./fields { Paging }
 import ./routes
-import ./timetable { Arrival }
 import ./voyage
 
 pub fn add_routes(edit router: http.Router<Text>) {
@@ -45,22 +44,16 @@ fn shown(sailing: Sailing, stops: RouteBook, today: Date) -> ShownSailing {
   }
 }
 
-// The open sailings that leave first, and their stops. With none open, `leaves_on` is none.
-pub data NextBoats { leaves_on: Date?, arrivals: List<Arrival> }
-
-pub fn next_boats(edit tx: Tx, today: Date) -> NextBoats {
+pub fn read_outlook(edit tx: Tx, today: Date) -> Outlook {
   claim if succeeds {
     any read_open(_) returned open {
-      any routes.stops_of(_, _) returned stops {
-        result.leaves_on == boats.first_out(open, today).leaves_on
-          and result.arrivals == boats.arrivals(boats.first_out(open, today).sailings, stops, today)
-      }
+      any routes.stops_of(_, _) returned stops { result == boats.outlook(open, stops, today) }
     }
   }
 
-  first = boats.first_out(read_open(edit tx), today)
-  stops = routes.stops_of(edit tx, first.sailings.map(sailing => sailing.route_id))
-  NextBoats { leaves_on: first.leaves_on, arrivals: boats.arrivals(first.sailings, stops, today) }
+  open = read_open(edit tx)
+  in_view = boats.sailings_in_view(open, today)
+  boats.outlook(open, routes.stops_of(edit tx, in_view.map(sailing => sailing.route_id)), today)
 }
 
 fn read_open(edit tx: Tx) -> List<Sailing> {

@@ -2,16 +2,18 @@
 import sql { Row }
 import time { Date }
 import ./access { HouseholdId, ItemId }
+import ./boats { Outlook }
 import ./forwarding { Order, Recipient }
-import ./placement { Holdup, Placement, is_best_call, is_why_ashore, place }
-import ./timetable { Timetable }
+import ./placement { Holdup, Placement }
+import ./planning { Planner, is_planned_rightly }
 
 pub data Mail is Row { id: ItemId, description: Text, addressee: Text, recipient: Recipient }
 
 // All of one recipient's items share their holdup.
 pub data Held { mail: Mail, holdup: Frozen<Holdup> }
 
-// `loading` has a list for each arrival, in the same order.
+// `loading` has a list for each of the outlook's arrivals, in the same order. Only the next boats'
+// have any mail.
 pub data Lists { loading: List<List<Mail>>, holding: List<Held> }
 
 // Each household's orders, with its members' personal ones.
@@ -20,18 +22,18 @@ pub type OrderBook = Map<HouseholdId, List<Order>>
 fn place_by_book(
   recipient: Recipient,
   book: OrderBook,
-  timetable: Timetable,
+  planner: Planner,
   today: Date,
 ) -> Placement {
-  claim result == place(recipient, book.get(recipient.household_id) else [], timetable, today)
-  claim is_right(result, recipient, book, timetable, today)
+  claim result == planner.plan(recipient, book.get(recipient.household_id) else [], today)
+  claim is_right(result, recipient, book, planner.outlook, today)
 
-  orders = book.get(recipient.household_id) else return place(recipient, [], timetable, today)
-  place(recipient, orders, timetable, today)
+  orders = book.get(recipient.household_id) else return planner.plan(recipient, [], today)
+  planner.plan(recipient, orders, today)
 }
 
-pub fn sort_mail(waiting: [Mail], book: OrderBook, timetable: Timetable, today: Date) -> Lists {
-  claim result.loading.size == timetable.arrivals.size
+pub fn sort_mail(waiting: [Mail], book: OrderBook, planner: Planner, today: Date) -> Lists {
+  claim result.loading.size == planner.outlook.arrivals.size
 
   // No item is lost, listed twice, altered or made up.
   claim every item: Mail {
@@ -45,36 +47,40 @@ pub fn sort_mail(waiting: [Mail], book: OrderBook, timetable: Timetable, today: 
   // Each is on the list that was chosen for its own recipient.
   claim every at, load in result.loading {
     every mail in load {
-      place_by_book(mail.recipient, book, timetable, today) == :load(at)
+      place_by_book(mail.recipient, book, planner, today) == :load(at)
     }
   }
 
   claim every held in result.holding {
-    place_by_book(held.mail.recipient, book, timetable, today) == :hold(held.holdup)
+    place_by_book(held.mail.recipient, book, planner, today) == :hold(held.holdup)
   }
 
   // And that list is the one that the rules call for.
   claim every at, load in result.loading {
     every mail in load {
-      waiting.has(mail) and is_right(:load(at), mail.recipient, book, timetable, today)
+      waiting.has(mail) and is_right(:load(at), mail.recipient, book, planner.outlook, today)
     }
   }
 
   claim every held in result.holding {
     waiting.has(held.mail)
-      and is_right(:hold(held.holdup), held.mail.recipient, book, timetable, today)
+      and is_right(:hold(held.holdup), held.mail.recipient, book, planner.outlook, today)
   }
 
-  var lists = Lists { loading: List.filled(timetable.arrivals.size, List<Mail>()), holding: [] }
+  var lists = Lists {
+    loading: List.filled(planner.outlook.arrivals.size, List<Mail>()),
+    holding: [],
+  }
+
   var placements = Map<Recipient, Placement>()
   for mail in waiting {
     invariant every recipient, placed in placements {
-      placed == place_by_book(recipient, book, timetable, today)
-        and is_right(placed, recipient, book, timetable, today)
+      placed == place_by_book(recipient, book, planner, today)
+        and is_right(placed, recipient, book, planner.outlook, today)
     }
 
     if not placements.has(mail.recipient) {
-      placements[mail.recipient] = place_by_book(mail.recipient, book, timetable, today)
+      placements[mail.recipient] = place_by_book(mail.recipient, book, planner, today)
     }
 
     match placements[mail.recipient] {
@@ -90,15 +96,10 @@ pub spec fn is_right(
   placed: Placement,
   recipient: Recipient,
   book: OrderBook,
-  timetable: Timetable,
+  outlook: Outlook,
   today: Date,
 ) -> Bool {
-  orders = book.get(recipient.household_id) else []
-  arrivals = timetable.arrivals
-  match placed {
-    :load(at) => at < arrivals.size and is_best_call(arrivals[at], recipient, orders, arrivals)
-    :hold(holdup) => is_why_ashore(holdup, recipient, orders, arrivals, today)
-  }
+  is_planned_rightly(placed, recipient, book.get(recipient.household_id) else [], outlook, today)
 }
 
 spec fn times_listed(lists: Lists, item: Mail) -> Int {

@@ -2,6 +2,7 @@ import ./access { LandingId, OrderId }
 import ./forwarding { Instruction }
 import ./model { Fate, Form, Place, Whose }
 import ./samples { berg, call, hansens, home, island, july, kari, ola, order, station }
+import ./timetable { Arrival }
 
 fn letters(recipients: [Recipient]) -> List<Mail> {
   List.filled_by(recipients.size, i => Mail {
@@ -12,11 +13,15 @@ fn letters(recipients: [Recipient]) -> List<Mail> {
   })
 }
 
+fn planner_for(arrivals: [Arrival]) -> Planner {
+  Planner(Outlook { leaves_on: arrivals.map(arrival => arrival.leaves_on).min(), arrivals })
+}
+
 test "a family's mail is split among the lists" {
   orders = [order(1, hansens, home, :forward(island)), order(2, kari, home, :hold)]
   mail = letters([ola, kari, berg, hansens, ola])
   boat = [call(home, 1), call(island, 2), call(station, 3)]
-  lists = sort_mail(mail, orders.group_by(order => order.household_id), Timetable(boat), july(1))
+  lists = sort_mail(mail, orders.group_by(order => order.household_id), planner_for(boat), july(1))
   expect lists.loading.map(load => load.map(item => item.id.value)) == [[2], [0, 3, 4], []]
   expect lists.holding.map(held => (held.mail.id.value, held.holdup.reason)) == [(1, :on_hold)]
 }
@@ -68,7 +73,7 @@ test "the lists agree with a plain model" (forms: List<Dated>, halts: List<Halt>
   lists = sort_mail(
     mail,
     orders.reversed().group_by(order => order.household_id),
-    Timetable(arrivals),
+    planner_for(arrivals),
     july(1),
   )
 
