@@ -18,7 +18,7 @@ pub data Sailing is Row {
 pub type RouteBook = Map<RouteId, List<Stop>>
 
 // A boat that's late can't leave before today, so its arrivals move with it.
-fn Sailing.leaving_day(self, today: Date) -> Date {
+pub fn Sailing.leaving_day(self, today: Date) -> Date {
   claim result == due_day(self, today)
 
   max(@departs_on, today)

@@ -1,4 +1,5 @@
-// All that the lists are worked out from. Both lists, and the check of a departure, start here.
+// All that the lists are worked out from. Both lists, each boat's plan and the check of a departure
+// start here.
 import sql
 import time { Date }
 import server/db { Tx }
@@ -7,6 +8,7 @@ import ./access { HouseholdId, ItemId }
 import ./boats { Outlook }
 import ./calendar
 import ./orders
+import ./placement { is_best_call }
 import ./planning { Planner }
 import ./sailings
 import ./sorting { Held, Lists, Mail, OrderBook, is_right }
@@ -80,4 +82,20 @@ pub spec fn Desk.should_hold(self, held: Held) -> Bool {
   opaque
   @waiting.has(held.mail)
     and is_right(:hold(held.holdup), held.mail.recipient, @book, @outlook, @today)
+}
+
+pub spec fn Desk.is_planned(self, mail: Mail, call: timetable.Call) -> Bool {
+  opaque
+  orders = @book.get(mail.recipient.household_id) else []
+  any arrival in @outlook.arrivals {
+    arrival.call() == call and is_best_call(arrival, mail.recipient, orders, @outlook.arrivals)
+  }
+}
+
+// An item is planned for one call at most. So no two plans have it, and the loading lists and a
+// departure have it for that same call.
+pub proof fn one_call_for_each_item(desk: Desk, mail: Mail, a: timetable.Call, b: timetable.Call) {
+  require desk.is_planned(mail, a), desk.is_planned(mail, b) or desk.should_load(mail, b)
+
+  claim a == b
 }

@@ -341,6 +341,16 @@ fn Office.expect_same_lists(self) {
   expect both.at("holding").json() == holding.at("items").json()
 }
 
+fn Office.expect_same_plans(self) {
+  for boat in @open_boats {
+    plan = json.parse(postmaster().get("/sailings/{boat.id}/plan").body)
+    expect day_of(plan.at("leaves_on")) == @leaves(boat.id)
+    expect plan.at("provisional").bool() == not @is_next(boat.id)
+    expect loads_of(plan.at("lists"))
+      == @calls().filter(call => call.boat == boat.id).map(call => (call, @load_for(call)))
+  }
+}
+
 // It begins with an item for everybody, and a boat on each of the two short lines.
 fn play(steps: [Step]) {
   with_server(() => {
@@ -356,6 +366,7 @@ fn play(steps: [Step]) {
     for step in steps {
       plain.step(coast, step)
       plain.expect_same_lists()
+      plain.expect_same_plans()
     }
   })
 }

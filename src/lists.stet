@@ -1,15 +1,16 @@
-// The crew's loading lists and the sorters' holding list, for the next boats to leave. They aren't
-// stored, so they always follow the latest orders.
+// The crew's loading lists and the sorters' holding list, for the next boats to leave, and any one
+// boat's plan. They aren't stored, so they always follow the latest orders and sailings.
 import json { Json }
 import time { Date }
 import server/db { Tx }
 import server/http { SignedIn }
 import server/verbs { Verbs }
 import ./access { Crew, ItemId, LandingId, OrderId, SailingId, Sorter }
-import ./boats
+import ./boats { Sailing }
 import ./desks { Desk }
 import ./landings
 import ./placement { Holdup, Reason }
+import ./sailings
 import ./sorting { Held, Lists, Mail }
 import ./timetable { Arrival, Call }
 
@@ -19,6 +20,7 @@ pub fn add_routes(edit router: http.Router<Text>) {
     group.query("GET /lists", show_both_lists)
     group.query("GET /loading-lists", show_loading_lists)
     group.query("GET /holding-list", show_holding_list)
+    group.query("GET /sailings/:id/plan", show_plan)
   })
 }
 
@@ -79,21 +81,24 @@ fn loading_lists(desk: Desk, sorted: Lists, names: Map<LandingId, Text>) -> Load
       times_loaded(lists, id) == sorted.loading[..at].sum(load => load.count(mail => mail.id == id))
     }
 
-    visit = arrival.visit
-    has_list = visit.is_call and desk.outlook.is_next(arrival)
+    has_list = arrival.visit.is_call and desk.outlook.is_next(arrival)
     prove if not has_list { sorted.loading[at].is_empty() }
 
     if not has_list { continue }
-    lists.push(LoadingList {
-      sailing_id: arrival.sailing_id,
-      landing_id: visit.landing_id,
-      landing: names[visit.landing_id],
-      arrives_on: visit.day,
-      items: sorted.loading[at].map(mail => line_of(mail)),
-    })
+    lists.push(list_for(arrival, sorted.loading[at].map(mail => line_of(mail)), names))
   }
 
   LoadingLists { leaves_on: desk.outlook.leaves_on, lists }
+}
+
+fn list_for(arrival: Arrival, take items: List<Line>, names: Map<LandingId, Text>) -> LoadingList {
+  LoadingList {
+    sailing_id: arrival.sailing_id,
+    landing_id: arrival.visit.landing_id,
+    landing: names[arrival.visit.landing_id],
+    arrives_on: arrival.visit.day,
+    items,
+  }
 }
 
 fn line_of(mail: Mail) -> Line {
@@ -241,6 +246,95 @@ fn both_lists(desk: Desk, names: Map<LandingId, Text>) -> BothLists {
   BothLists { leaves_on, lists, holding: holding_list(desk, sorted, names, none).items }
 }
 
+data BoatPlan is Json { leaves_on: Date, provisional: Bool, lists: List<LoadingList> }
+
+fn show_plan(crew: Crew, edit tx: Tx, id: SailingId) -> BoatPlan {
+  claim if succeeds {
+    any sailings.find_open(_, asked) returned boat {
+      asked == id and any desks.load_all(_, _) returned found {
+        any landings.names(_) returned names { result == boat_plan(found, boat, names) }
+      }
+    }
+  }
+
+  sailing = sailings.find_open(edit tx, id)
+  desk = desks.load_all(edit tx, crew.caller)
+  boat_plan(desk, sailing, landings.names(edit tx))
+}
+
+fn boat_plan(desk: Desk, sailing: Sailing, names: Map<LandingId, Text>) -> BoatPlan {
+  claim result.leaves_on == sailing.leaving_day(desk.today)
+  claim result.provisional == (desk.outlook.leaves_on != result.leaves_on)
+  claim result.lists
+    == if result.provisional {
+      later_lists(desk, desk.sort(), sailing.id, names)
+    } else {
+      loading_lists(desk, desk.sort(), names).lists.filter(list => list.sailing_id == sailing.id)
+    }
+
+  // No crew is told to expect an item that's planned for another call, or for none.
+  claim every list in result.lists {
+    list.sailing_id == sailing.id and every line in list.items {
+      any mail in desk.waiting {
+        describes(line, mail) and desk.is_planned(mail, call_of(list))
+      }
+    }
+  }
+
+  leaves_on = sailing.leaving_day(desk.today)
+  provisional = desk.outlook.leaves_on != leaves_on
+  lists = if provisional {
+    later_lists(desk, desk.sort(), sailing.id, names)
+  } else {
+    loading_lists(desk, desk.sort(), names).lists.filter(list => list.sailing_id == sailing.id)
+  }
+
+  BoatPlan { leaves_on, provisional, lists }
+}
+
+// A later boat's mail is still on the holding list.
+fn later_lists(
+  desk: Desk,
+  sorted: Lists,
+  boat: SailingId,
+  names: Map<LandingId, Text>,
+) -> List<LoadingList> {
+  proved require desk.sort() returns _, sorted == desk.sort()
+  spec arrivals = desk.outlook.arrivals
+
+  // Each of its calls in the outlook has a list, even if it's empty.
+  claim result.map(list => call_of(list))
+    == arrivals
+      .filter(arrival => arrival.visit.is_call and arrival.sailing_id == boat)
+      .map(arrival => arrival.call())
+  claim every list in result {
+    list.sailing_id == boat and names.get(list.landing_id) == list.landing
+  }
+
+  // They have each item that the holding list plans for this boat once, and have nothing else.
+  claim every id: ItemId {
+    times_loaded(result, id)
+      == sorted.holding.count(held => held.mail.id == id and waits_for(held, boat, arrivals))
+  }
+
+  claim every list in result {
+    every line in list.items {
+      any mail in desk.waiting {
+        describes(line, mail) and desk.is_planned(mail, call_of(list))
+      }
+    }
+  }
+
+  var lists = List<LoadingList>()
+  for at, arrival in desk.outlook.arrivals {
+    if not arrival.visit.is_call or arrival.sailing_id != boat { continue }
+    items = sorted.holding.filter(held => held.holdup.planned == at).map(held => line_of(held.mail))
+    lists.push(list_for(arrival, items, names))
+  }
+
+  lists
+}
+
 // ## The rules, as the claims state them
 
 // Between them, the two replies have each waiting item once, and have nothing else.
@@ -255,6 +349,10 @@ pub proof fn each_item_is_on_one_list(desk: Desk, names: Map<LandingId, Text>, i
 
 spec fn times_loaded(lists: [LoadingList], id: ItemId) -> Int {
   lists.sum(list => list.items.count(line => line.id == id))
+}
+
+spec fn waits_for(held: Held, boat: SailingId, arrivals: [Arrival]) -> Bool {
+  held.holdup.planned is some(at) and at < arrivals.size and arrivals[at].sailing_id == boat
 }
 
 spec fn call_of(list: LoadingList) -> Call {

@@ -183,3 +183,34 @@ test "one reply is from before a change or from after it, and never from both" {
     expect seen[0] == after and seen.all(lists => lists == before or lists == after)
   })
 }
+
+test "the crew can see what's coming for a later boat, but no reasons or orders" {
+  with_server(() => {
+    (coast, crew) = (three_letters_and_a_boat(), add_staff("crew"))
+    _ = (created(coast.ola.file(hold("2027-03-01", "2027-03-04"))), add_sailing(1, "2027-03-08"))
+    expect crew.get("/sailings/2/plan").body
+      == `{"leaves_on":"2027-03-08","provisional":true,"lists":[`
+        + `{"sailing_id":2,"landing_id":1,"landing":"Sund","arrives_on":"2027-03-09",`
+        + `"items":[{"id":1,"description":"letter","addressee":"Ola"}]}]}`
+
+    next = crew.get("/sailings/1/plan")
+    expect next.json_at("provisional") == "false"
+    expect next.json_at("lists") == crew.get("/loading-lists").json_at("lists")
+
+    expect coast.ola.client.get("/sailings/2/plan").status() == 403
+    expect crew.get("/sailings/9/plan").status() == 404
+    expect office.depart(crew, 1, coast.sund, "2027-03-02", [2, 3]).status() == 200
+    expect crew.get("/sailings/1/plan").text_at("code") == "already_departed"
+  })
+}
+
+test "a boat that calls at a landing twice in a day has an item in its plan once" {
+  with_server(() => {
+    _ = three_letters_and_a_boat()
+    twice = `{"name":"Twice","stops":[{"landing_id":1,"days_out":0},{"landing_id":1,"days_out":0}]}`
+    _ = add_sailing(created(postmaster().post("/routes", twice)), "2027-03-03")
+    _ = created(postmaster().post("/households/1/orders", hold("2027-03-01", "2027-03-02")))
+    plan = json.parse(postmaster().get("/sailings/2/plan").body)
+    expect "{plan.at("lists").items().map(list => ids_of(list.at("items")))}" == "[[1, 2, 3], []]"
+  })
+}
