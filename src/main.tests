@@ -68,7 +68,9 @@ fn set_up_household(name: Str) -> Customer {
   )
   (sailing, item) = (add_sailing(route, "2027-03-01"), member.add_letter())
   expect office.depart(crew, sailing, home, "2027-03-01", [item]).status() == 200
-  _ = (member.add_letter(), add_sailing(route, "2027-03-08"))
+  (_, later) = (member.add_letter(), add_sailing(route, "2027-03-08"))
+  expect office.mark_doubtful(later).status() == 204
+  expect crew.get("/sailings/{later}/plan").status() == 200
   _ = created(sorter.post("/items", office.parcel_to(household)))
   (late, aboard) = (add_sailing(route, "2027-03-01"), [member.add_letter()])
   loads = [office.load(home, "2027-03-01", aboard)]
