@@ -3,6 +3,8 @@
 
 There are 50,000 items for 10,000 people, and three boats with 100 stops each over 31 days. Fifty
 households have the longest chain of orders that the quota allows, and it ends in a loop.
+
+Then there are 50,000 items for 6,000 of those people, and a year of 20 sailings a day.
 """
 import json
 import os
@@ -39,6 +41,28 @@ insert into mail_order (household_id, person_id, kind, landing_id, to_landing_id
 insert into mail_order (household_id, person_id, kind, landing_id, starts_on, filed_by)
   select household.id, person.id, 'hold', home_id, '2000-01-01', 1
   from household join person on household_id = household.id where household.id between 51 and 100;
+analyze;
+"""
+
+# Each sailing has its own route, with 30 stops among the first 120 landings, and every seventh is
+# doubtful. Most people also have a hold, or a forward, that begins and ends within the month.
+YEAR = """
+insert into item (description, household_id, person_id)
+  select repeat('ø', 100), household_id, id
+  from generate_series(1, {items}) n join person on id = 2 + n % 6000;
+insert into route (id, name) select 1000 + n, 'Route ' || n from generate_series(0, 7299) n;
+insert into stop (route_id, position, landing_id, days_out, season)
+  select 1000 + n, stop, 1 + (n * 7 + stop * 11) % 120, stop * (1 + n % 4) / 4,
+    case when stop % 10 = 9 then '06-01/08-31' end
+  from generate_series(0, 7299) n, generate_series(0, 29) stop;
+insert into sailing (route_id, departs_on, is_doubtful)
+  select 1000 + n, date '{today}' + n / 20, n % 7 = 0 from generate_series(0, 7299) n;
+
+insert into mail_order (household_id, person_id, kind, landing_id, to_landing_id, starts_on, ends_on, filed_by)
+  select household_id, person.id, case when person.id % 2 = 0 then 'hold' else 'forward' end, home_id,
+    case when person.id % 2 = 1 then 1 + (home_id + person.id % 100) % 150 end,
+    date '{today}' + (person.id % 3)::int, date '{today}' + (2 + person.id % 23)::int, 1
+  from person join household on household.id = household_id where household_id > 100;
 analyze;
 """
 
@@ -95,6 +119,14 @@ def listed():
     return lists, held, sorted(ids)
 
 
+def load_of(loading_list):
+    return {
+        "landing_id": loading_list["landing_id"],
+        "arrives_on": loading_list["arrives_on"],
+        "item_ids": [item["id"] for item in loading_list["items"]],
+    }
+
+
 def check(today):
     stops = [{"landing_id": n + 1, "days_out": n * 31 // 100} for n in range(100)]
     route = ask("POST", "/routes", {"name": "Long", "stops": stops})["id"]
@@ -108,15 +140,7 @@ def check(today):
     assert reasons.count("no_call") == 20 * sum(h % 150 >= 100 for h in range(101, 2501))
     assert len(ask("GET", "/people/2500/whereabouts")["order_ids"]) == 100
 
-    loads = [
-        {
-            "landing_id": each["landing_id"],
-            "arrives_on": each["arrives_on"],
-            "item_ids": [item["id"] for item in each["items"]],
-        }
-        for each in lists
-        if each["sailing_id"] == first
-    ]
+    loads = [load_of(each) for each in lists if each["sailing_id"] == first]
     path = f"/sailings/{first}/departure"
     with ThreadPoolExecutor() as pool:
         replies = list(pool.map(lambda copy: call("POST", path, {"loads": loads}, copy), [0, 1]))
@@ -132,11 +156,7 @@ def check_report(today, sailing, held):
     """The first boat's mail has come back, and the next takes every item, even those held."""
     run_sql("update item set sailing_id = null, landing_id = null, arrives_on = null")
     loads = {
-        each["landing_id"]: {
-            "landing_id": each["landing_id"],
-            "arrives_on": each["arrives_on"],
-            "item_ids": [item["id"] for item in each["items"]],
-        }
+        each["landing_id"]: load_of(each)
         for each in ask("GET", "/lists")["lists"]
         if each["sailing_id"] == sailing
     }
@@ -153,6 +173,56 @@ def check_report(today, sailing, held):
     assert sailed["item_count"] == ITEMS
     assert sailed["misdirected"] == [item["id"] for item in held]
     assert listed()[2] == []
+
+
+def ask_in_time(path):
+    """The best of three tries counts, since the machine may be busy with other tests."""
+    for _ in range(3):
+        started = time.monotonic()
+        status, text = call("GET", path)
+        assert status == 200, text
+        if time.monotonic() - started < 2:
+            return json.loads(text)
+    sys.exit(f"{path} took over two seconds")
+
+
+def calls_of(lists):
+    """Each item's id, with its call."""
+    return sorted(
+        (item["id"], each["sailing_id"], each["landing_id"], each["arrives_on"])
+        for each in lists
+        for item in each["items"]
+    )
+
+
+def check_year(today, open_sailing):
+    """The last day's mail has all gone."""
+    assert call("DELETE", f"/sailings/{open_sailing}")[0] == 204
+    run_sql(YEAR.format(items=ITEMS, today=today))
+    both = ask_in_time("/lists")
+    assert ask_in_time("/loading-lists")["lists"] == both["lists"]
+    assert ask_in_time("/holding-list")["items"] == both["holding"]
+
+    loaded = calls_of(both["lists"])
+    ids = [each[0] for each in loaded] + [item["id"] for item in both["holding"]]
+    assert len(ids) == len(set(ids)) == ITEMS
+    waiting = [
+        (item["id"], plan["sailing_id"], plan["landing_id"], plan["arrives_on"])
+        for item in both["holding"]
+        if (plan := item.get("planned"))
+    ]
+    assert len(waiting) > ITEMS // 4
+
+    boat, later = loaded[0][1], max(each[1] for each in waiting)
+    for sailing, planned in [(boat, loaded), (waiting[0][1], waiting), (later, waiting)]:
+        plan = ask_in_time(f"/sailings/{sailing}/plan")
+        assert plan["provisional"] == (planned is waiting)
+        assert calls_of(plan["lists"]) == [each for each in planned if each[1] == sailing]
+    assert ask_in_time(f"/sailings/{open_sailing + 7300}/plan")["lists"] == []
+
+    loads = [load_of(each) for each in both["lists"] if each["sailing_id"] == boat]
+    departure = ask("POST", f"/sailings/{boat}/departure", {"loads": loads})
+    assert departure["item_count"] == sum(each[1] == boat for each in loaded)
 
 
 def main():
@@ -173,7 +243,9 @@ def main():
             wait_until_up(copy)
         run_sql(FILL)
         today = norwegian_date()
-        check_report(today, *check(today))
+        second, held = check(today)
+        check_report(today, second, held)
+        check_year(today, second + 1)
     finally:
         for server in servers:
             server.terminate()
