@@ -86,9 +86,10 @@ pub fn outlook(open: [Sailing], routes: RouteBook, today: Date) -> Outlook {
       }
   }
 
-  // No stop in those days is left out, and nor is any stop of a next boat.
-  claim if result.leaves_on is some(day) {
-    every sailing in open {
+  // No stop in those days is left out, and nor is any stop of a next boat. A boat that leaves after
+  // them has no such stop, and its route may not have been read.
+  claim every sailing in open {
+    if result.leaves_on is some(day) and is_within_30_days(due_day(sailing, today), day) {
       every visit in sailing.visits(routes, today) {
         if is_within_30_days(visit.day, day) or due_day(sailing, today) == day {
           result.arrivals.has(arrival_of(sailing, visit, today))

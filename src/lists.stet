@@ -81,10 +81,22 @@ fn loading_lists(desk: Desk, sorted: Lists, names: Map<LandingId, Text>) -> Load
       times_loaded(lists, id) == sorted.loading[..at].sum(load => load.count(mail => mail.id == id))
     }
 
+    invariant every list in lists {
+      every line in list.items {
+        any mail in desk.waiting {
+          describes(line, mail) and desk.should_load(mail, call_of(list))
+        }
+      }
+    }
+
     has_list = arrival.visit.is_call and desk.outlook.is_next(arrival)
     prove if not has_list { sorted.loading[at].is_empty() }
 
     if not has_list { continue }
+    prove every mail in sorted.loading[at] {
+      desk.waiting.has(mail) and desk.should_load(mail, arrival.call())
+    }
+
     lists.push(list_for(arrival, sorted.loading[at].map(mail => line_of(mail)), names))
   }
 
@@ -281,6 +293,12 @@ fn boat_plan(desk: Desk, sailing: Sailing, names: Map<LandingId, Text>) -> BoatP
     }
   }
 
+  prove every mail in desk.waiting {
+    every call: Call {
+      if desk.should_load(mail, call) { desk.is_planned(mail, call) }
+    }
+  }
+
   leaves_on = sailing.leaving_day(desk.today)
   provisional = desk.outlook.leaves_on != leaves_on
   lists = if provisional {
@@ -327,6 +345,28 @@ fn later_lists(
 
   var lists = List<LoadingList>()
   for at, arrival in desk.outlook.arrivals {
+    invariant every id: ItemId {
+      times_loaded(lists, id) == sorted.holding.count(
+        held => held.mail.id == id and waits_for(held, boat, arrivals[..at])
+      )
+    }
+
+    invariant every list in lists {
+      every line in list.items {
+        any mail in desk.waiting {
+          describes(line, mail) and desk.is_planned(mail, call_of(list))
+        }
+      }
+    }
+
+    prove every held in sorted.holding {
+      if held.holdup.planned == at {
+        arrival.visit.is_call
+          and desk.waiting.has(held.mail)
+          and desk.is_planned(held.mail, arrival.call())
+      }
+    }
+
     if not arrival.visit.is_call or arrival.sailing_id != boat { continue }
     items = sorted.holding.filter(held => held.holdup.planned == at).map(held => line_of(held.mail))
     lists.push(list_for(arrival, items, names))

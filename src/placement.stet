@@ -87,7 +87,13 @@ fn meetings(trails: Map<Date, Trail>, timetable: Timetable, is_call: Bool) -> Li
   }
 
   var found = List<Size>()
-  for day in timetable.days {
+  for i, day in timetable.days {
+    invariant every at, arrival in arrivals {
+      if meets(arrival.visit, trails, is_call) and timetable.days[..i].has(arrival.visit.day) {
+        found.has(at)
+      }
+    }
+
     :at(landing_id) = trails[day].end else continue
     found.extend(timetable.positions_of(Visit { landing_id, day, is_call }))
   }

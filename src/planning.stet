@@ -12,7 +12,7 @@ pub type Planner { pub readonly outlook: Outlook, all: Timetable, next: Timetabl
   claim @next.arrivals == next_stops(@outlook)
 
 pub fn Planner.new(take outlook: Outlook) -> Planner {
-  claim result.outlook == outlook
+  claim identical(result.outlook, outlook)
 
   next = Timetable(outlook.arrivals.filter(arrival => outlook.is_next(arrival)))
   Planner { all: Timetable(outlook.arrivals), next, outlook }
@@ -65,6 +65,7 @@ pub spec fn is_planned_rightly(
   outlook: Outlook,
   today: Date,
 ) -> Bool {
+  opaque
   arrivals = outlook.arrivals
   match placed {
     :load(at) => at < arrivals.size

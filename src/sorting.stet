@@ -73,7 +73,11 @@ pub fn sort_mail(waiting: [Mail], book: OrderBook, planner: Planner, today: Date
   }
 
   var placements = Map<Recipient, Placement>()
-  for mail in waiting {
+  for i, mail in waiting {
+    invariant every id: ItemId {
+      times_listed_by_id(lists, id) == waiting[..i].count(other => other.id == id)
+    }
+
     invariant every recipient, placed in placements {
       placed == place_by_book(recipient, book, planner, today)
         and is_right(placed, recipient, book, planner.outlook, today)
@@ -99,6 +103,7 @@ pub spec fn is_right(
   outlook: Outlook,
   today: Date,
 ) -> Bool {
+  opaque
   is_planned_rightly(placed, recipient, book.get(recipient.household_id) else [], outlook, today)
 }
 
