@@ -1,6 +1,6 @@
 # Mail for Moving Islanders
 
-A mail boat service that sends each item to where its recipient will be when the boat arrives. Residents file forwarding orders, summer addresses and holds. The postmaster enters sailings with seasonal stops. The crew get a loading list for each landing, and sorters get the reason why each other item stays ashore. It's an HTTP API on Postgres 14 or later, written in Stet. NOTES.md has the rules.
+A mail boat service that sends each item to where its recipient will be when the boat arrives. Residents file forwarding orders, summer addresses and holds. The postmaster enters sailings with seasonal stops. Each item is planned for the call that reaches its recipient first, even on a later boat. The crew get a loading list for each landing, and sorters get the reason why each other item stays ashore. It's an HTTP API on Postgres 14 or later, written in Stet. NOTES.md has the rules.
 
 ## Running it
 
@@ -41,7 +41,8 @@ Send `Authorization: Bearer TOKEN`. The roles are `resident`, `crew`, `sorter` a
 | `POST /people/:id/token` | postmaster | Issues the person's token, and ends their last one |
 | `POST /routes` | postmaster | `name`, and `stops`, each with `landing_id`, `days_out` and an optional `season` |
 | `POST /sailings`, `DELETE /sailings/:id` | postmaster | `route_id` and `departs_on`. Deleting cancels it |
-| `GET /me`, `/landings`, `/routes`, `/sailings` | resident | `/sailings` has those that haven't left, with their calls |
+| `POST /sailings/:id/doubtful`, `DELETE /sailings/:id/doubtful` | postmaster | Marks a sailing that a gale may stop, or clears the mark |
+| `GET /me`, `/landings`, `/routes`, `/sailings` | resident | `/sailings` has those that haven't left, with their calls and `doubtful` |
 | `GET /people`, `/households` | resident | Your own household, or for a sorter, all. `?name=` searches |
 | `POST /people/:id/orders` | that person, postmaster | Files a personal order |
 | `POST /households/:id/orders` | its members, postmaster | Files an order for the whole household |
@@ -51,6 +52,7 @@ Send `Authorization: Bearer TOKEN`. The roles are `resident`, `crew`, `sorter` a
 | `GET /items/:id`, `DELETE /items/:id` | sorter | Shows an item, or removes one that's waiting |
 | `GET /lists` | sorter | `leaves_on`, the loading `lists`, and the `holding` list's items, all from one moment |
 | `GET /loading-lists` | crew | A list for each call of the next boats |
+| `GET /sailings/:id/plan` | crew | Any open sailing's `leaves_on`, and its `lists` as they're planned now. They're `provisional` unless it's a next boat |
 | `GET /holding-list` | sorter | All other waiting mail, with reasons. `?reason=forwarding_loop` is the postmaster's pile |
 | `POST /sailings/:id/departure` | crew | `loads`, each with `landing_id`, `arrives_on` and the `item_ids` that are aboard |
 | `POST /sailings/:id/sailed` | postmaster | Records a boat that has already sailed: `departed_on`, and `loads` as in a departure |
@@ -59,7 +61,9 @@ Send `Authorization: Bearer TOKEN`. The roles are `resident`, `crew`, `sorter` a
 
 An order says what to do with mail that would be put ashore at `landing_id`, which is home if it's left out. Its `kind` is `forward` (with a `to_landing_id`), `hold`, or `stay`, which keeps one person's mail where it is while the family's moves. It has a `starts_on`, and may have an `ends_on`. With a `season` it comes back every year, which makes a summer address.
 
-An item stays ashore for one of these reasons: `forwarding_loop`, `on_hold`, `out_of_season` (the boat passes without calling), `elsewhere` (the recipient is moving, and the boat would miss them), `no_call` or `no_sailing`.
+The next boats are those that leave first, on the lists' `leaves_on`. Each item is planned for the earliest call that finds its recipient, on any open sailing, up to the 30th day after that. A doubtful sailing doesn't count for an item that a boat which leaves on an earlier day could take. A plan reserves nothing. An item that's planned for a later boat is on the holding list, where its line has `planned`, with `sailing_id`, `leaves_on`, `landing_id` and `arrives_on`.
+
+An item stays ashore for one of these reasons: `later_boat`, `forwarding_loop`, `on_hold`, `out_of_season` (the boat passes without calling), `elsewhere` (the recipient is moving, and the boat would miss them), `no_call` or `no_sailing`. An item with `planned` is `later_boat`, unless the next boats alone would hold it as `on_hold` or `forwarding_loop`.
 
 If a boat has sailed and the crew's departure gets `not_listed`, the postmaster reports what happened to `/sailed`. Orders and the lists can't refuse that. A `departed_on` after today gets 400, as does an item that's named twice. It gets 409 for `already_departed`, `not_due`, `no_such_call` (the route makes no such call, in season, when it leaves that day) and `not_waiting`, which names the item.
 
@@ -70,18 +74,26 @@ The reply is a departure's, plus `misdirected`: the ids, lowest first, of the it
 Where mail goes, for any orders, sailings, stops and mail that were read from the database:
 - A season has the days from its first to its last and no others, in every year, even over New Year. The one exception is that a season which ends on 02-28 has 29 February too.
 - The next boats are all the open sailings of the earliest day. A late boat counts as leaving today, and its arrivals move with it.
+- Mail is planned over the open sailings' stops up to the 30th day after the next boats leave, and no others.
 - A boat calls at a seasonal stop only if the day that it gets there is in the season.
 - Only the recipient's own orders and their household's are followed, and only while they're in force. Adding anybody else's order changes nothing.
 - A personal order wins at its landing, and no household order is followed after it. Following orders always ends.
 
 What `/loading-lists` and `/holding-list` reply, given the same rows and the same day:
 - Between them, they have each waiting item exactly once, and nothing else. `?reason=` leaves out just the other reasons.
-- Every call of the next boats has a loading list, and a stop that's out of season has none.
-- An item is loaded if, and only if, some call is at the landing where the recipient's orders lead on the day of that call. So it's never loaded for a day on which they end in a hold or a loop. The earliest such call takes it, and in a tie, the sailing that was entered first.
-- The `reason` for holding an item is true of the day that's given with it. If its orders loop on a day that a boat is at a stop, the loop is the reason.
+- Every call of the next boats has a loading list. A later boat's call has none, and nor has a stop that's out of season.
+- An item has a plan if, and only if, some call in those days is at the landing where the recipient's orders lead on the day of that call. So it's never planned for a day on which they end in a hold or a loop.
+- It's planned for the earliest such call, leaving out a doubtful sailing if a boat that leaves on an earlier day has one. In a tie, the boat that leaves first takes it, and then the sailing that was entered first.
+- So no sailing that isn't doubtful would reach the recipient on an earlier day. And if a next boat could take the item, it only waits for one that isn't doubtful, and that gets there on an earlier day.
+- It's on that call's loading list if that's a next boat's. Otherwise it's held, with that call as `planned`. An item with no plan has no `planned`.
+- The `reason` for holding an item is true of the day that's given with it. For `later_boat`, that's the planned arrival. An item with a plan has another reason only if the next boats alone would hold it as `on_hold` or `forwarding_loop`, and then it has theirs. If an item has no plan, and its orders loop on one of those days when a boat is at a stop, the loop is the reason.
 
 What `/lists` replies:
 - Just those loading lists and that holding list, from one reading of the rows and the day. So it has each waiting item that was read exactly once, and nothing else.
+
+What a boat's plan replies, given the same rows and the same day:
+- A next boat's is its loading lists. Any other's is provisional, and has a list for each of its calls in those days. Between them, those have each item that the holding list plans for that boat once, and nothing else.
+- An item is only on the list of the call that it's planned for, and it has one such call at most. So it's in one boat's plan at most, and the lists, the plans and the crew's departure agree on its call.
 
 What the check of a new order lets through:
 - Only an order with a day left on which it will be in force. One that has such a day is never refused for its dates or its season.
@@ -109,16 +121,16 @@ These hold for any route, including one that's added later:
 - An order's `filed_by` is its owner, a member if it's a household's, or a postmaster. An order is never edited.
 
 ### Only tested
-- Reading the mail, orders, sailings and stops from the database, including whose each order is. So too the SQL that saves a departure or a report, and the replies' JSON. Generated steps compare the whole server with a plain post office (src/desks.tests).
+- Reading the mail, orders, sailings and stops from the database, including whose each order is. So too the SQL that saves a departure, a report or a doubtful mark, and the replies' JSON. Generated steps compare the whole server with a plain post office (src/desks.tests).
 - That the rows behind one reply from `/lists` are of one moment. They're read in one Postgres snapshot, and a test races that with an order, a departure and midnight.
 - That a true report is accepted whatever the orders and the lists say, and which refusal a false one gets.
 - Reading a season from text, and which day it is in Norway.
 - That every new order goes through its check, and that two spellings of a name count as one.
-- The wording of each reason, and which is given if several besides a loop are true.
+- The wording of each reason, which is given if several besides a loop are true, and for which of several days.
 - What `/sailings` and the whereabouts routes show.
 - Who may see and change what. One test sends every route as a relative, a neighbor and each kind of staff (src/main.tests). It can't do all its checks around a departure or a report, so scenes do those. Other tests play every route in two worlds that differ in one order, and expect outsiders to be sent the same bytes (src/privacy.tests).
 - That a departure or a report is saved whole or not at all, with races, crashes and lost replies.
 
-test/largest.py runs 50,000 waiting items through the built program. A list, or both from `/lists`, takes about half a second. A departure with 32,000 of them takes under two, and a report with all of them about four.
+test/largest.py runs 50,000 waiting items through the built program. A list, or both from `/lists`, takes about half a second. A departure with 32,000 of them takes under two, and a report with all of them about four. Then it has 50,000 items for 6,000 people, with a year of 20 sailings a day and 30 stops each. It fails if the lists or a plan take two seconds, and they take about 0.3. By hand, they took under a second with every sailing overdue, with every stop at one landing, or with 49 orders for each person.
 
-By hand, with the longest descriptions, `/lists` served 200,000 waiting items and got 507 at 250,000, where a request's memory ran out. The largest report that fits in a 2 MiB body has about 310,000 items, and took 30 seconds. A reply of over 1 MiB, or about 160,000 misdirected items, isn't kept for a repeat.
+By hand, with descriptions of 100 letters such as ø, `/lists` served 200,000 waiting items and got 507 at 250,000, where a request's memory ran out. With 100 emoji each, and nearly all on the holding list, it served 100,000 and got 507 at 150,000. The largest report that fits in a 2 MiB body has about 310,000 items, and took 30 seconds. A reply of over 1 MiB, or about 160,000 misdirected items, isn't kept for a repeat.
