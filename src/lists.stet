@@ -222,7 +222,8 @@ fn explanation(holdup: Holdup, planned: Planned?, names: Map<LandingId, Text>) -
     :out_of_season => "On {day} it is due at {name}, but that stop is out of season."
     :elsewhere =>
       "The recipient is moving. On {day} it is due at {name}, and no boat calls there that day."
-    :no_call => "It is due at {name}, and no boat calls there within {boats.days_ahead} days of the next sailing."
+    :no_call => "It is due at {name}, and no boat calls there "
+      + "within {boats.days_ahead} days of the next sailing."
     :no_sailing => "It is due at {name}, and no sailing has been entered."
     :forwarding_loop | :on_hold => panic("place only gives these for a trail that ends that way")
   }
