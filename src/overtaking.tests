@@ -212,11 +212,16 @@ test "an overdue boat is overtaken too, and can still be reported as having sail
 }
 
 test "if the mark is cleared as the coaster leaves, the mail is on one boat or the other" {
+  // A departure is the longer request, so it needs a head start to win.
+  head_start = each(0ms, 5ms, 1s)
   with_server(() => {
     _ = (coaster_then_express(), mark_doubtful(2))
     replies = simulate(only: [], () => tasks.map_index(3, i => match i {
       0 => office.depart(postmaster(), 1, sund, "2027-03-06", [1])
-      1 => clear_doubtful(2)
+      1 => {
+        scenarios.wait(head_start)
+        clear_doubtful(2)
+      }
       else => postmaster().get("/lists")
     }))
 
