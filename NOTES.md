@@ -1,7 +1,7 @@
 # Notes
 
 ## Open questions
-1. **Should a doubtful boat give way to a sure one that leaves on the same day?** For now it doesn't, since it's only left out for a boat that leaves on an earlier day. So if it would arrive first, the sure boat sails without that mail, and a gale can still strand it. Overdue boats all count as leaving today, so the same goes for them. Canceling the doubtful sailing before the other leaves moves the mail over.
+1. **May I see mail that's addressed by name to someone I live with?** The ticket on `/households/:id/mail` lists all of the household's mail, but that clashes with rule 7, so for now only the postmaster gets it all. A line's `planned` or `reason` would show a relative's own forward or hold. Leaving it out only when they have an order would show that they have one. Even a bare line would stay while the boats for home leave, and vanish with the one that calls where they've moved. The cost is that only the staff can look up mail for a member with no token. If that last hint is acceptable, relatives' items could be listed with neither `planned` nor `reason`.
 
 ## Rules that must always hold
 1. The lists, the plans and the crew's departure only send my mail to the landing where my orders put me on the day the boat gets there, and only if the boat stops there in that season.
@@ -14,6 +14,8 @@
 8. Only the postmaster may record a boat that has already sailed. They're then told of every item aboard that its recipient's orders don't send there, and of no other.
 9. No sailing that isn't doubtful would reach me on an earlier day than the call that my mail is planned for.
 10. If a next boat could take my mail, it only waits for a later one that isn't doubtful, and that reaches me on an earlier day.
+11. My household's mail shows me every waiting item that's for me, or for my household as a whole, and none of another household's.
+12. At any one moment, what I'm told of an item agrees with the office's lists and the boats' plans.
 
 ## Other rules
 - Mail follows its recipient, and not the address on the envelope. So every chain of orders starts at the household's home landing.
@@ -31,7 +33,7 @@
 - A route has 1 to 100 stops within 30 days, and may pass a landing more than once. It can't be changed, so enter a new one.
 - The next boats are all the open sailings of the earliest day that one leaves, which is the lists' `leaves_on`. Only they have loading lists.
 - Mail is planned over every open sailing's calls, up to and including the 30th day after that. It's planned for the earliest call that finds its recipient. In a tie, the boat that leaves first takes it, and then the sailing that was entered first. A plan reserves nothing, and follows every change at once.
-- Only the postmaster marks a sailing as doubtful, or clears the mark. A doubtful sailing is left out of an item's plan if any boat that leaves on an earlier day, even another doubtful one, could take that item within those 30 days. Otherwise it's like any other.
+- Only the postmaster marks a sailing as doubtful, or clears the mark. A doubtful sailing is left out of an item's plan if any boat that leaves on an earlier day, even another doubtful one, could take that item within those 30 days. Otherwise it's like any other, so it doesn't give way to a sure boat that leaves on the same day.
 - Mail that's planned for a later boat is held as `later_boat`. But if the next boats alone would hold it as `on_hold` or `forwarding_loop`, its line says that, beside the plan.
 - Mail with no plan gets its reason from every sailing's stops in those days. If several stops show the same reason, `on` is the day of the first, going by the order in which the sailings were entered.
 - A boat that hasn't left on its day counts as leaving today, until it leaves or is canceled. Its arrivals move with it, and it doesn't leave before today's other boats, in a tie or against a doubtful one.
@@ -40,6 +42,7 @@
 - An item in a report is misdirected if, on its load's `arrives_on`, its recipient's orders lead elsewhere, to a hold or into a loop. That goes by the orders on file when the report is made. So one that has ended or was filed since counts, and one that was withdrawn doesn't.
 - An order that's filed after a boat has left doesn't change its cargo.
 - Sorters see where held mail is due and the ids of the orders behind that. The crew see only the loading lists, each boat's plan and the cargo.
+- A member who's crew or a sorter gets the same household's mail as any other member, and none for another household.
 - Others may infer two things about my orders. Orders are numbered along the whole coast, so a gap between someone's own ids shows how many were filed by others, though not by whom or for what. And the lists and the plans show staff where my mail is going, even if they live with me, so a sorter can find out by registering an item for me.
 - A household's home, and a person's household and role, can't be changed. A household that moves for good files a forward with no end.
 - POSTMASTER_TOKEN always signs in person 1, the first postmaster. Only changing the setting ends it.
