@@ -207,6 +207,20 @@ pub fn editable_items(_: Sorter) -> sql.Writable<Items, sql.Everyone> { Items.ro
 // What the lists are worked out from. The crew only see the outcome, and never the orders.
 pub fn waiting_mail(staff: SignedIn<Text>) -> sql.Rows<sorting.Mail> {
   check_is_staff(staff)
+  all_waiting_mail()
+}
+
+// The waiting mail of those whom the caller acts for. What's addressed to a relative isn't among
+// it, since where and when it goes would give away their own orders.
+pub fn represented_mail(caller: SignedIn<Text>) -> sql.Rows<sorting.Mail> {
+  if is_postmaster(caller) { return all_waiting_mail() }
+  all_waiting_mail().where("""
+    household_id = (select household_id from {own_row(caller)})
+      and (person_id is null or person_id = {id_of(caller)})
+    """)
+}
+
+fn all_waiting_mail() -> sql.Rows<sorting.Mail> {
   """
     select item.id, item.description, coalesce(person.name, household.name) as addressee,
       item.household_id, item.person_id, household.home_id

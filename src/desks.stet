@@ -1,5 +1,5 @@
-// All that the lists are worked out from. Both lists, each boat's plan and the check of a departure
-// start here.
+// All that the lists are worked out from. Both lists, each boat's plan, a household's mail and the
+// check of a departure start here.
 import sql
 import time { Date }
 import server/db { Tx }
@@ -14,7 +14,7 @@ import ./sailings
 import ./sorting { Held, Lists, Mail, OrderBook, is_right }
 import ./timetable
 
-// `book` has the orders of every household that has mail in `waiting`.
+// `book` has every order that could move the mail in `waiting`.
 pub data Desk { today: Date, outlook: Outlook, waiting: List<Mail>, book: OrderBook }
 
 pub fn load_all(edit tx: Tx, staff: SignedIn<Text>) -> Desk {
@@ -29,6 +29,32 @@ pub fn load_all(edit tx: Tx, staff: SignedIn<Text>) -> Desk {
 
 pub fn load(edit tx: Tx, staff: SignedIn<Text>, rows: sql.Rows<Mail>, today: Date) -> Desk {
   claim if succeeds {
+    any read_desk(_, _, _, day) returned found { result == found and day == today }
+  }
+
+  read_desk(edit tx, rows, access.orders_for_routing(staff), today)
+}
+
+// The part of a household's mail that the caller may see. Only the caller's own orders and their
+// household's can move it, so no others are read.
+pub fn load_household(edit tx: Tx, caller: SignedIn<Text>, id: HouseholdId) -> Desk {
+  claim if succeeds {
+    any read_desk(_, _, _, day) returned found {
+      result == found and any calendar.today() returned now { day == now }
+    }
+  }
+
+  rows = access.represented_mail(caller).where("household_id = {id}")
+  read_desk(edit tx, rows, access.orders(caller).read_only(), calendar.today())
+}
+
+fn read_desk(
+  edit tx: Tx,
+  rows: sql.Rows<Mail>,
+  order_rows: sql.Rows<access.Orders>,
+  today: Date,
+) -> Desk {
+  claim if succeeds {
     result.today == today and any sailings.read_outlook(_, day) returned found {
       day == today and found == result.outlook
     }
@@ -38,7 +64,7 @@ pub fn load(edit tx: Tx, staff: SignedIn<Text>, rows: sql.Rows<Mail>, today: Dat
     any Tx.all<Mail>(_, _) returned found { result.waiting == found }
   }
 
-  // Each household's mail is sorted by all of that household's orders.
+  // Each household's mail is sorted by all of that household's orders that were read.
   claim if succeeds {
     any orders.load(_, _, ids, since) returned found {
       since == today
@@ -52,7 +78,7 @@ pub fn load(edit tx: Tx, staff: SignedIn<Text>, rows: sql.Rows<Mail>, today: Dat
   outlook = sailings.read_outlook(edit tx, today)
   waiting = tx.all<Mail>("select * from {rows} order by id")
   households = Set.of(waiting.map(mail => mail.recipient.household_id)).keys()
-  filed = orders.load(edit tx, access.orders_for_routing(staff), households, since: today)
+  filed = orders.load(edit tx, order_rows, households, since: today)
   Desk { today, outlook, waiting, book: filed.group_by(order => order.household_id) }
 }
 

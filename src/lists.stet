@@ -131,11 +131,20 @@ data HeldLine is Json {
   planned: Planned?,
 }
 
-data Planned is Json {
+pub data Planned is Json {
   sailing_id: SailingId,
   leaves_on: Date,
   landing_id: LandingId,
   arrives_on: Date,
+}
+
+pub fn plan_for(arrival: Arrival) -> Planned {
+  Planned {
+    sailing_id: arrival.sailing_id,
+    leaves_on: arrival.leaves_on,
+    landing_id: arrival.visit.landing_id,
+    arrives_on: arrival.visit.day,
+  }
 }
 
 data HoldingList is Json { leaves_on: Date?, items: List<HeldLine> }
@@ -185,13 +194,7 @@ fn holding_list(
 
 fn held_line(held: Held, arrivals: [Arrival], names: Map<LandingId, Text>) -> HeldLine {
   trail = held.holdup.trail
-  planned = held.holdup.planned.map(at => Planned {
-    sailing_id: arrivals[at].sailing_id,
-    leaves_on: arrivals[at].leaves_on,
-    landing_id: arrivals[at].visit.landing_id,
-    arrives_on: arrivals[at].visit.day,
-  })
-
+  planned = held.holdup.planned.map(at => plan_for(arrivals[at]))
   HeldLine {
     id: held.mail.id,
     description: held.mail.description,

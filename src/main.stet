@@ -14,6 +14,7 @@ import ./cargo
 import ./database
 import ./departures
 import ./desks
+import ./incoming
 import ./items
 import ./landings
 import ./lists
@@ -40,6 +41,7 @@ fn add_routes(edit router: http.Router<Text>) {
   sailings.add_routes(edit router)
   items.add_routes(edit router)
   lists.add_routes(edit router)
+  incoming.add_routes(edit router)
   departures.add_routes(edit router)
   reports.add_routes(edit router)
   cargo.add_routes(edit router)

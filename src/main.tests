@@ -72,6 +72,7 @@ fn set_up_household(name: Str) -> Customer {
   expect office.mark_doubtful(later).status() == 204
   expect crew.get("/sailings/{later}/plan").status() == 200
   _ = created(sorter.post("/items", office.parcel_to(household)))
+  expect member.client.get("/households/{household}/mail").status() == 200
   (late, aboard) = (add_sailing(route, "2027-03-01"), [member.add_letter()])
   loads = [office.load(home, "2027-03-01", aboard)]
   expect office.report(postmaster(), late, "2027-03-01", loads).status() == 200

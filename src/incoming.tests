@@ -1,0 +1,142 @@
+// All dates are in 2027.
+import json
+import keys
+import server/scenarios { TestClient, anonymous }
+import ./office {
+  Coast, add_household, add_member, add_resident, add_sailing, add_staff, created, forward, hold,
+  mark_doubtful, postmaster, with_server,
+}
+
+with scenarios
+with Keys, keys.KeyChecks = office.fake_keys()
+
+const sund = 1
+const vik = 4
+
+table Route | stops: Str {
+  express   | `[{"landing_id":1,"days_out":1}]`
+  coaster   | `[{"landing_id":1,"days_out":5}]`
+  local     | `[{"landing_id":4,"days_out":0}]`
+}
+
+// The Hansens live at Sund. Item 1 is a parcel for them all, and item 2 is a letter for Ola.
+fn parcel_and_letter() -> Coast {
+  coast = office.settle_coast()
+  expect coast.sund == sund and office.add_landing("Vik") == vik
+  _ = (coast.add_family_parcel(), coast.ola.add_letter())
+  for route in Route.all {
+    _ = created(
+      postmaster().post("/routes", "\{\"name\":\"{route.name}\",\"stops\":{route.stops}}")
+    )
+  }
+
+  coast
+}
+
+fn enter(route: Route, day: Str) -> Int { add_sailing(Int(route) + 1, "2027-{day}") }
+
+fn day_at(node: json.Node, name: Str) -> Text { node.at(name).text().trim_prefix("2027-") }
+
+// The Hansens' mail, with each item's plan or else its reason.
+fn mail(reader: TestClient) -> List<Text> {
+  reply = json.parse(reader.get("/households/1/mail").body)
+  reply.at("items").items().map(line => {
+    (id, planned) = (line.at("id").int(), line.at("planned"))
+    expect line.json().contains(`"planned"`) != line.json().contains(`"reason"`)
+    if line.at("reason").opt_text() is some(reason) { return "{id} {reason}" }
+    landing = if planned.at("landing_id").int() == sund { "Sund" } else { "Vik" }
+    boat = "{planned.at("sailing_id").int()} leaves {day_at(planned, "leaves_on")}"
+    "{id} boat {boat} for {landing} {day_at(planned, "arrives_on")}"
+  })
+}
+
+// What `mail` gives if items 1 and 2 have the same line.
+fn both(line: Str) -> List<Text> { ["1 {line}", "2 {line}"] }
+
+test "an item is shown until it leaves, and again when it's taken back" {
+  with_server(() => {
+    (ola, boat) = (parcel_and_letter().ola.client, enter(:express, "03-01"))
+    planned =
+      `"planned":{"sailing_id":1,"leaves_on":"2027-03-01","landing_id":1,"arrives_on":"2027-03-02"}`
+    expect ola.get("/households/1/mail").body
+      == `{"items":[{"id":1,"description":"parcel","addressee":"Hansen",`
+        + planned
+        + `},{"id":2,"description":"letter","addressee":"Ola",`
+        + planned
+        + "}]}"
+
+    expect office.depart(add_staff("crew"), boat, sund, "2027-03-02", [1]).status() == 200
+    expect ola.get("/households/1/mail").body
+      == `{"items":[{"id":2,"description":"letter","addressee":"Ola","reason":"no_sailing"}]}`
+
+    expect add_staff("sorter").delete("/sailings/{boat}/cargo/1").status() == 204
+    expect mail(ola) == both("no_sailing")
+  })
+}
+
+test "my own mail follows my own order, and the family's doesn't" {
+  with_server(() => {
+    ola = parcel_and_letter().ola
+    _ = (enter(:express, "03-01"), enter(:local, "03-04"), created(ola.file(forward(sund, vik))))
+    expect mail(ola.client)
+      == ["1 boat 1 leaves 03-01 for Sund 03-02", "2 boat 2 leaves 03-04 for Vik 03-04"]
+  })
+}
+
+test "mail that's on hold only has that reason if it has no plan" {
+  with_server(() => {
+    coast = parcel_and_letter()
+    _ = (enter(:express, "03-01"), enter(:express, "03-15"))
+    _ = created(coast.file_for_family(hold("2027-03-01", "2027-03-09")))
+    expect mail(coast.ola.client) == both("boat 2 leaves 03-15 for Sund 03-16")
+    expect postmaster().delete("/sailings/2").status() == 204
+    expect mail(coast.ola.client) == both("on_hold")
+  })
+}
+
+test "a doubtful mark changes the boat to expect at once" {
+  with_server(() => {
+    ola = parcel_and_letter().ola.client
+    _ = (enter(:coaster, "03-01"), enter(:express, "03-02"))
+    expect mail(ola) == both("boat 2 leaves 03-02 for Sund 03-03")
+    expect mark_doubtful(2).status() == 204
+    expect mail(ola) == both("boat 1 leaves 03-01 for Sund 03-06")
+  })
+}
+
+test "the postmaster gets all of a household's mail, and a member none of a relative's" {
+  with_server(() => {
+    coast = parcel_and_letter()
+    _ = (enter(:express, "03-01"), coast.kari.add_letter())
+    line = "boat 1 leaves 03-01 for Sund 03-02"
+    expect mail(postmaster()) == ["1 {line}", "2 {line}", "3 {line}"]
+    expect mail(coast.ola.client) == ["1 {line}", "2 {line}"]
+    expect mail(coast.kari.client) == ["1 {line}", "3 {line}"]
+    for role in ["crew", "sorter"] {
+      expect mail(add_member(role, role, coast.hansens).client) == ["1 {line}"]
+    }
+  })
+}
+
+test "only its members and the postmaster may ask about a household" {
+  with_server(() => {
+    _ = parcel_and_letter()
+    berg = add_household("Berg", sund)
+    nils = add_resident("Nils", berg).client
+    for reader in [nils, postmaster()] {
+      expect reader.get("/households/{berg}/mail").body == `{"items":[]}`
+    }
+
+    for outsider in [
+      nils,
+      add_staff("crew"),
+      add_staff("sorter"),
+      add_member("Siri", "sorter", berg).client,
+    ] {
+      expect outsider.get("/households/1/mail").status() == 404
+    }
+
+    expect postmaster().get("/households/9/mail").status() == 404
+    expect anonymous().get("/households/1/mail").status() == 401
+  })
+}
