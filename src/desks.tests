@@ -4,10 +4,11 @@
 import json
 import keys
 import time { Date }
-import server/scenarios { move_clock }
+import server/scenarios { TestClient, move_clock }
 import ./model { Fate, Form, Place, Whose }
 import ./office {
-  Coast, add_household, add_sailing, created, ids_of, postmaster, settle_coast, with_server,
+  Coast, add_household, add_resident, add_sailing, created, ids_of, postmaster, settle_coast,
+  with_server,
 }
 
 with scenarios
@@ -351,11 +352,30 @@ fn Office.expect_same_plans(self) {
   }
 }
 
+// Whoever asks is shown the waiting mail for `shown`, as the office has planned it.
+fn Office.expect_same_mail(self, reader: TestClient, household: Int, shown: [Whose]) {
+  holding = json.parse(postmaster().get("/holding-list").body)
+  reply = json.parse(reader.get("/households/{household}/mail").body)
+  waiting = @items.filter(item => item.aboard is none and shown.has(item.whose))
+  expect ids_of(reply.at("items")) == waiting.map(item => item.id)
+  for i, line in reply.at("items").items() {
+    (planned, reason) = (line.at("planned"), line.at("reason").opt_text())
+    if @call_for(waiting[i]) is some(call) {
+      expect call_of(planned) == call and day_of(planned.at("leaves_on")) == @leaves(call.boat)
+      expect reason is none
+    } else {
+      held = holding.at("items").items().first_where(held => held.at("id").int() == waiting[i].id)
+        else panic("it isn't held")
+      expect reason == held.at("reason").text() and planned.at("sailing_id").opt_int() is none
+    }
+  }
+}
+
 // It begins with an item for everybody, and a boat on each of the two short lines.
 fn play(steps: [Step]) {
   with_server(() => {
     coast = settle_coast()
-    _ = add_household("Berg", coast.station)
+    nils = add_resident("Nils", add_household("Berg", coast.station))
     var plain = Office {}
     for whose in Whose.all { plain.step(coast, :add_item(whose)) }
     for line in Line.all { add_route(line) }
@@ -367,6 +387,9 @@ fn play(steps: [Step]) {
       plain.step(coast, step)
       plain.expect_same_lists()
       plain.expect_same_plans()
+      plain.expect_same_mail(coast.ola.client, 1, [:ola, :hansens])
+      plain.expect_same_mail(postmaster(), 1, [:ola, :kari, :hansens])
+      plain.expect_same_mail(nils.client, 2, [:berg])
     }
   })
 }

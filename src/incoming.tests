@@ -1,7 +1,8 @@
 // All dates are in 2027.
 import json
 import keys
-import server/scenarios { TestClient, anonymous }
+import tasks
+import server/scenarios { TestClient, anonymous, move_clock }
 import ./office {
   Coast, add_household, add_member, add_resident, add_sailing, add_staff, created, forward, hold,
   mark_doubtful, postmaster, with_server,
@@ -138,5 +139,33 @@ test "only its members and the postmaster may ask about a household" {
 
     expect postmaster().get("/households/9/mail").status() == 404
     expect anonymous().get("/households/1/mail").status() == 401
+  })
+}
+
+type Meanwhile = hold_filed | boat_canceled | boat_leaves | midnight
+
+test "one reply is from before a change or from after it, and never from both" {
+  (change, after): (Meanwhile, List<Text>) = each(
+    (:hold_filed, both("on_hold")),
+    (:boat_canceled, both("no_sailing")),
+    (:boat_leaves, ["2 no_sailing"]),
+    (:midnight, both("boat 1 leaves 03-02 for Sund 03-03")),
+  )
+  with_server(() => {
+    (coast, boat) = (parcel_and_letter(), enter(:express, "03-01"))
+    before = both("boat 1 leaves 03-01 for Sund 03-02")
+    seen = simulate(only: [], () => tasks.map_index(3, i => {
+      if i > 0 { return mail(coast.ola.client) }
+      match change {
+        :hold_filed => _ = created(coast.file_for_family(hold("2027-03-01", "2027-03-09")))
+        :boat_canceled => _ = postmaster().delete("/sailings/{boat}")
+        :boat_leaves => _ = office.depart(postmaster(), boat, sund, "2027-03-02", [1])
+        :midnight => move_clock(scenarios.day)
+      }
+
+      mail(coast.ola.client)
+    }))
+
+    expect seen[0] == after and seen.all(lines => lines == before or lines == after)
   })
 }

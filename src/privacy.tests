@@ -9,7 +9,7 @@ import server/scenarios { Reply, anonymous }
 import server/two_worlds
 import ./office {
   Coast, User, add_household, add_member, add_resident, add_sailing, created, forward, hold,
-  settle_coast, summer_address, with_server,
+  postmaster, settle_coast, summer_address, with_server,
 }
 
 with scenarios
@@ -44,6 +44,23 @@ test "neither a relative nor a neighbor can tell that I have an order" {
       () => stranger.file(order),
     )
     worlds.also_get(["/orders?limit=1", "/households/1/whereabouts?on=2027-07-01"])
+  })
+}
+
+// If my letter were in the family's mail at all, it would outstay the boat for home, and then
+// vanish with the one that calls where I've moved.
+test "a relative can't tell where I've moved from which boat my mail leaves with" {
+  with_server(() => {
+    coast = busy_coast()
+    seen = coast.kari.client.get("/households/1/mail").body
+    letter = coast.ola.add_letter()
+    _ = created(coast.ola.file(secrets[0]))
+    route = `{"name":"Station only","stops":[{"landing_id":3,"days_out":0}]}`
+    boat = add_sailing(created(postmaster().post("/routes", route)), "2027-03-01")
+    expect coast.kari.client.get("/households/1/mail").body == seen
+
+    expect office.depart(postmaster(), boat, coast.station, "2027-03-01", [letter]).status() == 200
+    expect coast.kari.client.get("/households/1/mail").body == seen
   })
 }
 
