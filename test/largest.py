@@ -4,7 +4,8 @@
 There are 50,000 items for 10,000 people, and three boats with 100 stops each over 31 days. Fifty
 households have the longest chain of orders that the quota allows, and it ends in a loop.
 
-Then there are 50,000 items for 6,000 of those people, and a year of 20 sailings a day.
+Then there are 50,000 items for 6,000 of those people, and a year of 20 sailings a day. Last,
+there are 50,000 for one household.
 """
 import json
 import os
@@ -195,6 +196,29 @@ def calls_of(lists):
     )
 
 
+def lines_of(both):
+    """What a household should be told of each item on the lists, by its id."""
+    told = [
+        (item, {"planned": item["planned"]} if "planned" in item else {"reason": item["reason"]})
+        for item in both["holding"]
+    ]
+    for each in both["lists"]:
+        plan = {name: each[name] for name in ("sailing_id", "landing_id", "arrives_on")}
+        plan["leaves_on"] = both["leaves_on"]
+        told += [(item, {"planned": plan}) for item in each["items"]]
+    return {
+        item["id"]: {name: item[name] for name in ("id", "description", "addressee")} | when
+        for item, when in told
+    }
+
+
+def check_household(household, both):
+    members = {f"Person {n}" for n in range(2, 10002) if 1 + n % 2500 == household}
+    names = members | {f"Family {household}"}
+    expected = [line for _, line in sorted(lines_of(both).items()) if line["addressee"] in names]
+    assert expected and ask_in_time(f"/households/{household}/mail")["items"] == expected
+
+
 def check_year(today, open_sailing):
     """The last day's mail has all gone."""
     assert call("DELETE", f"/sailings/{open_sailing}")[0] == 204
@@ -202,6 +226,8 @@ def check_year(today, open_sailing):
     both = ask_in_time("/lists")
     assert ask_in_time("/loading-lists")["lists"] == both["lists"]
     assert ask_in_time("/holding-list")["items"] == both["holding"]
+    for household in (3, 75, 101, 140, 2500):
+        check_household(household, both)
 
     loaded = calls_of(both["lists"])
     ids = [each[0] for each in loaded] + [item["id"] for item in both["holding"]]
@@ -225,6 +251,18 @@ def check_year(today, open_sailing):
     assert departure["item_count"] == sum(each[1] == boat for each in loaded)
 
 
+def check_one_household():
+    """The waiting mail is replaced by as much again, all for one household."""
+    run_sql(f"""
+        delete from item where sailing_id is null;
+        insert into item (description, household_id, person_id)
+          select repeat('ø', 100), 101, nullif(100 + 2500 * (n % 5), 10100)
+          from generate_series(1, {ITEMS}) n;
+        analyze;
+        """)
+    check_household(101, ask_in_time("/lists"))
+
+
 def main():
     if not shutil.which("psql"):
         with open(os.environ["SKIP_FILE"], "w") as skip:
@@ -246,6 +284,7 @@ def main():
         second, held = check(today)
         check_report(today, second, held)
         check_year(today, second + 1)
+        check_one_household()
     finally:
         for server in servers:
             server.terminate()
