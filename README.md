@@ -63,6 +63,8 @@ An order says what to do with mail that would be put ashore at `landing_id`, whi
 
 The next boats are those that leave first, on the lists' `leaves_on`. Each item is planned for the earliest call that finds its recipient, on any open sailing, up to the 30th day after that. A doubtful sailing doesn't count for an item that a boat which leaves on an earlier day could take. A plan reserves nothing. An item that's planned for a later boat is on the holding list, where its line has `planned`, with `sailing_id`, `leaves_on`, `landing_id` and `arrives_on`.
 
+**Postmaster: a doubtful boat doesn't give way to a sure one that leaves on the same day.** If the gale comes, cancel the doubtful sailing before the other leaves, so that its mail can move over, and enter it again for a later day. The new sailing has no mark, so mail will wait for it if it still gets there first, unless you mark it too.
+
 An item stays ashore for one of these reasons: `later_boat`, `forwarding_loop`, `on_hold`, `out_of_season` (the boat passes without calling), `elsewhere` (the recipient is moving, and the boat would miss them), `no_call` or `no_sailing`. An item with `planned` is `later_boat`, unless the next boats alone would hold it as `on_hold` or `forwarding_loop`.
 
 If a boat has sailed and the crew's departure gets `not_listed`, the postmaster reports what happened to `/sailed`. Orders and the lists can't refuse that. A `departed_on` after today gets 400, as does an item that's named twice. It gets 409 for `already_departed`, `not_due`, `no_such_call` (the route makes no such call, in season, when it leaves that day) and `not_waiting`, which names the item.

@@ -133,6 +133,22 @@ test "a doubtful boat counts until an earlier one could take the mail" {
   })
 }
 
+test "a doubtful boat keeps the mail from a sure one on its day, until it's canceled" {
+  with_server(() => {
+    _ = (two_letters(), enter(:coaster, "03-01"))
+    expect mark_doubtful(enter(:express, "03-01")).status() == 204
+    expect loading() == ["2 Sund 2027-03-02: [1, 2]"]
+    expect postmaster().delete("/sailings/2").status() == 204
+    expect loading() == ["1 Sund 2027-03-06: [1, 2]"]
+
+    // Entered again, it's a sure boat until it's marked.
+    again = enter(:express, "03-03")
+    expect held() == both("later_boat 03-04: 3 leaves 03-03 for Sund 03-04")
+    expect mark_doubtful(again).status() == 204
+    expect loading() == ["1 Sund 2027-03-06: [1, 2]"]
+  })
+}
+
 test "a plan goes by the orders for the day of arrival" {
   with_server(() => {
     coast = coaster_then_express()
