@@ -138,7 +138,33 @@ pub proof fn others_orders_are_ignored(
   claim trail_on(day, me, more) == trail_on(day, me, orders)
 }
 
+// So it's enough to read my own orders and my household's.
+pub proof fn my_orders_are_enough(day: Date, me: Recipient, few: [Order], all: [Order]) {
+  require orders_for(me, few) == orders_for(me, all)
+
+  claim trail_on(day, me, few) == trail_on(day, me, all)
+
+  mine_in_force(day, me, few)
+  mine_in_force(day, me, all)
+}
+
+proof fn mine_in_force(day: Date, me: Recipient, orders: [Order]) {
+  claim identical(
+    orders.filter(order => order.is_for(me) and order.is_in_force(day)),
+    orders_for(me, orders).filter(order => order.is_in_force(day)),
+  )
+
+  if orders.size > 0 { mine_in_force(day, me, orders[..orders.size - 1]) }
+}
+
 // ## The rules, as the claims state them
+
+pub spec fn orders_for(me: Recipient, orders: [Order]) -> [Order] {
+  orders.filter(
+    order => order.household_id == me.household_id
+      and (order.person_id is none or order.person_id == me.person_id)
+  )
+}
 
 spec fn applies(order: Order, recipient: Recipient, day: Date) -> Bool {
   if order.household_id != recipient.household_id { return false }

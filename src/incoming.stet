@@ -5,11 +5,11 @@ import server/http { SignedIn }
 import server/verbs { Verbs }
 import ./access { HouseholdId, ItemId }
 import ./desks { Desk }
-import ./lists { Planned, plan_for }
+import ./lists { Planned, is_plan_for, plan_for }
 import ./orders
 import ./placement { Reason }
 import ./sorting { Held, Mail }
-import ./timetable { Arrival }
+import ./timetable { Arrival, Call }
 
 pub fn add_routes(edit router: http.Router<Text>) {
   // It reads the whole timetable, as the lists do.
@@ -30,15 +30,59 @@ data Line is Json {
 data Incoming is Json { items: List<Line> }
 
 fn show_mail(caller: SignedIn<Text>, edit tx: Tx, id: HouseholdId) -> Incoming {
+  claim if succeeds {
+    any desks.load_household(_, who, asked) returned found {
+      who == caller and asked == id and result.items == lines(found)
+    }
+  }
+
+  // Whoever may not ask gets 404, and not an empty list.
   _ = orders.represented_household(edit tx, caller, id)
   Incoming { items: lines(desks.load_household(edit tx, caller, id)) }
 }
 
 fn lines(desk: Desk) -> List<Line> {
+  // Each waiting item is there once, lowest id first, and nothing else is.
+  claim every id: ItemId {
+    result.count(line => line.id == id) == desk.waiting.count(mail => mail.id == id)
+  }
+
+  claim every i in 1..result.size { result[i - 1].id.value <= result[i].id.value }
+
+  // Nobody rows out to a call that their item isn't planned for, or stays home from one that it is.
+  claim every line in result {
+    any mail in desk.waiting { tells_of(line, mail, desk) }
+  }
+
+  // A reason is the one on the holding list.
+  claim every line in result {
+    if line.reason is some(reason) {
+      any held in desk.sort().holding { held.mail.id == line.id and held.holdup.reason == reason }
+    }
+  }
+
   sorted = desk.sort()
   arrivals = desk.outlook.arrivals
   var found = sorted.holding.map(held => held_line(held, arrivals))
+  prove every held in sorted.holding {
+    desk.waiting.has(held.mail) and tells_of(held_line(held, arrivals), held.mail, desk)
+  }
+
   for at, load in sorted.loading {
+    invariant every id: ItemId {
+      found.count(line => line.id == id)
+        == sorted.holding.count(held => held.mail.id == id)
+          + sorted.loading[..at].sum(done => done.count(mail => mail.id == id))
+    }
+
+    invariant every line in found {
+      any mail in desk.waiting { tells_of(line, mail, desk) }
+    }
+
+    prove every mail in load {
+      desk.waiting.has(mail) and desk.is_planned(mail, arrivals[at].call())
+    }
+
     found.append(load.map(mail => line_of(mail, plan_for(arrivals[at]), none)))
   }
 
@@ -53,4 +97,19 @@ fn held_line(held: Held, arrivals: [Arrival]) -> Line {
 
 fn line_of(mail: Mail, planned: Planned?, reason: Reason?) -> Line {
   Line { id: mail.id, description: mail.description, addressee: mail.addressee, planned, reason }
+}
+
+// ## The rules, as the claims state them
+
+spec fn tells_of(line: Line, mail: Mail, desk: Desk) -> Bool {
+  line.id == mail.id
+    and line.description == mail.description
+    and line.addressee == mail.addressee
+    and if line.planned is some(planned) {
+      line.reason is none and any arrival in desk.outlook.arrivals {
+        is_plan_for(planned, arrival) and desk.is_planned(mail, arrival.call())
+      }
+    } else {
+      line.reason is not none and every call: Call { not desk.is_planned(mail, call) }
+    }
 }

@@ -429,7 +429,7 @@ spec fn reports(line: HeldLine, held: Held, arrivals: [Arrival]) -> Bool {
     }
 }
 
-spec fn is_plan_for(planned: Planned, arrival: Arrival) -> Bool {
+pub spec fn is_plan_for(planned: Planned, arrival: Arrival) -> Bool {
   planned.sailing_id == arrival.sailing_id
     and planned.leaves_on == arrival.leaves_on
     and planned.landing_id == arrival.visit.landing_id

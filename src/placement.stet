@@ -1,6 +1,6 @@
 // Decides which of a timetable's calls takes one recipient's mail, and if none can, why.
 import time { Date }
-import ./forwarding { Order, Recipient, Trail, trail_on }
+import ./forwarding { Order, Recipient, Trail, orders_for, trail_on }
 import ./timetable { Arrival, Timetable }
 import ./voyage { Visit }
 
@@ -135,6 +135,47 @@ fn explain(trails: Map<Date, Trail>, timetable: Timetable) -> (Reason, Date)? {
 
   if missed.min() is some(at) { return (:elsewhere, timetable.arrivals[at].visit.day) }
   (:no_call, try timetable.days.min())
+}
+
+// A member's mail is planned from fewer orders than the office reads. So long as those include
+// their own and their household's, the two choose the same call.
+pub proof fn my_orders_give_the_same_plan(
+  me: Recipient,
+  few: [Order],
+  all: [Order],
+  arrivals: [Arrival],
+) {
+  require orders_for(me, few) == orders_for(me, all)
+  require every arrival in arrivals {
+    trail_on(arrival.visit.day, me, few) returns _
+      and trail_on(arrival.visit.day, me, all) returns _
+  }
+
+  claim every arrival in arrivals {
+    is_best_call(arrival, me, few, arrivals) == is_best_call(arrival, me, all, arrivals)
+  }
+
+  prove every arrival in arrivals {
+    reaches(arrival.visit, me, few) == reaches(arrival.visit, me, all)
+  } by {
+    forwarding.my_orders_are_enough(arrival.visit.day, me, few, all)
+  }
+
+  same_calls_same_plan(me, few, all, arrivals)
+}
+
+proof fn same_calls_same_plan(me: Recipient, a: [Order], b: [Order], arrivals: [Arrival]) {
+  require every arrival in arrivals {
+    reaches(arrival.visit, me, a) == reaches(arrival.visit, me, b)
+  }
+
+  claim every arrival in arrivals {
+    is_best_call(arrival, me, a, arrivals) == is_best_call(arrival, me, b, arrivals)
+  }
+
+  prove every arrival in arrivals {
+    counts(arrival, me, a, arrivals) == counts(arrival, me, b, arrivals)
+  }
 }
 
 // ## The rules, as the claims state them
