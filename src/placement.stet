@@ -160,22 +160,6 @@ pub proof fn my_orders_give_the_same_plan(
   } by {
     forwarding.my_orders_are_enough(arrival.visit.day, me, few, all)
   }
-
-  same_calls_same_plan(me, few, all, arrivals)
-}
-
-proof fn same_calls_same_plan(me: Recipient, a: [Order], b: [Order], arrivals: [Arrival]) {
-  require every arrival in arrivals {
-    reaches(arrival.visit, me, a) == reaches(arrival.visit, me, b)
-  }
-
-  claim every arrival in arrivals {
-    is_best_call(arrival, me, a, arrivals) == is_best_call(arrival, me, b, arrivals)
-  }
-
-  prove every arrival in arrivals {
-    counts(arrival, me, a, arrivals) == counts(arrival, me, b, arrivals)
-  }
 }
 
 // ## The rules, as the claims state them
