@@ -1,7 +1,7 @@
 # Notes
 
 ## Open questions
-1. **May I see mail that's addressed by name to someone I live with?** The ticket on `/households/:id/mail` lists all of the household's mail, but that clashes with rule 7, so for now only the postmaster gets it all. A line's `planned` or `reason` would show a relative's own forward or hold. Leaving it out only when they have an order would show that they have one. Even a bare line would stay while the boats for home leave, and vanish with the one that calls where they've moved. The cost is that only the staff can look up mail for a member with no token. If that last hint is acceptable, relatives' items could be listed with neither `planned` nor `reason`.
+1. **May I see mail that's addressed by name to someone I live with?** The ticket on `/households/:id/mail` lists all of the household's mail, but that clashes with rule 7, so for now only the postmaster gets it all. A line's `planned` or `reason` would show a relative's own forward or hold. Leaving it out only when they have an order would show that they have one. Even a bare line would stay while the boats for home leave, and vanish with the one that calls where they've moved. The cost is that only the office can look up mail for a member with no token. If that last hint is acceptable, relatives' items could be listed with neither `planned` nor `reason`.
 
 ## Rules that must always hold
 1. The lists, the plans and the crew's departure only send my mail to the landing where my orders put me on the day the boat gets there, and only if the boat stops there in that season.

@@ -1,6 +1,6 @@
 # Mail for Moving Islanders
 
-A mail boat service that sends each item to where its recipient will be when the boat arrives. Residents file forwarding orders, summer addresses and holds. The postmaster enters sailings with seasonal stops. Each item is planned for the call that reaches its recipient first, even on a later boat. The crew get a loading list for each landing, and sorters get the reason why each other item stays ashore. It's an HTTP API on Postgres 14 or later, written in Stet. NOTES.md has the rules.
+A mail boat service that sends each item to where its recipient will be when the boat arrives. Residents file forwarding orders, summer addresses and holds. The postmaster enters sailings with seasonal stops. Each item is planned for the call that reaches its recipient first, even on a later boat. The crew get a loading list for each landing, and sorters get the reason why each other item stays ashore. Residents can see what's coming for them. It's an HTTP API on Postgres 14 or later, written in Stet. NOTES.md has the rules.
 
 ## Running it
 
@@ -27,6 +27,7 @@ Next summer, the Hansens are on their island, and Ola's own mail is on hold:
     api /items --json '{"description": "Letter", "person_id": 2}'
 
     api /lists    # the parcel goes to Sommarøy, and the letter is on hold
+    api /households/1/mail    # the same, as it's told to the household
 
 **In the office, print from `/lists`.** It has the loading lists and the holding list from one moment. `/loading-lists` and `/holding-list` are two requests, so if an order is filed or midnight passes between them, an item can be on both printouts or on neither.
 
@@ -48,6 +49,7 @@ Send `Authorization: Bearer TOKEN`. The roles are `resident`, `crew`, `sorter` a
 | `POST /households/:id/orders` | its members, postmaster | Files an order for the whole household |
 | `GET /orders`, `DELETE /orders/:id` | whoever could file it | Lists orders, or withdraws one. `?household_id=` filters |
 | `GET /people/:id/whereabouts`, `/households/:id/whereabouts` | whoever could file for them | Where mail would go today, or `?on=` another day |
+| `GET /households/:id/mail` | its members, postmaster | The waiting `items`, and when to expect each. A member gets their own and the whole household's |
 | `POST /items` | sorter | `description`, and either `person_id` or `household_id` |
 | `GET /items/:id`, `DELETE /items/:id` | sorter | Shows an item, or removes one that's waiting |
 | `GET /lists` | sorter | `leaves_on`, the loading `lists`, and the `holding` list's items, all from one moment |
@@ -66,6 +68,8 @@ The next boats are those that leave first, on the lists' `leaves_on`. Each item 
 **Postmaster: a doubtful boat doesn't give way to a sure one that leaves on the same day.** If the gale comes, cancel the doubtful sailing before the other leaves, so that its mail can move over, and enter it again for a later day. The new sailing has no mark, so mail will wait for it if it still gets there first, unless you mark it too.
 
 An item stays ashore for one of these reasons: `later_boat`, `forwarding_loop`, `on_hold`, `out_of_season` (the boat passes without calling), `elsewhere` (the recipient is moving, and the boat would miss them), `no_call` or `no_sailing`. An item with `planned` is `later_boat`, unless the next boats alone would hold it as `on_hold` or `forwarding_loop`.
+
+A household's mail comes lowest id first, and not in pages. A line has `id`, `description` and `addressee`, and then `planned` if the item has a plan, on a next boat or a later one, or else the holding list's `reason`. **A member isn't shown what's addressed by name to a relative,** since that would give away the relative's own orders (NOTES.md). The postmaster is shown it all.
 
 If a boat has sailed and the crew's departure gets `not_listed`, the postmaster reports what happened to `/sailed`. Orders and the lists can't refuse that. A `departed_on` after today gets 400, as does an item that's named twice. It gets 409 for `already_departed`, `not_due`, `no_such_call` (the route makes no such call, in season, when it leaves that day) and `not_waiting`, which names the item.
 
@@ -97,6 +101,11 @@ What a boat's plan replies, given the same rows and the same day:
 - A next boat's is its loading lists. Any other's is provisional, and has a list for each of its calls in those days. Between them, those have each item that the holding list plans for that boat once, and nothing else.
 - An item is only on the list of the call that it's planned for, and it has one such call at most. So it's in one boat's plan at most, and the lists, the plans and the crew's departure agree on its call.
 
+What a household's mail replies, for the rows that were read:
+- It has each of those waiting items once, lowest id first, and nothing else. Which items are read for whom is only tested.
+- An item that's planned for a call has that call as `planned`, by the same rule as the lists and the plans, and no `reason`. Any other has the `reason` that sorting those rows gives it for the holding list, and no `planned`.
+- A member's own orders and their household's give the same call as everybody's orders do. That they give the same `reason` is only tested.
+
 What the check of a new order lets through:
 - Only an order with a day left on which it will be in force. One that has such a day is never refused for its dates or its season.
 
@@ -111,7 +120,7 @@ What the postmaster's report asks the database to do:
 - It records the boat as having left on `departed_on`, and only if it found it open and due by then, and that day has come.
 - Its `misdirected` has every item aboard whose recipient's orders don't lead to that landing on that day, and no other, lowest first. It asks the database for the orders of all their households, back to the day that the boat left.
 
-The compiler also checks that only a departure and a report use the statements that send mail and close a sailing, and that the function which reads everybody's orders is only used to sort the mail. All three are proved to refuse a resident. Neither check would notice a new statement that did the same. A report reads orders by the postmaster's own right to see them.
+The compiler also checks that only a departure and a report use the statements that send mail and close a sailing, and that the function which reads everybody's orders is only used to sort the mail for the staff. All three are proved to refuse a resident. Neither check would notice a new statement that did the same. A report, and a household's mail, read orders by the caller's own right to see them.
 
 ### Where the proofs stop
 They begin once the database's rows have been turned into orders, routes, sailings and mail, and end with a reply's record or a statement's values. They can't see what SQL does, or how JSON is written. They cover requests that finish, so they don't rule out a 500.
@@ -124,7 +133,7 @@ These hold for any route, including one that's added later:
 
 ### Only tested
 - Reading the mail, orders, sailings and stops from the database, including whose each order is. So too the SQL that saves a departure, a report or a doubtful mark, and the replies' JSON. Generated steps compare the whole server with a plain post office (src/desks.tests).
-- That the rows behind one reply from `/lists` are of one moment. They're read in one Postgres snapshot, and a test races that with an order, a departure and midnight.
+- That the rows behind one reply from `/lists`, or a household's mail, are of one moment. They're read in one Postgres snapshot, and tests race that with an order, a departure and midnight.
 - That a true report is accepted whatever the orders and the lists say, and which refusal a false one gets.
 - Reading a season from text, and which day it is in Norway.
 - That every new order goes through its check, and that two spellings of a name count as one.
@@ -133,6 +142,6 @@ These hold for any route, including one that's added later:
 - Who may see and change what. One test sends every route as a relative, a neighbor and each kind of staff (src/main.tests). It can't do all its checks around a departure or a report, so scenes do those. Other tests play every route in two worlds that differ in one order, and expect outsiders to be sent the same bytes (src/privacy.tests).
 - That a departure or a report is saved whole or not at all, with races, crashes and lost replies.
 
-test/largest.py runs 50,000 waiting items through the built program. A list, or both from `/lists`, takes about half a second. A departure with 32,000 of them takes under two, and a report with all of them about four. Then it has 50,000 items for 6,000 people, with a year of 20 sailings a day and 30 stops each. It fails if the lists or a plan take two seconds, and they take about 0.3. By hand, they took under a second with every sailing overdue, with every stop at one landing, or with 49 orders for each person.
+test/largest.py runs 50,000 waiting items through the built program. A list, or both from `/lists`, takes about half a second. A departure with 32,000 of them takes under two, and a report with all of them about four. Then it has 50,000 items for 6,000 people, with a year of 20 sailings a day and 30 stops each. It fails if the lists or a plan take two seconds, and they take about 0.3. By hand, they took under a second with every sailing overdue, with every stop at one landing, or with 49 orders for each person. At that size it also compares five households' mail with the lists, under the same limit, and each takes about 0.06. If all 50,000 items are one household's, its mail takes about as long as the lists.
 
-By hand, with descriptions of 100 letters such as ø, `/lists` served 200,000 waiting items and got 507 at 250,000, where a request's memory ran out. With 100 emoji each, and nearly all on the holding list, it served 100,000 and got 507 at 150,000. The largest report that fits in a 2 MiB body has about 310,000 items, and took 30 seconds. A reply of over 1 MiB, or about 160,000 misdirected items, isn't kept for a repeat.
+By hand, with descriptions of 100 letters such as ø, `/lists` served 200,000 waiting items and got 507 at 250,000, where a request's memory ran out. With 100 emoji each, and nearly all on the holding list, it served 100,000 and got 507 at 150,000. With the ø's and every item waiting for a later boat, it got 507 at 200,000. One household's mail was served with 250,000 of those, and got 507 at 500,000. The largest report that fits in a 2 MiB body has about 310,000 items, and took 30 seconds. A reply of over 1 MiB, or about 160,000 misdirected items, isn't kept for a repeat.
