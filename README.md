@@ -77,13 +77,15 @@ The reply is a departure's, plus `misdirected`: the ids, lowest first, of the it
 
 ## What's proved, and what's tested
 ### Proved
-Where mail goes, for any orders, sailings, stops and mail that were read from the database:
+All of this is proved of the mail, orders, sailings and stops that were read from the database. That the right ones are read, and for whom, is only tested.
+
+Where mail goes:
 - A season has the days from its first to its last and no others, in every year, even over New Year. The one exception is that a season which ends on 02-28 has 29 February too.
 - The next boats are all the open sailings of the earliest day. A late boat counts as leaving today, and its arrivals move with it.
 - Mail is planned over the open sailings' stops up to the 30th day after the next boats leave, and no others.
 - A boat calls at a seasonal stop only if the day that it gets there is in the season.
 - Only the recipient's own orders and their household's are followed, and only while they're in force. Adding anybody else's order changes nothing.
-- A personal order wins at its landing, and no household order is followed after it. Following orders always ends.
+- Orders are followed from the household's home, and that always ends. Once the mail gets to a personal order's landing, that order beats the household's, and no household order is followed after it. A personal order for a landing that the mail never gets to does nothing, even if it's a hold.
 
 What `/loading-lists` and `/holding-list` reply, given the same rows and the same day:
 - Between them, they have each waiting item exactly once, and nothing else. `?reason=` leaves out just the other reasons.
@@ -92,22 +94,24 @@ What `/loading-lists` and `/holding-list` reply, given the same rows and the sam
 - It's planned for the earliest such call, leaving out a doubtful sailing if a boat that leaves on an earlier day has one. In a tie, the boat that leaves first takes it, and then the sailing that was entered first.
 - So no sailing that isn't doubtful would reach the recipient on an earlier day. And if a next boat could take the item, it only waits for one that isn't doubtful, and that gets there on an earlier day.
 - It's on that call's loading list if that's a next boat's. Otherwise it's held, with that call as `planned`. An item with no plan has no `planned`.
-- The `reason` for holding an item is true of the day that's given with it. For `later_boat`, that's the planned arrival. An item with a plan has another reason only if the next boats alone would hold it as `on_hold` or `forwarding_loop`, and then it has theirs. If an item has no plan, and its orders loop on one of those days when a boat is at a stop, the loop is the reason.
+- The `reason` for holding an item is true of the day that's given with it. For `later_boat`, that's the planned arrival.
+- A held item that has a plan is `later_boat`, unless the next boats alone would hold it as `on_hold` or `forwarding_loop`. Then that's its reason.
+- An item with no plan is `forwarding_loop` if its orders loop on any of those days when a boat is at a stop.
 
 What `/lists` replies:
-- Just those loading lists and that holding list, from one reading of the rows and the day. So it has each waiting item that was read exactly once, and nothing else.
+- Just those loading lists and that holding list, from one reading of the rows and the day. So it has each waiting item exactly once, and nothing else.
 
 What a boat's plan replies, given the same rows and the same day:
 - A next boat's is its loading lists. Any other's is provisional, and has a list for each of its calls in those days. Between them, those have each item that the holding list plans for that boat once, and nothing else.
 - An item is only on the list of the call that it's planned for, and it has one such call at most. So it's in one boat's plan at most, and the lists, the plans and the crew's departure agree on its call.
 
-What a household's mail replies, for the rows that were read:
-- It has each of those waiting items once, lowest id first, and nothing else. Which items are read for whom is only tested.
-- An item that's planned for a call has that call as `planned`, by the same rule as the lists and the plans, and no `reason`. Any other has the `reason` that sorting those rows gives it for the holding list, and no `planned`.
-- A member's own orders and their household's give the same call as everybody's orders do. That they give the same `reason` is only tested.
+What a household's mail replies:
+- It has each waiting item that was read for the caller once, lowest id first, and nothing else.
+- An item with a plan has its call as `planned`, and no `reason`. Any other has a `reason`, and no `planned`. Both are worked out as they are for the office's lists.
+- The office reads everybody's orders, and a member only their own and their household's. That can't change an item's call. That it doesn't change the `reason` is only tested.
 
 What the check of a new order lets through:
-- Only an order with a day left on which it will be in force. One that has such a day is never refused for its dates or its season.
+- Only an order whose dates and season have a day in common, today or later. Such an order is never refused for its dates or its season. It may still move no mail, as when another order beats it.
 
 What a departure asks the database to do:
 - It sends the items that the crew named, for the landing and day that they named, and no others.
@@ -118,9 +122,13 @@ What the postmaster's report asks the database to do:
 - It sends the items that were named, for the landing and day that were named, and no others.
 - It only sends an item that it found waiting, for a call that the route makes in season when it leaves on `departed_on`. That's checked on every call, and the check of the calls is proved to pass exactly when the boat makes them all.
 - It records the boat as having left on `departed_on`, and only if it found it open and due by then, and that day has come.
-- Its `misdirected` has every item aboard whose recipient's orders don't lead to that landing on that day, and no other, lowest first. It asks the database for the orders of all their households, back to the day that the boat left.
+- Its `misdirected` has every item aboard whose recipient's orders don't lead to that landing on that day, and no other, lowest first. It asks the database for their households' orders, including any that have ended since a load arrived.
 
-The compiler also checks that only a departure and a report use the statements that send mail and close a sailing, and that the function which reads everybody's orders is only used to sort the mail for the staff. All three are proved to refuse a resident. Neither check would notice a new statement that did the same. A report, and a household's mail, read orders by the caller's own right to see them.
+What a resident can't use:
+- The statements that send mail and close a sailing. Only a departure and a report use them.
+- The function that reads everybody's orders for the staff's lists. Only the sorting of mail uses it.
+
+That wouldn't cover a new statement that did the same. And it doesn't prove that my orders or my mail are private: the rest of who may see and change what is only tested.
 
 ### Where the proofs stop
 They begin once the database's rows have been turned into orders, routes, sailings and mail, and end with a reply's record or a statement's values. They can't see what SQL does, or how JSON is written. They cover requests that finish, so they don't rule out a 500.
@@ -134,7 +142,7 @@ These hold for any route, including one that's added later:
 ### Only tested
 - Reading the mail, orders, sailings and stops from the database, including whose each order is. So too the SQL that saves a departure, a report or a doubtful mark, and the replies' JSON. Generated steps compare the whole server with a plain post office (src/desks.tests).
 - That the rows behind one reply from `/lists`, or a household's mail, are of one moment. They're read in one Postgres snapshot, and tests race that with an order, a departure and midnight.
-- That a true report is accepted whatever the orders and the lists say, and which refusal a false one gets.
+- That a departure which follows the lists is accepted, that a true report is accepted whatever the orders and the lists say, and which refusal a false one gets.
 - Reading a season from text, and which day it is in Norway.
 - That every new order goes through its check, and that two spellings of a name count as one.
 - The wording of each reason, which is given if several besides a loop are true, and for which of several days.
