@@ -8,17 +8,12 @@ Then there are 50,000 items for 6,000 of those people, and a year of 20 sailings
 there are 50,000 for one household.
 """
 import json
-import os
-import shutil
-import subprocess
 import sys
 import time
-import urllib.error
-import urllib.request
 from concurrent.futures import ThreadPoolExecutor
 
-TOKEN = "a postmaster's token for this script"
-PORTS = [int(os.environ["PORT"]), int(os.environ["PORT"]) + 1]
+from service import ask, call, load_of, norwegian_date, run_sql, with_two_copies
+
 ITEMS = 50_000
 
 # Household h lives at landing 1 + h % 150, and person p is in household 1 + p % 2500. The boats
@@ -68,49 +63,6 @@ analyze;
 """
 
 
-def call(method, path, body=None, copy=0):
-    request = urllib.request.Request(
-        f"http://127.0.0.1:{PORTS[copy]}{path}",
-        method=method,
-        data=None if body is None else json.dumps(body).encode(),
-        headers={"authorization": f"Bearer {TOKEN}", "content-type": "application/json"},
-    )
-    started = time.monotonic()
-    try:
-        reply = urllib.request.urlopen(request, timeout=60)
-    except urllib.error.HTTPError as refusal:
-        reply = refusal
-    text = reply.read()
-    print(f"{method} {path}: {reply.status}, {len(text)} bytes, {time.monotonic() - started:.2f} s")
-    return reply.status, text
-
-
-def ask(method, path, body=None, copy=0):
-    status, text = call(method, path, body, copy)
-    assert status in (200, 201), text
-    return json.loads(text)
-
-
-def run_sql(statements):
-    psql = ["psql", "-q", "-v", "ON_ERROR_STOP=1", os.environ["DATABASE_URL"]]
-    subprocess.run(psql, input=statements.encode(), check=True)
-
-
-def wait_until_up(copy):
-    for _ in range(300):
-        try:
-            if call("GET", "/healthz", copy=copy)[0] == 200:
-                return
-        except OSError:
-            pass
-        time.sleep(0.1)
-    sys.exit("the server didn't start")
-
-
-def norwegian_date():
-    return ask("GET", "/households/1/whereabouts")["on"]
-
-
 def listed():
     lists = ask("GET", "/loading-lists")["lists"]
     held = ask("GET", "/holding-list", copy=1)["items"]
@@ -118,14 +70,6 @@ def listed():
     assert both["lists"] == lists and both["holding"] == held
     ids = [item["id"] for each in lists for item in each["items"]] + [item["id"] for item in held]
     return lists, held, sorted(ids)
-
-
-def load_of(loading_list):
-    return {
-        "landing_id": loading_list["landing_id"],
-        "arrives_on": loading_list["arrives_on"],
-        "item_ids": [item["id"] for item in loading_list["items"]],
-    }
 
 
 def check(today):
@@ -264,31 +208,12 @@ def check_one_household():
 
 
 def main():
-    if not shutil.which("psql"):
-        with open(os.environ["SKIP_FILE"], "w") as skip:
-            skip.write("psql isn't installed")
-        return
-
-    servers = [
-        subprocess.Popen(
-            [os.environ["PROGRAM"]],
-            env={**os.environ, "PORT": str(port), "POSTMASTER_TOKEN": TOKEN},
-        )
-        for port in PORTS
-    ]
-    try:
-        for copy in (0, 1):
-            wait_until_up(copy)
-        run_sql(FILL)
-        today = norwegian_date()
-        second, held = check(today)
-        check_report(today, second, held)
-        check_year(today, second + 1)
-        check_one_household()
-    finally:
-        for server in servers:
-            server.terminate()
-            server.wait()
+    run_sql(FILL)
+    today = norwegian_date()
+    second, held = check(today)
+    check_report(today, second, held)
+    check_year(today, second + 1)
+    check_one_household()
 
 
-main()
+with_two_copies(main)
