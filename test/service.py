@@ -12,12 +12,13 @@ TOKEN = "a postmaster's token for this script"
 PORTS = [int(os.environ["PORT"]), int(os.environ["PORT"]) + 1]
 
 
-def call(method, path, body=None, copy=0):
+def call(method, path, body=None, copy=0, key=None):
+    headers = {"authorization": f"Bearer {TOKEN}", "content-type": "application/json"}
     request = urllib.request.Request(
         f"http://127.0.0.1:{PORTS[copy]}{path}",
         method=method,
         data=None if body is None else json.dumps(body).encode(),
-        headers={"authorization": f"Bearer {TOKEN}", "content-type": "application/json"},
+        headers=headers if key is None else headers | {"idempotency-key": key},
     )
     started = time.monotonic()
     try:
@@ -29,8 +30,8 @@ def call(method, path, body=None, copy=0):
     return reply.status, text
 
 
-def ask(method, path, body=None, copy=0):
-    status, text = call(method, path, body, copy)
+def ask(method, path, body=None, copy=0, key=None):
+    status, text = call(method, path, body, copy, key)
     assert status in (200, 201), text
     return json.loads(text)
 
