@@ -16,6 +16,7 @@
 10. If a next boat could take my mail, it only waits for a later one that isn't doubtful, and that reaches me on an earlier day.
 11. My household's mail shows me every waiting item that's for me, or for my household as a whole, and none of another household's.
 12. At any one moment, what I'm told of an item agrees with the office's lists and the boats' plans.
+13. Work that has no bearing on a boat's cargo never stops it from being recorded, and doesn't fail because of it. A change that does bear on it comes wholly before or wholly after.
 
 ## Other rules
 - Mail follows its recipient, and not the address on the envelope. So every chain of orders starts at the household's home landing.
@@ -40,6 +41,7 @@
 - A departure can't be recorded before its day. The crew's is refused whole if an item that it names isn't on that boat's list for that landing and day.
 - The postmaster's report of a boat that has sailed may be for any day from its `departs_on` to today. Each load, even an empty one, must be for a call that the route makes in season when it leaves on that day, and each item must be waiting. Orders and the lists are never grounds for refusing it.
 - An item in a report is misdirected if, on its load's `arrives_on`, its recipient's orders lead elsewhere, to a hold or into a loop. That goes by the orders on file when the report is made. So one that has ended or was filed since counts, and one that was withdrawn doesn't.
+- While a boat is being recorded, changes to orders, sailings and landings wait for it, as do an item's removal and other boats. Mail is still registered.
 - An order that's filed after a boat has left doesn't change its cargo.
 - Sorters see where held mail is due and the ids of the orders behind that. The crew see only the loading lists, each boat's plan and the cargo.
 - A member who's crew or a sorter gets the same household's mail as any other member, and none for another household.

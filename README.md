@@ -149,6 +149,7 @@ These hold for any route, including one that's added later:
 - What `/sailings` and the whereabouts routes show.
 - Who may see and change what. One test sends every route as a relative, a neighbor and each kind of staff (src/main.tests). It can't do all its checks around a departure or a report, so scenes do those. Other tests play every route in two worlds that differ in one order, and expect outsiders to be sent the same bytes (src/privacy.tests).
 - That a departure or a report is saved whole or not at all, with races, crashes and lost replies.
+- That no other work makes a departure or a report start again, and that a change which bears on the cargo comes wholly before or after (src/turns.tests). test/busy.py records 50,000 items while a sorter goes on working.
 
 test/largest.py runs 50,000 waiting items through the built program. A list, or both from `/lists`, takes about half a second. A departure with 32,000 of them takes under two, and a report with all of them about four. Then it has 50,000 items for 6,000 people, with a year of 20 sailings a day and 30 stops each. It fails if the lists or a plan take two seconds, and they take about 0.3. By hand, they took under a second with every sailing overdue, with every stop at one landing, or with 49 orders for each person. At that size it also compares five households' mail with the lists, under the same limit, and each takes about 0.06. If all 50,000 items are one household's, its mail takes about as long as the lists.
 

@@ -14,6 +14,7 @@ import ./fields
 import ./sailings
 import ./sorting { Lists, Mail }
 import ./timetable { Arrival, Call }
+import ./turns
 
 pub fn add_routes(edit router: http.Router<Text>) {
   router.with(http.Options { max_body: 2 << 20, cpu: 10s }, group => {
@@ -68,6 +69,7 @@ fn depart(crew: Crew, edit tx: Tx, id: SailingId, loaded: Loaded) -> Departure {
     }
   }
 
+  turns.take_alone(edit tx)
   today = calendar.today()
   _ = sailings.find_due(edit tx, id, today)
   ids = named_items(loaded.loads)

@@ -10,6 +10,7 @@ import server/verbs { Verbs }
 import ./access { HouseholdId, ItemId, LandingId, PersonId, SailingId, Sorter }
 import ./fields { Label }
 import ./people { Household, Person }
+import ./turns
 
 pub fn add_routes(edit router: http.Router<Text>) {
   router.change("POST /items", register)
@@ -59,6 +60,7 @@ fn show_item(sorter: Sorter, id: ItemId) -> Item {
 
 // For an item that was registered by mistake, or was collected at the counter.
 fn remove(sorter: Sorter, edit tx: Tx, id: ItemId) {
+  turns.take_shared(edit tx)
   item = error.found(tx.find<Item>(access.editable_items(sorter), id))
   if item.sailing_id is not none {
     fail error.conflict("That item has left.", code: "already_sent")

@@ -9,6 +9,7 @@ import server/row
 import server/verbs { Verbs }
 import ./access { LandingId, Postmaster }
 import ./fields { Label, Paging }
+import ./turns
 
 pub fn add_routes(edit router: http.Router<Text>) {
   router.read("GET /landings", list_landings)
@@ -23,6 +24,7 @@ fn list_landings(_: SignedIn<Text>, paging: Paging) -> Page<Landing> {
 }
 
 fn create_landing(postmaster: Postmaster, edit tx: Tx, new: NewLanding) -> Created<Landing> {
+  turns.take_alone(edit tx)
   key = unicode.name_key(new.name)
   if names(edit tx).any((_, name) => unicode.name_key(name) == key) {
     fail error.conflict("There is already a landing of that name.", code: "name_taken")

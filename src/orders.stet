@@ -15,6 +15,7 @@ import ./forwarding { Order, Recipient }
 import ./landings
 import ./people { Household, Person }
 import ./season { Season }
+import ./turns
 
 pub fn add_routes(edit router: http.Router<Text>) {
   router.change("POST /people/:id/orders", file_for_person)
@@ -118,6 +119,7 @@ fn file_for_household(
 }
 
 fn file(edit tx: Tx, caller: SignedIn<Text>, recipient: Recipient, new: NewOrder) -> FiledOrder {
+  turns.take_for_household(edit tx, recipient.household_id)
   today = calendar.today()
   landing_id = new.landing_id else recipient.home_id
   new.check(landing_id, today)
@@ -195,5 +197,6 @@ fn list_orders(caller: SignedIn<Text>, filter: Filter, paging: Paging) -> Page<F
 
 // Someone else's order gets 404, as if it didn't exist.
 fn withdraw(caller: SignedIn<Text>, edit tx: Tx, id: OrderId) {
+  turns.take_shared(edit tx)
   tx.must_change("delete from {access.orders(caller)} where id = {id}")
 }

@@ -16,6 +16,7 @@ import ./orders
 import ./routes
 import ./sailings
 import ./sorting { Mail, OrderBook }
+import ./turns
 import ./voyage { Stop, Visit }
 
 pub fn add_routes(edit router: http.Router<Text>) {
@@ -95,6 +96,7 @@ fn record(postmaster: Postmaster, edit tx: Tx, id: SailingId, report: Report) ->
     }
   }
 
+  turns.take_alone(edit tx)
   (staff, departed_on) = (http.caller_of_staff(postmaster), report.departed_on)
   if departed_on > calendar.today() { fail fields.invalid("departed_on", "is after today") }
   sailing = sailings.find_due(edit tx, id, departed_on)

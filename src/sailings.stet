@@ -11,6 +11,7 @@ import ./boats { Outlook, RouteBook, Sailing }
 import ./calendar
 import ./fields { Paging }
 import ./routes
+import ./turns
 import ./voyage
 
 pub fn add_routes(edit router: http.Router<Text>) {
@@ -71,6 +72,7 @@ fn list_open(_: SignedIn<Text>, edit tx: Tx, paging: Paging) -> Page<ShownSailin
 data NewSailing is Json { route_id: RouteId, departs_on: Date }
 
 fn create_sailing(postmaster: Postmaster, edit tx: Tx, new: NewSailing) -> Created<ShownSailing> {
+  turns.take_shared(edit tx)
   today = calendar.today()
   if new.departs_on < today { fail fields.invalid("departs_on", "has passed") }
 
@@ -108,6 +110,7 @@ pub fn find_due(edit tx: Tx, id: SailingId, day: Date) -> Sailing {
 }
 
 fn cancel(postmaster: Postmaster, edit tx: Tx, id: SailingId) {
+  turns.take_alone(edit tx)
   sailing = find_open(edit tx, id)
   tx.delete(access.editable_sailings(postmaster), sailing)
 }
@@ -121,6 +124,7 @@ fn clear_doubtful(postmaster: Postmaster, edit tx: Tx, id: SailingId) {
 }
 
 fn set_doubtful(postmaster: Postmaster, edit tx: Tx, id: SailingId, is_doubtful: Bool) {
+  turns.take_alone(edit tx)
   sailing = find_open(edit tx, id)
   tx.save(access.editable_sailings(postmaster), sailing, Sailing { ..sailing, is_doubtful })
 }

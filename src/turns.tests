@@ -174,3 +174,25 @@ test "a change that bears on the cargo comes wholly before the departure, or who
     expect (departure, changed) == if had_left { change.boat_first } else { change.change_first }
   })
 }
+
+// ## Changes that share a turn, or have none
+
+test "when the same change is sent twice at once, it's as if one came first" {
+  (path, is_delete, statuses): (Str, Bool, List<Int>) = each(
+    ("/items/2", true, [204, 404]),
+    ("/orders/1", true, [204, 404]),
+    ("/sailings/1/cargo/1", true, [204, 404]),
+    ("/sailings/2", true, [204, 404]),
+    ("/sailings/2/doubtful", false, [204, 204]),
+  )
+  with_server(() => {
+    coast = three_letters_and_a_boat()
+    _ = (add_sailing(1, "2027-03-08"), created(coast.kari.file(hold("2027-03-01", "2027-03-09"))))
+    expect Recording.departure.send(postmaster()).status() == 200
+    replies = simulate(only: [], () => tasks.map_index(2, _ => {
+      if is_delete { postmaster().delete(path) } else { postmaster().post(path, "") }
+    }))
+
+    expect replies.map(reply => reply.status()).sorted() == statuses
+  })
+}
