@@ -1,5 +1,7 @@
 import keys
+import server/db
 import server/scenarios { anonymous }
+import server/test_db
 import ./office { add_household, add_landing, add_resident, add_staff, postmaster, with_server }
 
 with scenarios
@@ -13,6 +15,33 @@ test "only the postmaster hands out tokens, and a new token ends the last one" {
     expect add_staff("sorter").post("/people/{ola.id}/token", "").status() == 403
     expect postmaster().post("/people/{ola.id}/token", "").status() == 201
     expect ola.client.get("/me").status() == 401
+  })
+}
+
+test "the first postmaster isn't issued a token, though a second one is" {
+  with_server(() => {
+    refusal = postmaster().post("/people/1/token", "")
+    expect refusal.status() == 409 and refusal.text_at("code") == "token_is_a_setting"
+    expect add_staff("sorter").post("/people/1/token", "").status() == 403
+
+    second = add_staff("postmaster")
+    expect second.get("/me").text_at("role") == "postmaster"
+    expect second.post("/people/1/token", "").text_at("code") == "token_is_a_setting"
+  })
+}
+
+test "a token that's on record for the first postmaster doesn't sign in" {
+  with_server(() => {
+    holder = add_staff("crew")
+    with db.Pool = db.new_pool(), db.Db = test_db.of_scene() {
+      db.transaction(tx => tx.execute("""
+        with issued as (delete from person where id = 2 returning token_hash)
+        update person set token_hash = (select token_hash from issued) where id = 1
+        """))
+    }
+
+    expect holder.get("/me").status() == 401
+    expect postmaster().get("/me").int_at("id") == 1
   })
 }
 
