@@ -42,10 +42,17 @@ pub fn sign_in(request: http.SignInRequest, postmaster_token: keys.Key) -> auth.
     return auth.by_proof_lookup(proof, _ => :found(copy first_postmaster_id, Int(Role.postmaster)))
   }
 
-  auth.by_hash(request.bearer(), hash => {
-    owner = People.whole().find_by_token<TokenOwner>("token_hash", hash) else return :unknown
-    :found("{owner.id}", Int(owner.role))
-  })
+  auth.by_hash(request.bearer(), hash => find_token_owner(hash))
+}
+
+fn find_token_owner(hash: [u8; 32]) -> auth.LookupResult<Text> {
+  // Whatever is stored, changing POSTMASTER_TOKEN shuts everyone else out as the first postmaster.
+  claim if succeeds {
+    if result is :found(id, _) { id != first_postmaster_id }
+  }
+
+  owner = People.whole().find_by_token<TokenOwner>("token_hash", hash) else return :unknown
+  :found("{owner.id}", Int(owner.role))
 }
 
 pub fn id_of(caller: SignedIn<Text>) -> PersonId {
