@@ -17,6 +17,7 @@
 11. My household's mail shows me every waiting item that's for me, or for my household as a whole, and none of another household's.
 12. At any one moment, what I'm told of an item agrees with the office's lists and the boats' plans.
 13. Work that has no bearing on a boat's cargo never stops it from being recorded, and doesn't fail because of it. A change that does bear on it comes wholly before or wholly after.
+14. Only the current POSTMASTER_TOKEN signs in person 1, the first postmaster.
 
 ## Other rules
 - Mail follows its recipient, and not the address on the envelope. So every chain of orders starts at the household's home landing.
@@ -47,4 +48,4 @@
 - A member who's crew or a sorter gets the same household's mail as any other member, and none for another household.
 - Others may infer two things about my orders. Orders are numbered along the whole coast, so a gap between someone's own ids shows how many were filed by others, though not by whom or for what. And the lists and the plans show staff where my mail is going, even if they live with me, so a sorter can find out by registering an item for me.
 - A household's home, and a person's household and role, can't be changed. A household that moves for good files a forward with no end.
-- POSTMASTER_TOKEN always signs in person 1, the first postmaster. Only changing the setting ends it.
+- Person 1 can't be issued a token, and one that's on record for them gets 401. Changing POSTMASTER_TOKEN ends nobody else's token.

@@ -31,6 +31,13 @@ Next summer, the Hansens are on their island, and Ola's own mail is on hold:
 
 **In the office, print from `/lists`.** It has the loading lists and the holding list from one moment. `/loading-lists` and `/holding-list` are two requests, so if an order is filed or midnight passes between them, an item can be on both printouts or on neither.
 
+### If POSTMASTER_TOKEN leaks
+Only that setting signs in person 1, so changing it ends the old one. But whoever had it may have added staff, even a postmaster, or issued a token for anyone, and the API doesn't show which tokens were issued.
+1. Stop every copy of the program, and change the setting.
+2. End all issued tokens, by running `update person set token_hash = null` in the database. Replacing them one at a time isn't enough, since an intruder's postmaster could issue more meanwhile.
+3. Start the program, and go through `GET /people`. Issue new tokens only to those whom you know. Nobody can be removed, but a person with no token can't sign in.
+4. Check the orders, the sailings and the waiting mail, since any of them may have been added or removed.
+
 ## The API
 Send `Authorization: Bearer TOKEN`. The roles are `resident`, `crew`, `sorter` and `postmaster`, and each may do all that the ones before it may. Dates are days in Norway, as in `2027-06-01`, and a season is two days of the year, as in `11-01/02-29`. Both ends of a period count, and a season that ends on `02-28` includes the leap day. A write that's repeated with the same `Idempotency-Key` is done once, apart from issuing a token. The lists of records come in pages of 100: pass a reply's `next` as `?after=`.
 
@@ -39,7 +46,7 @@ Send `Authorization: Bearer TOKEN`. The roles are `resident`, `crew`, `sorter` a
 | `POST /landings` | postmaster | `name` |
 | `POST /households` | postmaster | `name`, and `home_id`, which is a landing |
 | `POST /people` | postmaster | `name`, `role` and `household_id`, which staff may leave out |
-| `POST /people/:id/token` | postmaster | Issues the person's token, and ends their last one |
+| `POST /people/:id/token` | postmaster | Issues the person's token, and ends their last one. Person 1 gets 409 `token_is_a_setting` |
 | `POST /routes` | postmaster | `name`, and `stops`, each with `landing_id`, `days_out` and an optional `season` |
 | `POST /sailings`, `DELETE /sailings/:id` | postmaster | `route_id` and `departs_on`. Deleting cancels it |
 | `POST /sailings/:id/doubtful`, `DELETE /sailings/:id/doubtful` | postmaster | Marks a sailing that a gale may stop, or clears the mark |

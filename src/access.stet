@@ -30,6 +30,8 @@ expect Int(Role.crew) == 1 and Int(Role.sorter) == 2
 // A migration adds this person.
 const first_postmaster_id: Str = "1"
 
+pub fn is_first_postmaster(id: PersonId) -> Bool { "{id}" == first_postmaster_id }
+
 data TokenOwner is Row { id: Int, role: Role }
 
 // The first postmaster's token is a setting. Every other is stored, as its hash.
@@ -52,6 +54,7 @@ fn find_token_owner(hash: [u8; 32]) -> auth.LookupResult<Text> {
   }
 
   owner = People.whole().find_by_token<TokenOwner>("token_hash", hash) else return :unknown
+  if is_first_postmaster(PersonId(owner.id)) { return :unknown }
   :found("{owner.id}", Int(owner.role))
 }
 

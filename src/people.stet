@@ -75,6 +75,13 @@ fn create_person(postmaster: Postmaster, edit tx: Tx, new: NewPerson) -> Created
 
 // The person's last token stops working.
 fn replace_token(postmaster: Postmaster, edit tx: Tx, id: PersonId) -> http.Response {
+  if access.is_first_postmaster(id) {
+    fail error.conflict(
+      "The first postmaster signs in with POSTMASTER_TOKEN. Change that setting instead.",
+      code: "token_is_a_setting",
+    )
+  }
+
   token = auth.new_token()
   tx.must_change(
     "update {access.editable_people(postmaster)} set token_hash = {token.hash} where id = {id}"
