@@ -3,7 +3,7 @@ import keys
 import tasks
 import server/scenarios { day, move_clock }
 import ./office {
-  add_household, add_resident, add_staff, created, forward, hold, postmaster, settle_coast,
+  Coast, add_household, add_resident, add_staff, created, forward, hold, postmaster, settle_coast,
   with_server,
 }
 
@@ -113,5 +113,55 @@ test "a household has 50 open orders at most, even if two members file at once" 
 
     move_clock(day)
     expect coast.file_for_family(hold("2027-03-02", "2027-03-02")).status() == 201
+  })
+}
+
+// ## A stay that names no landing
+
+const sund = 1
+const vik = 4
+const plain_stay: Str = `{"kind":"stay","starts_on":"2027-03-01"}`
+
+// The Coaster leaves today, for Sund on 03-06 and Vik on 03-07, and a letter waits for Kari.
+fn letter_and_coaster() -> Coast {
+  coast = settle_coast()
+  expect coast.sund == sund and office.add_landing("Vik") == vik
+  route = `{"name":"Coaster","stops":[{"landing_id":1,"days_out":5},{"landing_id":4,"days_out":6}]}`
+  _ = office.add_sailing(created(postmaster().post("/routes", route)), "2027-03-01")
+  _ = coast.kari.add_letter()
+  coast
+}
+
+test "once the family has moved for good, or is going to, a stay has to name its landing" {
+  (moves_on, planned) =
+    each(("2027-03-01", "1 Vik 2027-03-07: [1]"), ("2027-06-01", "1 Sund 2027-03-06: [1]"))
+  with_server(() => {
+    coast = letter_and_coaster()
+    _ = created(coast.file_for_family(forward(sund, vik, starts_on: moves_on)))
+    refusal = coast.kari.file(plain_stay)
+    expect refusal.status() == 400 and refusal.text_at("field") == "landing_id"
+    expect office.loading() == [planned]
+
+    _ = created(coast.kari.file(`{"kind":"stay","landing_id":1,"starts_on":"2027-03-01"}`))
+    expect office.loading() == ["1 Sund 2027-03-06: [1]"]
+    _ = created(coast.kari.file(`{"kind":"hold","starts_on":"2027-03-01"}`))
+  })
+}
+
+test "a stay is for home if the family is only away for a while, or it's a relative who moved" {
+  (path, order): (Str, Text) = each(
+    ("/households/1/orders", office.summer_address(vik)),
+    (
+      "/households/1/orders",
+      `{"kind":"forward","to_landing_id":4,"starts_on":"2027-03-01","ends_on":"2027-08-31"}`,
+    ),
+    ("/households/1/orders", forward(vik, sund)),
+    ("/people/2/orders", forward(sund, vik)),
+  )
+  with_server(() => {
+    coast = letter_and_coaster()
+    _ = created(coast.ola.client.post(path, order))
+    reply = coast.kari.file(plain_stay)
+    expect reply.status() == 201 and reply.int_at("landing_id") == sund
   })
 }
