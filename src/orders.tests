@@ -165,3 +165,43 @@ test "a stay is for home if the family is only away for a while, or it's a relat
     expect reply.status() == 201 and reply.int_at("landing_id") == sund
   })
 }
+
+// Whether the family's own mail is delivered away from home all year round, in the far future.
+fn has_moved_away() -> Bool {
+  ["9000-01-15", "9000-07-15"].all(on => {
+    answer = postmaster().get("/households/1/whereabouts?on={on}")
+    answer.text_at("outcome") == "deliver" and answer.int_at("landing_id") != sund
+  })
+}
+
+test "whatever order is on file, a stay never falls back on a house that the family has left" {
+  set_time_limit(120s)
+  owner = each("/households/1", "/people/2", "/people/3", "/households/2")
+  kind = each("forward", "hold", "stay")
+  with_server(() => {
+    coast = letter_and_coaster()
+    _ = add_household("Berg", sund)
+    for n in 0..16 {  // Each bit of n makes one choice.
+      order = json.object()
+        .put("kind", kind)
+        .put("landing_id", if n & 1 == 0 { sund } else { vik })
+        .put("to_landing_id", if kind == "forward" { some(coast.station) } else { none })
+        .put("starts_on", if n & 2 == 0 { "2027-01-01" } else { "2028-01-01" })
+        .put("ends_on", if n & 4 == 0 { none } else { some("2030-12-31") })
+        .put("season", if n & 8 == 0 { none } else { some("06-01/08-31") })
+      id = created(postmaster().post("{owner}/orders", order.finish()))
+      has_moved = has_moved_away()
+      for (filer, whose) in [(coast.kari.client, "/households/1"), (postmaster(), "/people/3")] {
+        reply = filer.post("{whose}/orders", plain_stay)
+        if has_moved {
+          expect reply.status() == 400 and reply.text_at("field") == "landing_id"
+        } else {
+          expect reply.status() == 201 and reply.int_at("landing_id") == sund
+          expect filer.delete("/orders/{reply.int_at("id")}").status() == 204
+        }
+      }
+
+      expect postmaster().delete("/orders/{id}").status() == 204
+    }
+  })
+}
