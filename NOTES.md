@@ -47,5 +47,5 @@
 - Sorters see where held mail is due and the ids of the orders behind that. The crew see only the loading lists, each boat's plan and the cargo.
 - A member who's crew or a sorter gets the same household's mail as any other member, and none for another household.
 - Others may infer two things about my orders. Orders are numbered along the whole coast, so a gap between someone's own ids shows how many were filed by others, though not by whom or for what. And the lists and the plans show staff where my mail is going, even if they live with me, so a sorter can find out by registering an item for me.
-- A household's home, and a person's household and role, can't be changed. A household that moves for good files a forward with no end.
+- A household's home, and a person's household and role, can't be changed. A household that moves for good files a forward with no end. A `stay` for it or for a member then has to name its landing, even before the move, and even if another order beats that forward. A `stay` that's already on file keeps its landing.
 - Person 1 can't be issued a token, and one that's on record for them gets 401. Changing POSTMASTER_TOKEN ends nobody else's token.

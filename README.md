@@ -68,7 +68,9 @@ Send `Authorization: Bearer TOKEN`. The roles are `resident`, `crew`, `sorter` a
 | `GET /sailings/:id/cargo` | crew | What the boat left with |
 | `DELETE /sailings/:id/cargo/:item_id` | sorter | The item came back, and waits again |
 
-An order says what to do with mail that would be put ashore at `landing_id`, which is home if it's left out. Its `kind` is `forward` (with a `to_landing_id`), `hold`, or `stay`, which keeps one person's mail where it is while the family's moves. It has a `starts_on`, and may have an `ends_on`. With a `season` it comes back every year, which makes a summer address.
+An order says what to do with mail that would be put ashore at `landing_id`, which is home if it's left out. Its `kind` is `forward` (with a `to_landing_id`), `hold`, or `stay`, which keeps one person's mail where it is while the family's moves. It has a `starts_on`, and may have an `ends_on`. With a `season` it comes back every year, which makes a summer address. A `stay` has to name its `landing_id`, or gets 400, if the household has a forward from home with no `ends_on` and no `season`, even one that hasn't begun.
+
+**Residents: an order only acts on mail that gets to its landing, so a hold anywhere but home can be bypassed.** If your family forwards from Sund to Vik and you hold your mail at Vik, a new family forward from Sund to Øy takes it past your hold. To be sure that your mail is held, file a hold of your own with no `landing_id`, which is for the registered home even if you've moved.
 
 The next boats are those that leave first, on the lists' `leaves_on`. Each item is planned for the earliest call that finds its recipient, on any open sailing, up to the 30th day after that. A doubtful sailing doesn't count for an item that a boat which leaves on an earlier day could take. A plan reserves nothing. An item that's planned for a later boat is on the holding list, where its line has `planned`, with `sailing_id`, `leaves_on`, `landing_id` and `arrives_on`.
 

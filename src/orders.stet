@@ -123,6 +123,13 @@ fn file(edit tx: Tx, caller: SignedIn<Text>, recipient: Recipient, new: NewOrder
   today = calendar.today()
   landing_id = new.landing_id else recipient.home_id
   new.check(landing_id, today)
+  if new.kind is :stay and new.landing_id is none and moves_for_good(edit tx, caller, recipient) {
+    fail fields.invalid(
+      "landing_id",
+      "is needed: name the landing, as the household has moved or is moving",
+    )
+  }
+
   landings.check_exists(edit tx, "landing_id", landing_id)
   if new.to_landing_id is some(to) { landings.check_exists(edit tx, "to_landing_id", to) }
 
@@ -144,6 +151,18 @@ fn file(edit tx: Tx, caller: SignedIn<Text>, recipient: Recipient, new: NewOrder
       {new.starts_on}, {new.ends_on}, {new.season}, {access.id_of(caller)})
     returning *
     """))
+}
+
+// Whether the household has a forward from home that never ends, even one that hasn't begun.
+fn moves_for_good(edit tx: Tx, caller: SignedIn<Text>, recipient: Recipient) -> Bool {
+  tx.one<OrderId>("""
+    select id from {access.orders(caller)}
+    where household_id = {recipient.household_id} and person_id is null
+      and kind = {Kind.forward} and landing_id = {recipient.home_id}
+      and ends_on is null and season is null
+    limit 1
+    """)
+    is not none
 }
 
 fn NewOrder.check(self, landing_id: LandingId, today: Date) {

@@ -144,7 +144,7 @@ test "when the family has moved, only the mail of one who stayed behind is expec
   with_server(() => {
     coast = three_letters_and_a_boat()
     _ = created(coast.file_for_family(forward(coast.sund, coast.island)))
-    _ = created(coast.kari.file(`{"kind":"stay","starts_on":"2027-03-01"}`))
+    _ = created(coast.kari.file(`{"kind":"stay","landing_id":1,"starts_on":"2027-03-01"}`))
     expect misdirected_by(report_items([1, 2])) == "[1]"
   })
 }
@@ -171,7 +171,7 @@ test "each load is judged by its own landing and day, and the ids come lowest fi
       _ = created(coast.ola.file(forward(from, to)))  // Items 1 and 6 are in a loop.
     }
 
-    _ = created(coast.kari.file(`{"kind":"stay","starts_on":"2027-03-01"}`))
+    _ = created(coast.kari.file(`{"kind":"stay","landing_id":1,"starts_on":"2027-03-01"}`))
     move_clock(day * 100)
     loads = [load(coast.island, "2027-06-03", [6, 4, 3]), load(coast.sund, "2027-06-02", [5, 2, 1])]
     expect misdirected_by(report(postmaster(), 1, "2027-06-01", loads)) == "[1,3,6]"
