@@ -105,6 +105,33 @@ test "a doubtful mark changes the boat to expect at once" {
   })
 }
 
+// The Hansens' last line, from its plan or its reason on. Ola and the postmaster are told the same.
+fn told_of_letter(coast: Coast) -> Text {
+  reply = coast.ola.client.get("/households/1/mail")
+  expect postmaster().get("/households/1/mail").body == reply.body
+  reply.json_at("items.1").trim_prefix(`{"id":2,"description":"letter","addressee":"Ola",`)
+}
+
+test "a plan is uncertain while its boat is doubtful, or overdue" {
+  with_server(() => {
+    (coast, boat) = (parcel_and_letter(), enter(:express, "03-01"))
+    on_time =
+      `"planned":{"sailing_id":1,"leaves_on":"2027-03-01","landing_id":1,"arrives_on":"2027-03-02"}`
+    expect told_of_letter(coast) == on_time + `,"uncertain":false}`
+    expect mark_doubtful(boat).status() == 204
+    expect told_of_letter(coast) == on_time + `,"uncertain":true}`
+    expect office.clear_doubtful(boat).status() == 204
+    expect told_of_letter(coast) == on_time + `,"uncertain":false}`
+
+    move_clock(scenarios.day)
+    late =
+      `"planned":{"sailing_id":1,"leaves_on":"2027-03-02","landing_id":1,"arrives_on":"2027-03-03"}`
+    expect told_of_letter(coast) == late + `,"uncertain":true}`
+    expect postmaster().delete("/sailings/{boat}").status() == 204
+    expect told_of_letter(coast) == `"reason":"no_sailing"}`
+  })
+}
+
 test "the postmaster gets all of a household's mail, and a member none of a relative's" {
   with_server(() => {
     coast = parcel_and_letter()
