@@ -363,10 +363,13 @@ fn Office.expect_same_mail(self, reader: TestClient, household: Int, shown: [Who
     if @call_for(waiting[i]) is some(call) {
       expect call_of(planned) == call and day_of(planned.at("leaves_on")) == @leaves(call.boat)
       expect reason is none
+      boat = @boat(call.boat)
+      expect line.at("uncertain").opt_bool() == some(boat.is_doubtful or boat.day < @today)
     } else {
       held = holding.at("items").items().first_where(held => held.at("id").int() == waiting[i].id)
         else panic("it isn't held")
       expect reason == held.at("reason").text() and planned.at("sailing_id").opt_int() is none
+      expect not line.json().contains(`"uncertain"`)
     }
   }
 }
