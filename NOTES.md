@@ -18,6 +18,7 @@
 12. At any one moment, what I'm told of an item agrees with the office's lists and the boats' plans.
 13. Work that has no bearing on a boat's cargo never stops it from being recorded, and doesn't fail because of it. A change that does bear on it comes wholly before or wholly after.
 14. Only the current POSTMASTER_TOKEN signs in person 1, the first postmaster.
+15. My household's mail never tells me to expect an item on a doubtful or overdue boat without a warning.
 
 ## Other rules
 - Mail follows its recipient, and not the address on the envelope. So every chain of orders starts at the household's home landing.

@@ -78,7 +78,7 @@ The next boats are those that leave first, on the lists' `leaves_on`. Each item 
 
 An item stays ashore for one of these reasons: `later_boat`, `forwarding_loop`, `on_hold`, `out_of_season` (the boat passes without calling), `elsewhere` (the recipient is moving, and the boat would miss them), `no_call` or `no_sailing`. An item with `planned` is `later_boat`, unless the next boats alone would hold it as `on_hold` or `forwarding_loop`.
 
-A household's mail comes lowest id first, and not in pages. A line has `id`, `description` and `addressee`, and then `planned` if the item has a plan, on a next boat or a later one, or else the holding list's `reason`. **A member isn't shown what's addressed by name to a relative,** since that would give away the relative's own orders (NOTES.md). The postmaster is shown it all.
+A household's mail comes lowest id first, and not in pages. A line has `id`, `description` and `addressee`, and then `planned` if the item has a plan, on a next boat or a later one, or else the holding list's `reason`. A line with `planned` also has `uncertain`, which is true if that sailing is doubtful, or its `departs_on` is before today. **A member isn't shown what's addressed by name to a relative,** since that would give away the relative's own orders (NOTES.md). The postmaster is shown it all.
 
 If a boat has sailed and the crew's departure gets `not_listed`, the postmaster reports what happened to `/sailed`. Orders and the lists can't refuse that. A `departed_on` after today gets 400, as does an item that's named twice. It gets 409 for `already_departed`, `not_due`, `no_such_call` (the route makes no such call, in season, when it leaves that day) and `not_waiting`, which names the item.
 

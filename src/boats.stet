@@ -120,6 +120,7 @@ fn arrivals(sailings: [Sailing], routes: RouteBook, today: Date) -> List<Arrival
     sailing_id: sailing.id,
     leaves_on: sailing.leaving_day(today),
     is_doubtful: sailing.is_doubtful,
+    is_overdue: sailing.departs_on < today,
     visit,
   }))
 }
@@ -135,6 +136,7 @@ spec fn arrival_of(sailing: Sailing, visit: Visit, today: Date) -> Arrival {
     sailing_id: sailing.id,
     leaves_on: due_day(sailing, today),
     is_doubtful: sailing.is_doubtful,
+    is_overdue: sailing.departs_on < today,
     visit,
   }
 }

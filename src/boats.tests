@@ -1,4 +1,4 @@
-import ./samples { call, date, doubtful, home, island, july }
+import ./samples { call, date, doubtful, home, island, july, overdue }
 
 fn sailing(id: Int, day: Int) -> Sailing {
   Sailing {
@@ -38,8 +38,8 @@ test "each boat's stops are counted from the day that it can leave" {
   routes = one_route()
   expect arrivals([sailing(1, 1), Sailing { ..sailing(2, 9), is_doubtful: true }], routes, july(4))
     == [
-      call(home, 4, leaves: 4),
-      call(island, 6, leaves: 4),
+      overdue(call(home, 4, leaves: 4)),
+      overdue(call(island, 6, leaves: 4)),
       doubtful(call(home, 9, sailing: 2, leaves: 9)),
       doubtful(call(island, 11, sailing: 2, leaves: 9)),
     ]

@@ -18,12 +18,13 @@ pub fn add_routes(edit router: http.Router<Text>) {
   })
 }
 
-// A line has either `planned` or `reason`.
+// A line has either `planned` and `uncertain`, or `reason`.
 data Line is Json {
   id: ItemId,
   description: Text,
   addressee: Text,
   planned: Planned?,
+  uncertain: Bool?,
   reason: Reason?,
 }
 
@@ -50,6 +51,7 @@ fn lines(desk: Desk) -> List<Line> {
   claim every i in 1..result.size { result[i - 1].id.value <= result[i].id.value }
 
   // Nobody rows out to a call that their item isn't planned for, or stays home from one that it is.
+  // And nobody rows out to a boat that may not come without having been warned.
   claim every line in result {
     any mail in desk.waiting { tells_of(line, mail, desk) }
   }
@@ -83,7 +85,7 @@ fn lines(desk: Desk) -> List<Line> {
       desk.waiting.has(mail) and desk.is_planned(mail, arrivals[at].call())
     }
 
-    found.append(load.map(mail => line_of(mail, plan_for(arrivals[at]), none)))
+    found.append(load.map(mail => line_of(mail, arrivals[at], none)))
   }
 
   found.sort_by(line => line.id.value)
@@ -92,11 +94,18 @@ fn lines(desk: Desk) -> List<Line> {
 
 fn held_line(held: Held, arrivals: [Arrival]) -> Line {
   at = held.holdup.planned else return line_of(held.mail, none, held.holdup.reason)
-  line_of(held.mail, plan_for(arrivals[at]), none)
+  line_of(held.mail, arrivals[at], none)
 }
 
-fn line_of(mail: Mail, planned: Planned?, reason: Reason?) -> Line {
-  Line { id: mail.id, description: mail.description, addressee: mail.addressee, planned, reason }
+fn line_of(mail: Mail, planned: Arrival?, reason: Reason?) -> Line {
+  Line {
+    id: mail.id,
+    description: mail.description,
+    addressee: mail.addressee,
+    planned: planned.map(arrival => plan_for(arrival)),
+    uncertain: planned.map(arrival => arrival.is_doubtful or arrival.is_overdue),
+    reason,
+  }
 }
 
 // ## The rules, as the claims state them
@@ -107,9 +116,13 @@ spec fn tells_of(line: Line, mail: Mail, desk: Desk) -> Bool {
     and line.addressee == mail.addressee
     and if line.planned is some(planned) {
       line.reason is none and any arrival in desk.outlook.arrivals {
-        is_plan_for(planned, arrival) and desk.is_planned(mail, arrival.call())
+        is_plan_for(planned, arrival)
+          and desk.is_planned(mail, arrival.call())
+          and line.uncertain == some(arrival.is_doubtful or arrival.is_overdue)
       }
     } else {
-      line.reason is not none and every call: Call { not desk.is_planned(mail, call) }
+      line.reason is not none
+        and line.uncertain is none
+        and every call: Call { not desk.is_planned(mail, call) }
     }
 }

@@ -59,6 +59,7 @@ test "an item is shown until it leaves, and again when it's taken back" {
     (ola, boat) = (parcel_and_letter().ola.client, enter(:express, "03-01"))
     planned =
       `"planned":{"sailing_id":1,"leaves_on":"2027-03-01","landing_id":1,"arrives_on":"2027-03-02"}`
+        + `,"uncertain":false`
     expect ola.get("/households/1/mail").body
       == `{"items":[{"id":1,"description":"parcel","addressee":"Hansen",`
         + planned

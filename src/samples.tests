@@ -38,8 +38,11 @@ pub fn call(landing_id: LandingId, day: Int, sailing: Int = 1, leaves: Int = 1) 
     sailing_id: SailingId(sailing),
     leaves_on: july(leaves),
     is_doubtful: false,
+    is_overdue: false,
     visit: Visit { landing_id, day: july(day), is_call: true },
   }
 }
 
 pub fn doubtful(arrival: Arrival) -> Arrival { Arrival { ..arrival, is_doubtful: true } }
+
+pub fn overdue(arrival: Arrival) -> Arrival { Arrival { ..arrival, is_overdue: true } }

@@ -4,8 +4,14 @@ import time { Date }
 import ./access { LandingId, SailingId }
 import ./voyage { Visit }
 
-// One stop of one sailing. For a late boat, `leaves_on` is today.
-pub data Arrival { sailing_id: SailingId, leaves_on: Date, is_doubtful: Bool, visit: Visit }
+// One stop of one sailing. For a boat that's overdue, `leaves_on` is today.
+pub data Arrival {
+  sailing_id: SailingId,
+  leaves_on: Date,
+  is_doubtful: Bool,
+  is_overdue: Bool,
+  visit: Visit,
+}
 
 // How a loading list, or a load, names the arrival that it's for.
 pub data Call { sailing_id: SailingId, landing_id: LandingId, arrives_on: Date }

@@ -15,6 +15,7 @@ from concurrent.futures import ThreadPoolExecutor
 from service import ask, call, load_of, norwegian_date, run_sql, with_two_copies
 
 ITEMS = 50_000
+FIRST_OF_YEAR = 4  # The id of YEAR's first sailing, after the three of the large day.
 
 # Household h lives at landing 1 + h % 150, and person p is in household 1 + p % 2500. The boats
 # call at the first 100 landings.
@@ -140,16 +141,21 @@ def calls_of(lists):
     )
 
 
+def expecting(plan):
+    """YEAR makes every seventh sailing doubtful, and none is overdue."""
+    return {"planned": plan, "uncertain": (plan["sailing_id"] - FIRST_OF_YEAR) % 7 == 0}
+
+
 def lines_of(both):
     """What a household should be told of each item on the lists, by its id."""
     told = [
-        (item, {"planned": item["planned"]} if "planned" in item else {"reason": item["reason"]})
+        (item, expecting(item["planned"]) if "planned" in item else {"reason": item["reason"]})
         for item in both["holding"]
     ]
     for each in both["lists"]:
         plan = {name: each[name] for name in ("sailing_id", "landing_id", "arrives_on")}
         plan["leaves_on"] = both["leaves_on"]
-        told += [(item, {"planned": plan}) for item in each["items"]]
+        told += [(item, expecting(plan)) for item in each["items"]]
     return {
         item["id"]: {name: item[name] for name in ("id", "description", "addressee")} | when
         for item, when in told
