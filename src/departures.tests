@@ -4,8 +4,8 @@ import server/db
 import server/scenarios { day, move_clock, wait }
 import server/test_db
 import ./office {
-  Coast, add_sailing, add_staff, created, forward, hold, holding, loading, other_rows, postmaster,
-  settle_coast, summer_address, with_server,
+  Coast, add_sailing, add_staff, created, forward, hold, holding, load, loading, other_rows,
+  postmaster, settle_coast, summer_address, with_server,
 }
 
 with scenarios
@@ -71,6 +71,28 @@ test "a refused departure sends nothing" {
   })
 }
 
+test "even an empty load has to be for a call that the boat makes" {
+  with_server(() => {
+    coast = office.three_letters_and_a_boat()  // It only calls at Sund, on 03-02.
+    (sund, vik, crew) = (coast.sund, office.add_landing("Vik"), add_staff("crew"))
+    for (loads, code) in [
+      (load(99, "2027-03-02", []), "no_such_call"),
+      (load(vik, "2027-03-02", []), "no_such_call"),
+      (load(sund, "2027-03-03", []), "no_such_call"),
+      (load(coast.island, "2027-03-03", []), "no_such_call"),  // That stop is out of season.
+      (load(sund, "2027-03-02", [1]) + "," + load(vik, "2027-03-02", []), "no_such_call"),
+      (load(vik, "2027-03-02", [1]), "not_listed"),
+      (load(99, "2027-03-02", []) + "," + load(vik, "2027-03-02", [1]), "not_listed"),
+    ] {
+      reply = crew.post("/sailings/1/departure", `{"loads":[` + loads + "]}")
+      expect reply.status() == 409 and reply.text_at("code") == code
+    }
+
+    expect loading() == ["1 Sund 2027-03-02: [1, 2, 3]"]
+    expect office.depart(crew, 1, sund, "2027-03-02", []).int_at("item_count") == 0
+  })
+}
+
 // The access test can't run its `never_changes` and `never_sees` around a request that works once.
 test "a departure changes only its boat and its cargo, and shows no order" {
   role = each("crew", "sorter", "postmaster")
@@ -99,6 +121,7 @@ test "a late boat needs that day's lists" {
     coast = ready_to_sail()
     move_clock(day)
     expect sail(1, [1]).text_at("code") == "not_listed"
+    expect sail(1, []).text_at("code") == "no_such_call"
     expect office.depart(postmaster(), 1, coast.sund, "2027-03-02", [1]).text_at("departed_on")
       == "2027-03-02"
   })
