@@ -11,10 +11,12 @@ import ./access { Crew, ItemId, LandingId, SailingId }
 import ./calendar
 import ./desks { Desk }
 import ./fields
+import ./routes
 import ./sailings
 import ./sorting { Lists, Mail }
 import ./timetable { Arrival, Call }
 import ./turns
+import ./voyage { Stop }
 
 pub fn add_routes(edit router: http.Router<Text>) {
   router.with(http.Options { max_body: 2 << 20, cpu: 10s }, group => {
@@ -66,6 +68,17 @@ fn depart(crew: Crew, edit tx: Tx, id: SailingId, loaded: Loaded) -> Departure {
   claim before access.close_sailing(_, boat, day) {
     boat == id and any sailings.find_open(_, asked) returned found {
       asked == id and found.departed_on is none and found.departs_on <= day
+    }
+  }
+
+  // No boat is closed on lists that aren't its own: it makes the call of every load, even an empty
+  // one, when it leaves on the day that's recorded.
+  claim before access.close_sailing(_, _, day) {
+    any sailings.find_open(_, asked) returned sailing {
+      asked == id and any routes.stops_of(_, _) returned book {
+        book.get(sailing.route_id) is some(stops)
+          and every load in loaded.loads { makes_call(stops, day, load) }
+      }
     }
   }
 
@@ -179,5 +192,13 @@ spec fn is_on_list(desk: Desk, item: ItemId, boat: SailingId, load: Load) -> Boo
 spec fn is_listed(loading: [List<Mail>], arrivals: [Arrival], item: ItemId, call: Call) -> Bool {
   any at, load in loading {
     arrivals.get(at)?.call() == call and any mail in load { mail.id == item }
+  }
+}
+
+pub spec fn makes_call(stops: [Stop], leaves_on: Date, load: Load) -> Bool {
+  any stop in stops {
+    stop.landing_id == load.landing_id
+      and leaves_on.plus_days(stop.days_out) == load.arrives_on
+      and if stop.season is some(season) { season.includes(load.arrives_on) } else { true }
   }
 }

@@ -9,7 +9,7 @@ import server/http { SignedIn }
 import server/verbs { Verbs }
 import ./access { HouseholdId, ItemId, Postmaster, SailingId }
 import ./calendar
-import ./departures { Load }
+import ./departures { Load, makes_call }
 import ./fields
 import ./forwarding { Order, Recipient, trail_on }
 import ./orders
@@ -83,6 +83,17 @@ fn record(postmaster: Postmaster, edit tx: Tx, id: SailingId, report: Report) ->
       and any sailings.find_open(_, asked) returned found {
         asked == id and found.departed_on is none and found.departs_on <= day
       }
+  }
+
+  // No boat is closed on lists that aren't its own: it makes the call of every load, even an empty
+  // one, when it leaves on the day that's recorded.
+  claim before access.close_sailing(_, _, day) {
+    any sailings.find_open(_, asked) returned sailing {
+      asked == id and any routes.stops_of(_, _) returned book {
+        book.get(sailing.route_id) is some(stops)
+          and every load in report.loads { makes_call(stops, day, load) }
+      }
+    }
   }
 
   // Each item is judged by its household's orders, even those that have ended since it arrived.
@@ -216,12 +227,4 @@ spec fn is_expected(recipient: Recipient, load: Load, book: OrderBook) -> Bool {
   opaque
   theirs = book.get(recipient.household_id) else []
   trail_on(load.arrives_on, recipient, theirs).end is :at(landing) and landing == load.landing_id
-}
-
-spec fn makes_call(stops: [Stop], leaves_on: Date, load: Load) -> Bool {
-  any stop in stops {
-    stop.landing_id == load.landing_id
-      and leaves_on.plus_days(stop.days_out) == load.arrives_on
-      and if stop.season is some(season) { season.includes(load.arrives_on) } else { true }
-  }
 }
