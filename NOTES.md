@@ -40,7 +40,7 @@
 - Mail that's planned for a later boat is held as `later_boat`. But if the next boats alone would hold it as `on_hold` or `forwarding_loop`, its line says that, beside the plan.
 - Mail with no plan gets its reason from every sailing's stops in those days. If several stops show the same reason, `on` is the day of the first, going by the order in which the sailings were entered.
 - A boat that hasn't left on its day counts as leaving today, until it leaves or is canceled. Its arrivals move with it, and it doesn't leave before today's other boats, in a tie or against a doubtful one.
-- A departure can't be recorded before its day. The crew's is refused whole if an item that it names isn't on that boat's list for that landing and day.
+- A departure can't be recorded before its day. The crew's is refused whole if an item that it names isn't on that boat's list for that landing and day. It's also refused if any load, even an empty one, isn't for a call that the boat makes in season when it leaves today. One with no loads is accepted.
 - The postmaster's report of a boat that has sailed may be for any day from its `departs_on` to today. Each load, even an empty one, must be for a call that the route makes in season when it leaves on that day, and each item must be waiting. Orders and the lists are never grounds for refusing it.
 - An item in a report is misdirected if, on its load's `arrives_on`, its recipient's orders lead elsewhere, to a hold or into a loop. That goes by the orders on file when the report is made. So one that has ended or was filed since counts, and one that was withdrawn doesn't.
 - While a boat is being recorded, changes to orders, sailings and landings wait for it, as do an item's removal and other boats. Mail is still registered.

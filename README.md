@@ -80,6 +80,8 @@ An item stays ashore for one of these reasons: `later_boat`, `forwarding_loop`, 
 
 A household's mail comes lowest id first, and not in pages. A line has `id`, `description` and `addressee`, and then `planned` if the item has a plan, on a next boat or a later one, or else the holding list's `reason`. A line with `planned` also has `uncertain`, which is true if that sailing is doubtful, or its `departs_on` is before today. **A member isn't shown what's addressed by name to a relative,** since that would give away the relative's own orders (NOTES.md). The postmaster is shown it all.
 
+A departure gets 409 `not_listed` if an item isn't on that call's loading list, and otherwise `no_such_call` if a load, even an empty one, isn't for a call that the boat makes in season when it leaves today. A recorded departure can't be added to. **If an item sailed without being named, a sorter removes it** with `DELETE /items/:id`, or it stays on the lists.
+
 If a boat has sailed and the crew's departure gets `not_listed`, the postmaster reports what happened to `/sailed`. Orders and the lists can't refuse that. A `departed_on` after today gets 400, as does an item that's named twice. It gets 409 for `already_departed`, `not_due`, `no_such_call` (the route makes no such call, in season, when it leaves that day) and `not_waiting`, which names the item.
 
 The reply is a departure's, plus `misdirected`: the ids, lowest first, of the items whose orders don't lead to their load's landing on its `arrives_on`. The cargo shows which landings those are. `misdirected` isn't stored with the cargo, so send an `Idempotency-Key`, and repeat the request if the reply is lost.

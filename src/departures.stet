@@ -8,6 +8,7 @@ import server/db { Tx }
 import server/http { SignedIn }
 import server/verbs { Verbs }
 import ./access { Crew, ItemId, LandingId, SailingId }
+import ./boats { Sailing }
 import ./calendar
 import ./desks { Desk }
 import ./fields
@@ -16,7 +17,7 @@ import ./sailings
 import ./sorting { Lists, Mail }
 import ./timetable { Arrival, Call }
 import ./turns
-import ./voyage { Stop }
+import ./voyage { Stop, Visit }
 
 pub fn add_routes(edit router: http.Router<Text>) {
   router.with(http.Options { max_body: 2 << 20, cpu: 10s }, group => {
@@ -84,7 +85,7 @@ fn depart(crew: Crew, edit tx: Tx, id: SailingId, loaded: Loaded) -> Departure {
 
   turns.take_alone(edit tx)
   today = calendar.today()
-  _ = sailings.find_due(edit tx, id, today)
+  sailing = sailings.find_due(edit tx, id, today)
   ids = named_items(loaded.loads)
 
   // No item's place depends on another's, so the rest of the mail needn't be read.
@@ -97,6 +98,7 @@ fn depart(crew: Crew, edit tx: Tx, id: SailingId, loaded: Loaded) -> Departure {
     )
   }
 
+  check_calls(edit tx, sailing, today, loaded.loads)
   save(edit tx, crew.caller, id, today, loaded.loads)
   Departure { sailing_id: id, departed_on: today, item_count: ids.size }
 }
@@ -106,6 +108,34 @@ pub fn named_items(loads: [Load]) -> List<ItemId> {
   ids = loads.flat_map(load => load.item_ids)
   if Set.of(ids).size != ids.size { fail fields.invalid("loads", "names an item twice") }
   ids
+}
+
+// Fails with 409 unless the boat makes the call of each load, when it leaves on that day.
+pub fn check_calls(edit tx: Tx, sailing: Sailing, leaves_on: Date, loads: [Load]) {
+  stops = routes.stops_of(edit tx, [sailing.route_id])
+  route = stops.get(sailing.route_id) else panic("every route has a stop")
+  if first_without_call(route, leaves_on, loads) is some(at) {
+    fail error.conflict(
+      "loads[{at}] is for a call that this boat doesn't make.",
+      code: "no_such_call",
+    )
+  }
+}
+
+// The position of the first load, even an empty one, that's for a call which the boat doesn't make.
+fn first_without_call(stops: [Stop], leaves_on: Date, loads: [Load]) -> Size? {
+  claim (result is none) == every load in loads { makes_call(stops, leaves_on, load) }
+  claim if result is some(at) {
+    at < loads.size and not makes_call(stops, leaves_on, loads[at])
+  }
+
+  visits = voyage.visits(stops, leaves_on)
+    else panic("a boat that has left by today arrives before the year 10000")
+  loads.find_where(load => not visits.has(Visit {
+    landing_id: load.landing_id,
+    day: load.arrives_on,
+    is_call: true,
+  }))
 }
 
 // The mail goes first, since the database lets nothing aboard a boat that has left.

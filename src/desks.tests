@@ -27,7 +27,7 @@ type Step =
   | add_sailing(line: Line, leaves_in: Few)
   | cancel(Few)
   | doubt(boat: Few, is_doubtful: Bool)
-  | depart(boat: Few, left_behind: Few)
+  | depart(boat: Few, left_behind: Few, is_careless: Bool)
   | report(boat: Few, days_ago: Few, shift: Few, is_careless: Bool)
   | take_back
   | next_day
@@ -84,6 +84,10 @@ fn Office.fate(self, who: Whose, day: Int) -> Fate {
     order => order.first <= day <= (order.last else day) and covers(order.season, day)
   )
   model.fate(who, if who is :berg { 3 } else { 1 }, in_force.map(order => order.form))
+}
+
+fn Boat.stops(self, leaves: Int) -> List<Call> {
+  @line.halts().map(halt => Call { boat: @id, at: halt.at, day: leaves + halt.days_out })
 }
 
 fn Boat.calls(self, leaves: Int) -> List<Call> {
@@ -174,8 +178,9 @@ fn Office.file(edit self, coast: Coast, form: Form, first: Int, last: Int?, seas
   }
 }
 
-// The crew load by the lists, apart from the first few items of each.
-fn Office.depart(edit self, at: Int, left_behind: Int) {
+// The crew load by the lists, apart from the first few items of each. A careless crew add an empty
+// load for each of the line's stops, as if the boat left on its day and all were in season.
+fn Office.depart(edit self, at: Int, left_behind: Int, is_careless: Bool) {
   boat = @open_boats[at]
   var loads = List<Text>(), aboard = List<Int>()
   for call in @next_calls().filter(call => call.boat == boat.id) {
@@ -185,22 +190,24 @@ fn Office.depart(edit self, at: Int, left_behind: Int) {
     loads.push(office.load(call.at, march(call.day), ids))
   }
 
+  empty = if is_careless { boat.stops(boat.day) } else { List<Call>() }
+  for call in empty { loads.push(office.load(call.at, march(call.day), [])) }
+
   reply = postmaster().post("/sailings/{boat.id}/departure", `{"loads":[` + loads.join(",") + "]}")
   if boat.day > @today {
     expect reply.text_at("code") == "not_due"
-    return
+  } else if empty.any(call => not boat.calls(@today).has(call)) {
+    expect reply.text_at("code") == "no_such_call"
+  } else {
+    @record_departure(at, aboard, reply)
   }
-
-  @record_departure(at, aboard, reply)
 }
 
 // The boat took most of the waiting mail, whatever the lists said. A careless report has a load for
 // each of the line's stops, even one that's out of season.
 fn Office.report(edit self, at: Int, left: Int, shift: Int, is_careless: Bool) {
   boat = @open_boats[at]
-  stops =
-    boat.line.halts().map(halt => Call { boat: boat.id, at: halt.at, day: left + halt.days_out })
-  calls = if is_careless { stops } else { boat.calls(left) }
+  calls = if is_careless { boat.stops(left) } else { boat.calls(left) }
   var loads = List<Text>(), aboard = List<Int>(), misdirected = List<Int>()
   for i, call in calls {
     items = @items.filter(item => item.aboard is none and (item.id + shift) % (calls.size + 1) == i)
@@ -274,8 +281,8 @@ fn Office.step(edit self, coast: Coast, step: Step) {
       expect reply.status() == 204
       boat.is_doubtful = is_doubtful
     }
-    :depart(pick, left_behind) => if not @open_boats.is_empty() {
-      @depart(pick % @open_boats.size, left_behind)
+    :depart(pick, left_behind, is_careless) => if not @open_boats.is_empty() {
+      @depart(pick % @open_boats.size, left_behind, is_careless)
     }
     :report(pick, days_ago, shift, is_careless) => if not @open_boats.is_empty() {
       @report(pick % @open_boats.size, max(@today - days_ago, 1), shift, is_careless)
@@ -409,14 +416,15 @@ test "they agree through a week with every kind of step" {
     :file(Form { whose: :kari, at: 1, wish: :hold }, 0, 1, none),
     :file(Form { whose: :berg, at: 3, wish: :forward(1) }, 1, none, none),
     :file(Form { whose: :berg, at: 1, wish: :forward(3) }, 1, 2, none),
-    :depart(1, 0),
+    :depart(0, 0, true),  // The island is out of season.
+    :depart(1, 0, false),
     :next_day,
-    :depart(1, 1),
+    :depart(1, 1, true),
     :withdraw(0),
     :take_back,
     :add_sailing(:inner, 2),
     :next_day,
-    :depart(0, 0),
+    :depart(0, 0, false),
     :add_item(:ola),
     :next_day,
     :next_day,
@@ -451,9 +459,9 @@ test "they agree about doubtful boats, and calls at the end of the 30 days" {
     :add_sailing(:outer, 2),
     :doubt(0, false),
     :doubt(1, true),
-    :depart(1, 0),
+    :depart(1, 0, false),
     :next_day,
     :next_day,
-    :depart(0, 0),
+    :depart(0, 0, false),
   ])
 }

@@ -17,7 +17,6 @@ import ./routes
 import ./sailings
 import ./sorting { Mail, OrderBook }
 import ./turns
-import ./voyage { Stop, Visit }
 
 pub fn add_routes(edit router: http.Router<Text>) {
   router.with(http.Options { max_body: 2 << 20, cpu: 10s }, group => {
@@ -112,15 +111,7 @@ fn record(postmaster: Postmaster, edit tx: Tx, id: SailingId, report: Report) ->
   if departed_on > calendar.today() { fail fields.invalid("departed_on", "is after today") }
   sailing = sailings.find_due(edit tx, id, departed_on)
   ids = departures.named_items(report.loads)
-
-  stops = routes.stops_of(edit tx, [sailing.route_id])
-  route = stops.get(sailing.route_id) else panic("every route has a stop")
-  if first_without_call(route, departed_on, report.loads) is some(at) {
-    fail error.conflict(
-      "loads[{at}] is for a call that this boat doesn't make.",
-      code: "no_such_call",
-    )
-  }
+  departures.check_calls(edit tx, sailing, departed_on, report.loads)
 
   recipients = read_waiting(edit tx, staff, ids)
   if ids.first_where(item => not recipients.has(item)) is some(item) {
@@ -137,22 +128,6 @@ fn record(postmaster: Postmaster, edit tx: Tx, id: SailingId, report: Report) ->
     item_count: ids.size,
     misdirected: misdirected(report.loads, recipients, by_household(filed)),
   }
-}
-
-// The position of the first load, even an empty one, that's for a call which the boat doesn't make.
-fn first_without_call(stops: [Stop], leaves_on: Date, loads: [Load]) -> Size? {
-  claim (result is none) == every load in loads { makes_call(stops, leaves_on, load) }
-  claim if result is some(at) {
-    at < loads.size and not makes_call(stops, leaves_on, loads[at])
-  }
-
-  visits = voyage.visits(stops, leaves_on)
-    else panic("a boat that has left by today arrives before the year 10000")
-  loads.find_where(load => not visits.has(Visit {
-    landing_id: load.landing_id,
-    day: load.arrives_on,
-    is_call: true,
-  }))
 }
 
 // Whom each of these items is for. One that has gone, or doesn't exist, is left out.
