@@ -1,7 +1,7 @@
 # Notes
 
 ## Open questions
-1. **May I see mail that's addressed by name to someone I live with?** The ticket on `/households/:id/mail` lists all of the household's mail, but that clashes with rule 7, so for now only the postmaster gets it all. A line's `planned` or `reason` would show a relative's own forward or hold. Leaving it out only when they have an order would show that they have one. Even a bare line would stay while the boats for home leave, and vanish with the one that calls where they've moved. The cost is that only the office can look up mail for a member with no token. If that last hint is acceptable, relatives' items could be listed with neither `planned` nor `reason`.
+None.
 
 ## Rules that must always hold
 1. The lists, the plans and the crew's departure only send my mail to the landing where my orders put me on the day the boat gets there, and only if the boat stops there in that season.
@@ -19,6 +19,7 @@
 13. Work that has no bearing on a boat's cargo never stops it from being recorded, and doesn't fail because of it. A change that does bear on it comes wholly before or wholly after.
 14. Only the current POSTMASTER_TOKEN signs in person 1, the first postmaster.
 15. My household's mail never tells me to expect an item on a doubtful or overdue boat without a warning.
+16. My household's mail doesn't show me what's addressed by name to a relative, not even as a bare line. The boat that it vanished with would give away the relative's own orders.
 
 ## Other rules
 - Mail follows its recipient, and not the address on the envelope. So every chain of orders starts at the household's home landing.
