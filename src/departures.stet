@@ -83,6 +83,10 @@ fn depart(crew: Crew, edit tx: Tx, id: SailingId, loaded: Loaded) -> Departure {
     }
   }
 
+  // Nothing is read until it has its turn, so nothing that it has checked can change.
+  claim before Tx.find(_, _, _) { turns.take_alone(_) returned _ }
+  claim before Tx.all(_, _) { turns.take_alone(_) returned _ }
+
   turns.take_alone(edit tx)
   today = calendar.today()
   sailing = sailings.find_due(edit tx, id, today)

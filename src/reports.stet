@@ -106,6 +106,10 @@ fn record(postmaster: Postmaster, edit tx: Tx, id: SailingId, report: Report) ->
     }
   }
 
+  // Nothing is read until it has its turn, so nothing that it has checked can change.
+  claim before Tx.find(_, _, _) { turns.take_alone(_) returned _ }
+  claim before Tx.all(_, _) { turns.take_alone(_) returned _ }
+
   turns.take_alone(edit tx)
   (staff, departed_on) = (http.caller_of_staff(postmaster), report.departed_on)
   if departed_on > calendar.today() { fail fields.invalid("departed_on", "is after today") }
