@@ -149,29 +149,64 @@ fn has_left() -> Bool {
   test_db.rows("select id from sailing where departed_on is not null").size == 1
 }
 
+// Ola's letter only goes to Sund by his stay, which is order 1. Route 2 would get there sooner.
+fn letter_on_a_stay() -> Coast {
+  coast = three_letters_and_a_boat()
+  _ = created(coast.ola.file(`{"kind":"stay","starts_on":"2027-03-01"}`))
+  _ = created(coast.file_for_family(office.forward(coast.sund, coast.station)))
+  _ = coast.add_route()
+  coast
+}
+
+// Sends the departure after 40 ms, and a change after `delay`. Returns their statuses, and whether
+// the boat had left when the change was answered.
+fn race(delay: Duration, change: concurrent fn() -> Reply) -> ((Int, Int), Bool) {
+  (departure, (changed, had_left)) = tasks.all(
+    () => {
+      wait(40ms)
+      Recording.departure.send(postmaster()).status()
+    },
+    () => {
+      wait(delay)
+      (change().status(), has_left())
+    },
+  )
+
+  ((departure, changed), had_left)
+}
+
 test "a change that bears on the cargo comes wholly before the departure, or wholly after" {
   set_time_limit(5m)
   (change, delay) = (each(Change.all), 10ms * each(0..12))
   with_server(() => {
-    coast = three_letters_and_a_boat()
-    _ = created(coast.ola.file(`{"kind":"stay","starts_on":"2027-03-01"}`))
-    _ = (
-      created(coast.file_for_family(office.forward(coast.sund, coast.station))),
-      coast.add_route(),
-    )
-    (departure, (changed, had_left)) = tasks.all(
-      () => {
-        wait(40ms)
-        Recording.departure.send(postmaster()).status()
-      },
-      () => {
-        wait(delay)
-        (change.send(coast).status(), has_left())
-      },
-    )
+    coast = letter_on_a_stay()
+    (statuses, had_left) = race(delay, () => change.send(coast))
 
     // Whoever is answered while the boat is still in port has been in time.
-    expect (departure, changed) == if had_left { change.boat_first } else { change.change_first }
+    expect statuses == if had_left { change.boat_first } else { change.change_first }
+  })
+}
+
+// Nothing can put the letter aboard for the next second.
+fn hold_up_boarding() {
+  run_sql(["select from item where id = 1 for update"], open_for: 1s)
+}
+
+test "once the departure has checked its cargo, such a change waits for it" {
+  change = each(Change.all)
+  with_server(() => {
+    coast = letter_on_a_stay()
+    (_, outcome) = tasks.all(() => hold_up_boarding(), () => race(500ms, () => change.send(coast)))
+    expect outcome == (change.boat_first, true)
+  })
+}
+
+test "so does a doubtful mark" {
+  with_server(() => {
+    _ = three_letters_and_a_boat()
+    (_, outcome) =
+      tasks.all(() => hold_up_boarding(), () => race(500ms, () => office.mark_doubtful(1)))
+    expect outcome == ((200, 409), true)
   })
 }
 
@@ -194,5 +229,21 @@ test "when the same change is sent twice at once, it's as if one came first" {
     }))
 
     expect replies.map(reply => reply.status()).sorted() == statuses
+  })
+}
+
+test "two members can't both take the household's last order, however long it takes to save" {
+  with_server(() => {
+    (coast, order) = (office.settle_coast(), hold("2027-03-01", "2027-03-09"))
+    for _ in 0..49 { _ = created(coast.file_for_family(order)) }
+    (_, statuses) = tasks.all(
+      () => run_sql(["select from household for update"], open_for: 1s),
+      () => tasks.map([coast.ola.client, coast.kari.client], member => {
+        wait(200ms)
+        member.post("/households/1/orders", order).status()
+      }),
+    )
+
+    expect statuses.sorted() == [201, 409]
   })
 }
