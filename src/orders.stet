@@ -155,14 +155,14 @@ fn file(edit tx: Tx, caller: SignedIn<Text>, recipient: Recipient, new: NewOrder
 
 // Whether the household has a forward from home that never ends, even one that hasn't begun.
 fn moves_for_good(edit tx: Tx, caller: SignedIn<Text>, recipient: Recipient) -> Bool {
-  tx.one<OrderId>("""
+  forward = tx.one<OrderId>("""
     select id from {access.orders(caller)}
     where household_id = {recipient.household_id} and person_id is null
       and kind = {Kind.forward} and landing_id = {recipient.home_id}
       and ends_on is null and season is null
     limit 1
     """)
-    is not none
+  forward is not none
 }
 
 fn NewOrder.check(self, landing_id: LandingId, today: Date) {
