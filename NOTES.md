@@ -44,7 +44,7 @@ None.
 - A departure can't be recorded before its day. The crew's is refused whole if an item that it names isn't on that boat's list for that landing and day. It's also refused if any load, even an empty one, isn't for a call that the boat makes in season when it leaves today. One with no loads is accepted.
 - The postmaster's report of a boat that has sailed may be for any day from its `departs_on` to today. Each load, even an empty one, must be for a call that the route makes in season when it leaves on that day, and each item must be waiting. Orders and the lists are never grounds for refusing it.
 - An item in a report is misdirected if, on its load's `arrives_on`, its recipient's orders lead elsewhere, to a hold or into a loop. That goes by the orders on file when the report is made. So one that has ended or was filed since counts, and one that was withdrawn doesn't.
-- While a boat is being recorded, changes to orders, sailings and landings wait for it, as do an item's removal and other boats. Mail is still registered.
+- While a boat is being recorded, changes to orders, sailings and landings wait for it, as do an item's removal and other boats. The wait counts towards a request's 30 seconds. Registering mail and reading only wait if those changes have taken all of a copy's connections.
 - An order that's filed after a boat has left doesn't change its cargo.
 - Sorters see where held mail is due and the ids of the orders behind that. The crew see only the loading lists, each boat's plan and the cargo.
 - A member who's crew or a sorter gets the same household's mail as any other member, and none for another household.

@@ -8,7 +8,7 @@ A mail boat service that sends each item to where its recipient will be when the
     export POSTMASTER_TOKEN=$(openssl rand -hex 16)
     kit/bin/with-database tmp/main &
 
-That serves http://127.0.0.1:8080, on a development database. To use your own, whose encoding has to be UTF8, set `DATABASE_URL` and run the program by itself. `HOST` and `PORT` say where it listens, and `HOSTS` lists the names that it answers to.
+That serves http://127.0.0.1:8080, on a development database. To use your own, whose encoding has to be UTF8, set `DATABASE_URL` and run the program by itself. `HOST` and `PORT` say where it listens, and `HOSTS` lists the names that it answers to. Several copies can share a database, and take turns by its advisory locks. Nothing else that writes to it waits for those, so stop the copies before you change orders, sailings or mail by hand.
 
 Next summer, the Hansens are on their island, and Ola's own mail is on hold:
 
@@ -119,6 +119,7 @@ What a boat's plan replies, given the same rows and the same day:
 What a household's mail replies:
 - It has each waiting item that was read for the caller once, lowest id first, and nothing else.
 - An item with a plan has its call as `planned`, and no `reason`. Any other has a `reason`, and no `planned`. Both are worked out as they are for the office's lists.
+- A line with `planned` has `uncertain`, which is true just when that sailing is doubtful or was due before today. No other line has it.
 - The office reads everybody's orders, and a member only their own and their household's. That can't change an item's call. That it doesn't change the `reason` is only tested.
 
 What the check of a new order lets through:
@@ -128,12 +129,18 @@ What a departure asks the database to do:
 - It sends the items that the crew named, for the landing and day that they named, and no others.
 - It sends none unless all are on that boat's lists for today. That's checked on every call, and the check is proved to pass exactly when they are.
 - It records the boat as having left today, and only if it found it open and due.
+- It only does so if the route makes the call of every load, even an empty one, in season. That's checked on every call, by the same check as a report's.
 
 What the postmaster's report asks the database to do:
 - It sends the items that were named, for the landing and day that were named, and no others.
-- It only sends an item that it found waiting, for a call that the route makes in season when it leaves on `departed_on`. That's checked on every call, and the check of the calls is proved to pass exactly when the boat makes them all.
+- It only sends an item that it found waiting, and only if every load, even an empty one, is for a call that the route makes in season when it leaves on `departed_on`. That's checked on every call, and the check of the calls is proved to pass exactly when the boat makes them all.
 - It records the boat as having left on `departed_on`, and only if it found it open and due by then, and that day has come.
 - Its `misdirected` has every item aboard whose recipient's orders don't lead to that landing on that day, and no other, lowest first. It asks the database for their households' orders, including any that have ended since a load arrived.
+
+A departure and a report both take their turn before they read the sailing, the mail or the orders. That other changes wait for it is only tested.
+
+Who signs in:
+- Looking up an issued token never gives person 1, whatever is stored. The rest of signing in is only tested.
 
 What a resident can't use:
 - The statements that send mail and close a sailing. Only a departure and a report use them.
@@ -155,7 +162,7 @@ These hold for any route, including one that's added later:
 - That the rows behind one reply from `/lists`, or a household's mail, are of one moment. They're read in one Postgres snapshot, and tests race that with an order, a departure and midnight.
 - That a departure which follows the lists is accepted, that a true report is accepted whatever the orders and the lists say, and which refusal a false one gets.
 - Reading a season from text, and which day it is in Norway.
-- That every new order goes through its check, and that two spellings of a name count as one.
+- That every new order goes through its check, when a `stay` has to name its landing, and that two spellings of a name count as one.
 - The wording of each reason, which is given if several besides a loop are true, and for which of several days.
 - What `/sailings` and the whereabouts routes show.
 - Who may see and change what. One test sends every route as a relative, a neighbor and each kind of staff (src/main.tests). It can't do all its checks around a departure or a report, so scenes do those. Other tests play every route in two worlds that differ in one order, and expect outsiders to be sent the same bytes (src/privacy.tests).
