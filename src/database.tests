@@ -2,9 +2,7 @@
 // a mistake in it would.
 import keys
 import sql
-import server/db
 import server/scenarios
-import server/test_db
 import ./office {
   add_household, add_resident, add_sailing, created, hold, depart, postmaster, settle_coast,
   with_server,
@@ -15,12 +13,7 @@ with Keys, keys.KeyChecks = office.fake_keys()
 
 // Sends the statements in one transaction. Returns why it was refused, or none if it was saved.
 fn refusal(statements: [sql.Statement]) -> Text? {
-  with db.Pool = db.new_pool(), db.Db = test_db.of_scene() {
-    db.transaction(tx => for statement in statements { tx.execute(statement) }) catch e {
-      return "{e}"
-    }
-  }
-
+  office.run_sql(statements) catch e { return "{e}" }
   none
 }
 
@@ -66,6 +59,17 @@ test "the database only lets an item go together with its boat" {
         """,
     ]) == broke("item_begins_ashore")
     expect refusal([board, leave]) is none
+  })
+}
+
+test "the database won't move an item from one boat to another" {
+  with_server(() => {
+    send_two_boats()
+    move: sql.Statement = "update item set sailing_id = 3 where id = 1"
+    leave: sql.Statement = "update sailing set departed_on = '2027-03-01' where id = 3"
+    expect refusal([move]) is not none
+    expect refusal([move, leave]) == broke("item_is_on_one_boat")
+    expect postmaster().get("/items/1").int_at("sailing_id") == 1
   })
 }
 

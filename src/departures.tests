@@ -1,6 +1,5 @@
 import keys
 import tasks
-import server/db
 import server/scenarios { day, move_clock, wait }
 import server/test_db
 import ./office {
@@ -157,16 +156,5 @@ test "whatever fails, a departure is saved whole or not at all, and a retry fini
     expect loading() == if has_left { List<Text>() } else { ["1 Sund 2027-03-01: [1, 2]"] }
     expect holding().is_empty()
     expect office.depart(crew, 1, 1, "2027-03-01", [1, 2]).int_at("item_count") == 2
-  })
-}
-
-test "the database won't move an item from one boat to another" {
-  with_server(() => {
-    _ = (ready_to_sail(), add_sailing(1, "2027-03-01"), sail(1, [1]))
-    with db.Pool = db.new_pool(), db.Db = test_db.of_scene() {
-      expect db.transaction(tx => tx.execute("update item set sailing_id = 2 where id = 1")) fails _
-    }
-
-    expect postmaster().get("/items/1").int_at("sailing_id") == 1
   })
 }

@@ -137,14 +137,8 @@ fn march(day: Int) -> Text { "{day_zero.plus_days(day) else panic("a date")}" }
 fn Span.text(self) -> Text { "03-0{@first}/03-0{@last}" }
 
 fn add_route(line: Line) {
-  stops = line.halts().map(
-    halt => json.object()
-      .put("landing_id", halt.at)
-      .put("days_out", halt.days_out)
-      .put("season", halt.season?.text())
-      .finish()
-  )
-  _ = created(postmaster().post("/routes", `{"name":"Line","stops":[` + stops.join(",") + "]}"))
+  stops = line.halts().map(halt => office.stop(halt.at, halt.days_out, halt.season?.text()))
+  _ = office.add_route(stops)
 }
 
 fn Office.file(edit self, coast: Coast, form: Form, first: Int, last: Int?, season: Span?) {

@@ -3,8 +3,8 @@ import keys
 import tasks
 import server/scenarios { day, move_clock }
 import ./office {
-  add_sailing, add_staff, created, forward, hold, holding, ids_of, loading, postmaster,
-  settle_coast, summer_address, three_letters_and_a_boat, with_server,
+  add_route, add_sailing, add_staff, created, forward, hold, holding, ids_of, loading, postmaster,
+  settle_coast, stop, summer_address, three_letters_and_a_boat, with_server,
 }
 
 with scenarios
@@ -90,8 +90,7 @@ test "when two boats leave on one day, an item is on the list of the one that ge
     _ = created(coast.ola.file(forward(coast.sund, coast.station)))
     _ = (coast.ola.add_letter(), coast.kari.add_letter())
     _ = add_sailing(coast.add_route(), "2027-03-01")
-    express = `{"name":"Express","stops":[{"landing_id":3,"days_out":0}]}`
-    _ = add_sailing(created(postmaster().post("/routes", express)), "2027-03-01")
+    _ = add_sailing(add_route([stop(coast.station, 0)]), "2027-03-01")
     expect loading() == ["1 Sund 2027-03-01: [2]", "2 Station 2027-03-01: [1]"]
 
     _ = postmaster().delete("/sailings/1")
@@ -206,9 +205,8 @@ test "the crew can see what's coming for a later boat, but no reasons or orders"
 
 test "a boat that calls at a landing twice in a day has an item in its plan once" {
   with_server(() => {
-    _ = three_letters_and_a_boat()
-    twice = `{"name":"Twice","stops":[{"landing_id":1,"days_out":0},{"landing_id":1,"days_out":0}]}`
-    _ = add_sailing(created(postmaster().post("/routes", twice)), "2027-03-03")
+    sund = three_letters_and_a_boat().sund
+    _ = add_sailing(add_route([stop(sund, 0), stop(sund, 0)]), "2027-03-03")
     _ = created(postmaster().post("/households/1/orders", hold("2027-03-01", "2027-03-02")))
     plan = json.parse(postmaster().get("/sailings/2/plan").body)
     expect "{plan.at("lists").items().map(list => ids_of(list.at("items")))}" == "[[1, 2, 3], []]"

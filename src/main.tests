@@ -8,8 +8,8 @@ import server/request_search
 import server/scenarios
 import server/test_db
 import ./office {
-  User, add_household, add_landing, add_resident, add_sailing, add_staff, created, forward, hold,
-  postmaster, summer_address, with_server,
+  User, add_household, add_landing, add_resident, add_route, add_sailing, add_staff, created,
+  forward, hold, postmaster, stop, summer_address, with_server,
 }
 
 with scenarios
@@ -57,15 +57,7 @@ fn set_up_household(name: Str) -> Customer {
   _ = member.client.get("/people/{member.id}/whereabouts?on=2027-03-02")
   _ = member.client.get("/households/{household}/whereabouts?on=2027-03-02")
 
-  route = created(
-    postmaster().post(
-      "/routes",
-      """
-        \{"name":"Outer","stops":[\{"landing_id":{home},"days_out":0},
-          \{"landing_id":{island},"days_out":1,"season":"01-15/12-15"}]}
-        """,
-    )
-  )
+  route = add_route([stop(home, 0), stop(island, 1, "01-15/12-15")])
   (sailing, item) = (add_sailing(route, "2027-03-01"), member.add_letter())
   expect office.depart(crew, sailing, home, "2027-03-01", [item]).status() == 200
   (_, later) = (member.add_letter(), add_sailing(route, "2027-03-08"))

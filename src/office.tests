@@ -2,8 +2,9 @@
 // server beside an empty database, on a simulated network, and its clock starts on 2027-03-01.
 import json
 import keys { FakeKeys }
+import sql
 import server/db { Schema }
-import server/scenarios { Reply, TestClient, as_user }
+import server/scenarios { Reply, TestClient, as_user, wait }
 import server/test_db
 import ./database
 import ./main
@@ -75,13 +76,13 @@ pub fn Coast.file_for_family(self, order: Str) -> Reply {
   @kari.client.post("/households/{@hansens}/orders", order)
 }
 
-pub fn forward(from: Int, to: Int, starts_on: Str = "2027-03-01") -> Text {
-  json.object()
+pub fn forward(from: Int, to: Int, starts_on: Str = "2027-03-01", ends_on: Str? = none) -> Text {
+  order = json.object()
     .put("kind", "forward")
     .put("landing_id", from)
     .put("to_landing_id", to)
     .put("starts_on", starts_on)
-    .finish()
+  if ends_on is some(last) { order.put("ends_on", last).finish() } else { order.finish() }
 }
 
 pub fn summer_address(landing: Int) -> Text {
@@ -97,34 +98,26 @@ pub fn hold(starts_on: Str, ends_on: Str) -> Text {
   json.object().put("kind", "hold").put("starts_on", starts_on).put("ends_on", ends_on).finish()
 }
 
+pub fn stop(landing: Int, days_out: Int, season: Str? = none) -> Text {
+  all_year = json.object().put("landing_id", landing).put("days_out", days_out)
+  if season is some(days) { all_year.put("season", days).finish() } else { all_year.finish() }
+}
+
+pub fn enter_route(stops: [Text]) -> Reply {
+  postmaster().post("/routes", `{"name":"Route","stops":[` + stops.join(",") + "]}")
+}
+
+pub fn add_route(stops: [Text]) -> Int { created(enter_route(stops)) }
+
 // The boat is at Sund on the day it leaves, at the island a day later, in summer only, and at the
 // station a day after that.
 pub fn Coast.add_route(self) -> Int {
-  created(
-    postmaster().post(
-      "/routes",
-      """
-        \{"name":"Outer","stops":[
-          \{"landing_id":{@sund},"days_out":0},
-          \{"landing_id":{@island},"days_out":1,"season":"06-01/08-31"},
-          \{"landing_id":{@station},"days_out":2}]}
-        """,
-    )
-  )
+  add_route([stop(@sund, 0), stop(@island, 1, "06-01/08-31"), stop(@station, 2)])
 }
 
 // The boat is at Sund a day after it leaves, and at the island a day later, in summer only.
 pub fn Coast.add_island_route(self) -> Int {
-  created(
-    postmaster().post(
-      "/routes",
-      """
-        \{"name":"Inner","stops":[
-          \{"landing_id":{@sund},"days_out":1},
-          \{"landing_id":{@island},"days_out":2,"season":"05-15/09-15"}]}
-        """,
-    )
-  )
+  add_route([stop(@sund, 1), stop(@island, 2, "05-15/09-15")])
 }
 
 pub fn enter_sailing(route: Int, departs_on: Str) -> Reply {
@@ -207,6 +200,16 @@ pub fn depart(
 pub fn report(sender: TestClient, sailing: Int, departed_on: Str, loads: [Text]) -> Reply {
   body = `{"departed_on":"` + departed_on + `","loads":[` + loads.join(",") + "]}"
   sender.post("/sailings/{sailing}/sailed", body)
+}
+
+// Sends plain SQL in a transaction of the test's own, and keeps that open for `open_for`.
+pub fn run_sql(statements: [sql.Statement], open_for: Duration = 0s) {
+  with db.Pool = db.new_pool(), db.Db = test_db.of_scene() {
+    db.transaction_no_retry(tx => {
+      for statement in statements { _ = tx.execute_and_count(statement) }
+      wait(open_for)
+    })
+  }
 }
 
 // The rows that a departure of sailing 1 with item 1 has no business with.

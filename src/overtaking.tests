@@ -2,7 +2,6 @@
 import json
 import keys
 import tasks
-import server/db
 import server/scenarios { Reply }
 import server/test_db
 import ./office {
@@ -164,16 +163,6 @@ test "a plan goes by the orders for the day of arrival" {
   })
 }
 
-fn forward_until_the_ninth(from: Int, to: Int) -> Text {
-  json.object()
-    .put("kind", "forward")
-    .put("landing_id", from)
-    .put("to_landing_id", to)
-    .put("starts_on", "2027-03-01")
-    .put("ends_on", "2027-03-09")
-    .finish()
-}
-
 test "mail that's on hold or in a loop keeps its line, and gets a plan for when that's over" {
   reason = each("on_hold", "forwarding_loop")
   with_server(() => {
@@ -182,8 +171,8 @@ test "mail that's on hold or in a loop keeps its line, and gets a plan for when 
     if reason == "on_hold" {
       _ = created(coast.ola.file(hold("2027-03-01", "2027-03-09")))
     } else {
-      _ = created(coast.ola.file(forward_until_the_ninth(sund, vik)))
-      _ = created(coast.ola.file(forward_until_the_ninth(vik, sund)))
+      _ = created(coast.ola.file(office.forward(sund, vik, ends_on: "2027-03-09")))
+      _ = created(coast.ola.file(office.forward(vik, sund, ends_on: "2027-03-09")))
     }
 
     alone = postmaster().get("/holding-list").json_at("items.0")
@@ -213,10 +202,7 @@ test "only calls in season, up to the 30th day after the next boats leave, are p
 test "an overdue boat is overtaken too, and can still be reported as having sailed" {
   with_server(() => {
     _ = (two_letters(), enter(:coaster, "03-01"), enter(:express, "03-03"))
-    with db.Pool = db.new_pool(), db.Db = test_db.of_scene() {
-      db.transaction(tx => tx.execute("update sailing set departs_on = '2027-02-26' where id = 1"))
-    }
-
+    office.run_sql(["update sailing set departs_on = '2027-02-26' where id = 1"])
     expect held() == both("later_boat 03-04: 2 leaves 03-03 for Sund 03-04")
     expect plan(1) == "03-01 firm: Vik 03-01 [], Sund 03-06 []"
     reply = office.report(postmaster(), 1, "2027-02-26", [office.load(sund, "2027-03-03", [1])])

@@ -1,7 +1,5 @@
 import keys
-import server/db
 import server/scenarios { anonymous }
-import server/test_db
 import ./office { add_household, add_landing, add_resident, add_staff, postmaster, with_server }
 
 with scenarios
@@ -33,12 +31,12 @@ test "the first postmaster isn't issued a token, though a second one is" {
 test "a token that's on record for the first postmaster doesn't sign in" {
   with_server(() => {
     holder = add_staff("crew")
-    with db.Pool = db.new_pool(), db.Db = test_db.of_scene() {
-      db.transaction(tx => tx.execute("""
+    office.run_sql([
+      """
         with issued as (delete from person where id = 2 returning token_hash)
         update person set token_hash = (select token_hash from issued) where id = 1
-        """))
-    }
+        """,
+    ])
 
     expect holder.get("/me").status() == 401
     expect postmaster().get("/me").int_at("id") == 1

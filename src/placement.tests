@@ -1,5 +1,4 @@
-import ./forwarding { Instruction }
-import ./samples { call, doubtful, home, island, july, ola, order, station }
+import ./samples { call, doubtful, during, home, island, july, ola, order, station }
 
 fn placed(orders: [Order], arrivals: [Arrival]) -> Placement {
   place(ola, orders, Timetable(arrivals), july(1))
@@ -9,11 +8,6 @@ fn placed(orders: [Order], arrivals: [Arrival]) -> Placement {
 fn held(orders: [Order], arrivals: [Arrival]) -> (Reason, Int)? {
   :hold(holdup) = placed(orders, arrivals) else return none
   (holdup.reason, holdup.day.day)
-}
-
-// An order of Ola's at home, from one day in July to another.
-fn during(first: Int, last: Int, instruction: Instruction) -> Order {
-  Order { ..order(1, ola, home, instruction), starts_on: july(first), ends_on: july(last) }
 }
 
 test "mail goes by the orders on the day of arrival, and not the day of loading" {

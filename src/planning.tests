@@ -1,6 +1,5 @@
-import ./forwarding { Instruction }
 import ./placement { Reason }
-import ./samples { call, doubtful, home, island, july, ola, order }
+import ./samples { call, doubtful, during, home, island, july, ola, order }
 
 // The next boats leave on 1 July.
 fn planned(orders: [Order], arrivals: [Arrival]) -> Placement {
@@ -11,11 +10,6 @@ fn planned(orders: [Order], arrivals: [Arrival]) -> Placement {
 fn held(orders: [Order], arrivals: [Arrival]) -> (Reason, Int, Size?)? {
   :hold(holdup) = planned(orders, arrivals) else return none
   (holdup.reason, holdup.day.day, holdup.planned)
-}
-
-// An order of Ola's at home, from one day in July to another.
-fn during(first: Int, last: Int, instruction: Instruction) -> Order {
-  Order { ..order(1, ola, home, instruction), starts_on: july(first), ends_on: july(last) }
 }
 
 fn later(day: Int) -> Arrival { call(home, day, sailing: 2, leaves: 2) }

@@ -8,8 +8,8 @@ import keys
 import server/scenarios { Reply, anonymous }
 import server/two_worlds
 import ./office {
-  Coast, User, add_household, add_member, add_resident, add_sailing, created, forward, hold,
-  postmaster, settle_coast, summer_address, with_server,
+  Coast, User, add_household, add_member, add_resident, add_route, add_sailing, created, forward,
+  hold, postmaster, settle_coast, stop, summer_address, with_server,
 }
 
 with scenarios
@@ -55,8 +55,7 @@ test "a relative can't tell where I've moved from which boat my mail leaves with
     seen = coast.kari.client.get("/households/1/mail").body
     letter = coast.ola.add_letter()
     _ = created(coast.ola.file(secrets[0]))
-    route = `{"name":"Station only","stops":[{"landing_id":3,"days_out":0}]}`
-    boat = add_sailing(created(postmaster().post("/routes", route)), "2027-03-01")
+    boat = add_sailing(add_route([stop(coast.station, 0)]), "2027-03-01")
     expect coast.kari.client.get("/households/1/mail").body == seen
 
     expect office.depart(postmaster(), boat, coast.station, "2027-03-01", [letter]).status() == 200

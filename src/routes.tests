@@ -1,6 +1,6 @@
 import keys
 import server/scenarios
-import ./office { add_landing, postmaster, settle_coast, with_server }
+import ./office { add_landing, enter_route, settle_coast, stop, with_server }
 
 with scenarios
 with Keys, keys.KeyChecks = office.fake_keys()
@@ -17,14 +17,13 @@ test "a route keeps its stops in order, with their seasons" {
 
 test "a route needs stops at real landings, in the order of their days" {
   with_server(() => {
-    _ = add_landing("Sund")
-    for (stops, field) in [
-      ("", "stops"),
-      (`{"landing_id":9,"days_out":0}`, "stops[0].landing_id"),
-      (`{"landing_id":1,"days_out":-1}`, "stops[0].days_out"),
-      (`{"landing_id":1,"days_out":1},{"landing_id":1,"days_out":0}`, "stops"),
+    sund = add_landing("Sund")
+    for (reply, field) in [
+      (enter_route([]), "stops"),
+      (enter_route([stop(9, 0)]), "stops[0].landing_id"),
+      (enter_route([stop(sund, -1)]), "stops[0].days_out"),
+      (enter_route([stop(sund, 1), stop(sund, 0)]), "stops"),
     ] {
-      reply = postmaster().post("/routes", `{"name":"Outer","stops":[` + stops + `]}`)
       expect reply.status() == 400 and reply.text_at("field") == field
     }
   })

@@ -2,7 +2,7 @@ import json
 import keys
 import server/scenarios { day, move_clock }
 import ./office {
-  add_sailing, add_staff, created, enter_sailing, postmaster, settle_coast, with_server,
+  add_route, add_sailing, add_staff, enter_sailing, postmaster, settle_coast, stop, with_server,
 }
 
 with scenarios
@@ -20,9 +20,7 @@ test "a sailing calls at a seasonal stop only in its season" {
 
 test "a stop whose season ends on 02-28 is called at on the leap day" {
   with_server(() => {
-    _ = settle_coast()
-    winter = `{"name":"Winter","stops":[{"landing_id":1,"days_out":1,"season":"11-01/02-28"}]}`
-    route = created(postmaster().post("/routes", winter))
+    route = add_route([stop(settle_coast().sund, 1, "11-01/02-28")])
     expect enter_sailing(route, "2028-02-28").json_at("calls")
       == `[{"landing_id":1,"arrives_on":"2028-02-29"}]`
     expect enter_sailing(route, "2028-02-29").json_at("calls") == "[]"

@@ -33,6 +33,11 @@ pub fn order(id: Int, whose: Recipient, landing_id: LandingId, instruction: Inst
 
 pub fn july(day: Int) -> Date { Date.of(2027, 7, day) else panic("a day in July") }
 
+// An order of Ola's at home, from one day in July to another.
+pub fn during(first: Int, last: Int, instruction: Instruction) -> Order {
+  Order { ..order(1, ola, home, instruction), starts_on: july(first), ends_on: july(last) }
+}
+
 pub fn call(landing_id: LandingId, day: Int, sailing: Int = 1, leaves: Int = 1) -> Arrival {
   Arrival {
     sailing_id: SailingId(sailing),

@@ -1,13 +1,11 @@
 // Requests that come while a boat is being recorded. Sailing 1 is due today, and leaves with Ola's
 // letter, which is item 1, for Sund on 03-02.
 import keys
-import sql
 import tasks
-import server/db
 import server/scenarios { Reply, TestClient, wait }
 import server/test_db
 import ./office {
-  Coast, add_sailing, created, hold, letter_to, load, postmaster, three_letters_and_a_boat,
+  Coast, add_sailing, created, hold, letter_to, load, postmaster, run_sql, three_letters_and_a_boat,
   with_server,
 }
 
@@ -69,16 +67,6 @@ fn Worker.work_once(self, coast: Coast, name: Str) {
       id = created(first.post("/people", `{"name":"Nils","role":"resident","household_id":1}`))
       expect second.post("/people/{id}/token", "").status() == 201
     }
-  }
-}
-
-// Sends each statement in a transaction of the test's own, and then keeps that open for a while.
-fn run_sql(statements: [sql.Statement], open_for: Duration = 0s) {
-  with db.Pool = db.new_pool(), db.Db = test_db.of_scene() {
-    db.transaction_no_retry(tx => {
-      for statement in statements { _ = tx.execute_and_count(statement) }
-      wait(open_for)
-    })
   }
 }
 
