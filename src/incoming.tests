@@ -3,56 +3,32 @@ import json
 import keys
 import tasks
 import server/scenarios { TestClient, anonymous, move_clock }
+import ./fleet { both, describe_planned, enter, sund, vik }
 import ./office {
-  Coast, add_household, add_member, add_resident, add_sailing, add_staff, created, forward, hold,
-  mark_doubtful, postmaster, with_server,
+  Coast, add_household, add_member, add_resident, add_staff, created, forward, hold, mark_doubtful,
+  postmaster, with_server,
 }
 
 with scenarios
 with Keys, keys.KeyChecks = office.fake_keys()
 
-const sund = 1
-const vik = 4
-
-table Route | stops: Str {
-  express   | `[{"landing_id":1,"days_out":1}]`
-  coaster   | `[{"landing_id":1,"days_out":5}]`
-  local     | `[{"landing_id":4,"days_out":0}]`
-}
-
 // The Hansens live at Sund. Item 1 is a parcel for them all, and item 2 is a letter for Ola.
 fn parcel_and_letter() -> Coast {
-  coast = office.settle_coast()
-  expect coast.sund == sund and office.add_landing("Vik") == vik
+  coast = fleet.settle_coast()
   _ = (coast.add_family_parcel(), coast.ola.add_letter())
-  for route in Route.all {
-    _ = created(
-      postmaster().post("/routes", "\{\"name\":\"{route.name}\",\"stops\":{route.stops}}")
-    )
-  }
-
   coast
 }
-
-fn enter(route: Route, day: Str) -> Int { add_sailing(Int(route) + 1, "2027-{day}") }
-
-fn day_at(node: json.Node, name: Str) -> Text { node.at(name).text().trim_prefix("2027-") }
 
 // The Hansens' mail, with each item's plan or else its reason.
 fn mail(reader: TestClient) -> List<Text> {
   reply = json.parse(reader.get("/households/1/mail").body)
   reply.at("items").items().map(line => {
-    (id, planned) = (line.at("id").int(), line.at("planned"))
+    id = line.at("id").int()
     expect line.json().contains(`"planned"`) != line.json().contains(`"reason"`)
     if line.at("reason").opt_text() is some(reason) { return "{id} {reason}" }
-    landing = if planned.at("landing_id").int() == sund { "Sund" } else { "Vik" }
-    boat = "{planned.at("sailing_id").int()} leaves {day_at(planned, "leaves_on")}"
-    "{id} boat {boat} for {landing} {day_at(planned, "arrives_on")}"
+    "{id} boat {describe_planned(line.at("planned"))}"
   })
 }
-
-// What `mail` gives if items 1 and 2 have the same line.
-fn both(line: Str) -> List<Text> { ["1 {line}", "2 {line}"] }
 
 test "an item is shown until it leaves, and again when it's taken back" {
   with_server(() => {
@@ -99,7 +75,7 @@ test "mail that's on hold only has that reason if it has no plan" {
 test "a doubtful mark changes the boat to expect at once" {
   with_server(() => {
     ola = parcel_and_letter().ola.client
-    _ = (enter(:coaster, "03-01"), enter(:express, "03-02"))
+    _ = (enter(:slow_boat, "03-01"), enter(:express, "03-02"))
     expect mail(ola) == both("boat 2 leaves 03-02 for Sund 03-03")
     expect mark_doubtful(2).status() == 204
     expect mail(ola) == both("boat 1 leaves 03-01 for Sund 03-06")

@@ -2,6 +2,7 @@ import json
 import keys
 import tasks
 import server/scenarios { day, move_clock }
+import ./fleet { sund, vik }
 import ./office {
   Coast, add_household, add_resident, add_staff, created, forward, hold, postmaster, settle_coast,
   with_server,
@@ -118,17 +119,12 @@ test "a household has 50 open orders at most, even if two members file at once" 
 
 // ## A stay that names no landing
 
-const sund = 1
-const vik = 4
 const plain_stay: Str = `{"kind":"stay","starts_on":"2027-03-01"}`
 
-// The Coaster leaves today, for Sund on 03-06 and Vik on 03-07, and a letter waits for Kari.
-fn letter_and_coaster() -> Coast {
-  coast = settle_coast()
-  expect coast.sund == sund and office.add_landing("Vik") == vik
-  route = `{"name":"Coaster","stops":[{"landing_id":1,"days_out":5},{"landing_id":4,"days_out":6}]}`
-  _ = office.add_sailing(created(postmaster().post("/routes", route)), "2027-03-01")
-  _ = coast.kari.add_letter()
+// The freighter leaves today, for Sund on 03-06 and Vik on 03-07, and a letter waits for Kari.
+fn letter_and_freighter() -> Coast {
+  coast = fleet.settle_coast()
+  _ = (fleet.enter(:freighter, "03-01"), coast.kari.add_letter())
   coast
 }
 
@@ -136,7 +132,7 @@ test "once the family has moved for good, or is going to, a stay has to name its
   (moves_on, planned) =
     each(("2027-03-01", "1 Vik 2027-03-07: [1]"), ("2027-06-01", "1 Sund 2027-03-06: [1]"))
   with_server(() => {
-    coast = letter_and_coaster()
+    coast = letter_and_freighter()
     _ = created(coast.file_for_family(forward(sund, vik, starts_on: moves_on)))
     refusal = coast.kari.file(plain_stay)
     expect refusal.status() == 400 and refusal.text_at("field") == "landing_id"
@@ -159,7 +155,7 @@ test "a stay is for home if the family is only away for a while, or it's a relat
     ("/people/2/orders", forward(sund, vik)),
   )
   with_server(() => {
-    coast = letter_and_coaster()
+    coast = letter_and_freighter()
     _ = created(coast.ola.client.post(path, order))
     reply = coast.kari.file(plain_stay)
     expect reply.status() == 201 and reply.int_at("landing_id") == sund
@@ -179,7 +175,7 @@ test "whatever order is on file, a stay never falls back on a house that the fam
   owner = each("/households/1", "/people/2", "/people/3", "/households/2")
   kind = each("forward", "hold", "stay")
   with_server(() => {
-    coast = letter_and_coaster()
+    coast = letter_and_freighter()
     _ = add_household("Berg", sund)
     for n in 0..16 {  // Each bit of n makes one choice.
       order = json.object()

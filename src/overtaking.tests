@@ -4,39 +4,21 @@ import keys
 import tasks
 import server/scenarios { Reply }
 import server/test_db
+import ./fleet { Route, both, day_at, describe_planned, enter, sund, vik }
 import ./office {
-  Coast, add_sailing, add_staff, clear_doubtful, created, hold, holding, ids_of, loading,
-  mark_doubtful, postmaster, with_server,
+  Coast, add_staff, clear_doubtful, created, hold, holding, ids_of, loading, mark_doubtful,
+  postmaster, with_server,
 }
 
 with scenarios
 with Keys, keys.KeyChecks = office.fake_keys()
 
-const sund = 1
-const vik = 4
-
-table Route | stops: Str {
-  coaster   | `[{"landing_id":4,"days_out":0},{"landing_id":1,"days_out":5}]`
-  express   | `[{"landing_id":1,"days_out":1}]`
-  local     | `[{"landing_id":4,"days_out":0}]`
-  summer    | `[{"landing_id":1,"days_out":1,"season":"05-15/09-15"}]`
-}
-
 // Item 1 is for Ola and item 2 is for Kari, who live at Sund.
 fn two_letters() -> Coast {
-  coast = office.settle_coast()
-  expect coast.sund == sund and office.add_landing("Vik") == vik
+  coast = fleet.settle_coast()
   _ = (coast.ola.add_letter(), coast.kari.add_letter())
-  for route in Route.all {
-    _ = created(
-      postmaster().post("/routes", "\{\"name\":\"{route.name}\",\"stops\":{route.stops}}")
-    )
-  }
-
   coast
 }
-
-fn enter(route: Route, day: Str) -> Int { add_sailing(Int(route) + 1, "2027-{day}") }
 
 // Sailing 1 is today's Coaster, and sailing 2 is tomorrow's Express.
 fn coaster_then_express() -> Coast {
@@ -45,23 +27,15 @@ fn coaster_then_express() -> Coast {
   coast
 }
 
-fn day_at(node: json.Node, name: Str) -> Text { node.at(name).text().trim_prefix("2027-") }
-
 // The holding list, with each item's reason, its day and any plan.
 fn held() -> List<Text> {
   reply = json.parse(postmaster().get("/lists").body)
   reply.at("holding").items().map(line => {
     why = "{line.at("id").int()} {line.at("reason").text()} {day_at(line, "on")}"
     if not line.json().contains(`"planned"`) { return why }
-    planned = line.at("planned")
-    landing = if planned.at("landing_id").int() == sund { "Sund" } else { "Vik" }
-    boat = "{planned.at("sailing_id").int()} leaves {day_at(planned, "leaves_on")}"
-    "{why}: {boat} for {landing} {day_at(planned, "arrives_on")}"
+    "{why}: {describe_planned(line.at("planned"))}"
   })
 }
-
-// What `held` gives if both items have the same line.
-fn both(line: Str) -> List<Text> { ["1 {line}", "2 {line}"] }
 
 fn get_plan(sailing: Int) -> Reply { postmaster().get("/sailings/{sailing}/plan") }
 
@@ -190,7 +164,7 @@ test "only calls in season, up to the 30th day after the next boats leave, are p
   (route, day, line, lists): (Route, Str, Str, Str) = each(
     (:express, "03-30", "later_boat 03-31: 2 leaves 03-30 for Sund 03-31", "Sund 03-31 [1, 2]"),
     (:express, "03-31", "no_call 03-01", ""),
-    (:summer, "03-02", "out_of_season 03-03", ""),
+    (:summer_boat, "03-02", "out_of_season 03-03", ""),
   )
   with_server(() => {
     _ = (two_letters(), enter(:local, "03-01"), enter(route, day))
