@@ -1,12 +1,34 @@
+import json
 import keys
 import tasks
 import server/scenarios
+import ./fleet { sund, vik }
 import ./office {
-  add_sailing, add_staff, created, depart, forward, loading, postmaster, settle_coast, with_server,
+  add_route, add_sailing, add_staff, created, depart, forward, ids_of, load, loading, postmaster,
+  settle_coast, stop, with_server,
 }
 
 with scenarios
 with Keys, keys.KeyChecks = office.fake_keys()
+
+test "cargo comes by day, then by landing, and then by id" {
+  with_server(() => {
+    ola = fleet.settle_coast().ola
+    _ = add_sailing(add_route([stop(vik, 0), stop(sund, 0), stop(vik, 1)]), "2027-03-01")
+    for _ in 0..4 { _ = ola.add_letter() }
+    expect postmaster().get("/sailings/1/cargo").body == `{"items":[]}`
+    expect postmaster().get("/sailings/999/cargo").status() == 404
+
+    loads = [
+      load(vik, "2027-03-02", [1]),
+      load(vik, "2027-03-01", [2]),
+      load(sund, "2027-03-01", [4, 3]),
+    ]
+    expect office.report(postmaster(), 1, "2027-03-01", loads).json_at("misdirected") == "[1,2]"
+    cargo = json.parse(postmaster().get("/sailings/1/cargo").body)
+    expect ids_of(cargo.at("items")) == [3, 4, 2, 1]
+  })
+}
 
 test "an item that comes back is routed afresh" {
   with_server(() => {

@@ -2,9 +2,10 @@ import keys
 import tasks
 import server/scenarios { day, move_clock, wait }
 import server/test_db
+import ./fleet
 import ./office {
-  Coast, add_sailing, add_staff, created, forward, hold, holding, load, loading, other_rows,
-  postmaster, settle_coast, summer_address, with_server,
+  Coast, add_sailing, add_staff, bad_field, conflict, created, depart_with, forward, hold, holding,
+  load, loading, other_rows, postmaster, settle_coast, summer_address, with_server,
 }
 
 with scenarios
@@ -89,6 +90,22 @@ test "even an empty load has to be for a call that the boat makes" {
 
     expect loading() == ["1 Sund 2027-03-02: [1, 2, 3]"]
     expect office.depart(crew, 1, sund, "2027-03-02", []).int_at("item_count") == 0
+  })
+}
+
+test "a departure with several faults is refused for the first that's checked" {
+  with_server(() => {
+    fleet.letter_and_two_expresses()
+    (sund, vik, crew) = (fleet.sund, fleet.vik, add_staff("crew"))
+    expect conflict(office.depart(crew, 2, sund, "2027-03-09", [1, 1])) == "not_due"
+
+    listed = load(sund, "2027-03-02", [1])
+    expect bad_field(depart_with(crew, 1, [listed, load(vik, "2027-03-02", [1])])) == "loads"
+
+    reply =
+      depart_with(crew, 1, [listed, load(vik, "2027-03-02", []), load(sund, "2027-03-03", [])])
+    expect conflict(reply) == "no_such_call"
+    expect reply.text_at("error") == "loads[1] is for a call that this boat doesn't make."
   })
 }
 

@@ -32,6 +32,11 @@ fn Route.id(self) -> Int { Int(self) + 1 }
 // Enters a sailing, and returns its id.
 pub fn enter(route: Route, day: Str) -> Int { office.add_sailing(route.id(), "2027-{day}") }
 
+// Sailing 1 is today's express, and sailing 2 is next week's. Item 1 waits for Ola.
+pub fn letter_and_two_expresses() {
+  _ = (settle_coast().ola.add_letter(), enter(:express, "03-01"), enter(:express, "03-08"))
+}
+
 pub fn day_at(node: json.Node, name: Str) -> Text { node.at(name).text().trim_prefix("2027-") }
 
 // A line's `planned`, as in "2 leaves 03-02 for Sund 03-03".

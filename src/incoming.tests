@@ -123,6 +123,22 @@ test "the postmaster gets all of a household's mail, and a member none of a rela
   })
 }
 
+test "a second postmaster, who has no household, acts for everyone too" {
+  with_server(() => {
+    coast = fleet.settle_coast()
+    _ = (coast.ola.add_letter(), coast.kari.add_letter())
+    order = created(coast.kari.file(`{"kind":"hold","starts_on":"2027-03-01"}`))
+    second = add_staff("postmaster")
+    expect mail(second) == ["1 no_sailing", "2 on_hold"]
+    expect second.get("/orders").int_at("items.0.id") == order
+    expect second.delete("/orders/{order}").status() == 204
+
+    whereabouts = "/people/{second.get("/me").int_at("id")}/whereabouts"
+    expect office.conflict(second.get(whereabouts)) == "no_household"
+    expect coast.ola.client.get(whereabouts).status() == 404
+  })
+}
+
 test "only its members and the postmaster may ask about a household" {
   with_server(() => {
     _ = parcel_and_letter()

@@ -1,7 +1,8 @@
+import json
 import keys
 import server/scenarios
 import server/test_db
-import ./office { add_staff, created, letter_to, postmaster, settle_coast, with_server }
+import ./office { add_staff, bad_field, created, letter_to, postmaster, settle_coast, with_server }
 
 with scenarios
 with Keys, keys.KeyChecks = office.fake_keys()
@@ -32,6 +33,18 @@ test "an item is for one person who gets mail, or for one household" {
     ] {
       expect postmaster().post("/items", body).status() == 400
     }
+  })
+}
+
+test "a description has up to 100 characters, however many bytes they take" {
+  with_server(() => {
+    ola = settle_coast().ola
+    replies = [100, 101].map(letters => {
+      item = json.object().put("description", "ø".repeat(letters)).put("person_id", ola.id)
+      postmaster().post("/items", item.finish())
+    })
+
+    expect replies[0].status() == 201 and bad_field(replies[1]) == "description"
   })
 }
 

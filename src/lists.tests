@@ -2,9 +2,10 @@ import json
 import keys
 import tasks
 import server/scenarios { day, move_clock }
+import ./fleet
 import ./office {
-  add_route, add_sailing, add_staff, created, forward, hold, holding, ids_of, loading, postmaster,
-  settle_coast, stop, summer_address, three_letters_and_a_boat, with_server,
+  add_route, add_sailing, add_staff, bad_field, created, forward, hold, holding, ids_of, loading,
+  postmaster, settle_coast, stop, summer_address, three_letters_and_a_boat, with_server,
 }
 
 with scenarios
@@ -81,6 +82,20 @@ test "mail in a loop is held until the postmaster withdraws one of its orders" {
     expect postmaster().delete("/orders/{back}").status() == 204
     expect loading() == ["1 Sund 2027-03-01: [3]", "1 Station 2027-03-03: [2]"]
     expect holding() == ["1 on_hold"]
+  })
+}
+
+test "mail in a household's loop has no landing, and its recipient is told why" {
+  with_server(() => {
+    coast = fleet.settle_coast()
+    _ = (fleet.enter(:express, "03-01"), coast.ola.add_letter())
+    _ = created(coast.file_for_family(forward(fleet.sund, fleet.vik)))
+    _ = created(coast.file_for_family(forward(fleet.vik, fleet.sund)))
+    expect first_explanation()
+      == "On 2027-03-02 its forwarding orders go round in a loop. Hold it for the postmaster."
+    expect not postmaster().get("/holding-list").contains("landing_id")
+    expect coast.ola.client.get("/households/1/mail").text_at("items.0.reason") == "forwarding_loop"
+    expect bad_field(postmaster().get("/holding-list?reason=lost")) == "reason"
   })
 }
 

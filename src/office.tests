@@ -30,6 +30,18 @@ pub fn created(reply: Reply) -> Int {
   reply.int_at("id")
 }
 
+// The field in a reply that has to be a 400.
+pub fn bad_field(reply: Reply) -> Text {
+  expect reply.status() == 400
+  reply.text_at("field")
+}
+
+// The code in a reply that has to be a 409.
+pub fn conflict(reply: Reply) -> Text {
+  expect reply.status() == 409
+  reply.text_at("code")
+}
+
 pub fn add_landing(name: Str) -> Int {
   created(postmaster().post("/landings", json.object().put("name", name).finish()))
 }
@@ -193,7 +205,11 @@ pub fn depart(
   arrives_on: Str,
   items: [Int],
 ) -> Reply {
-  crew.post("/sailings/{sailing}/departure", `{"loads":[` + load(landing, arrives_on, items) + "]}")
+  depart_with(crew, sailing, [load(landing, arrives_on, items)])
+}
+
+pub fn depart_with(crew: TestClient, sailing: Int, loads: [Text]) -> Reply {
+  crew.post("/sailings/{sailing}/departure", `{"loads":[` + loads.join(",") + "]}")
 }
 
 // Records a boat that has already sailed.

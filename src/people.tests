@@ -1,6 +1,10 @@
+import json
 import keys
 import server/scenarios { anonymous }
-import ./office { add_household, add_landing, add_resident, add_staff, postmaster, with_server }
+import ./office {
+  add_household, add_landing, add_resident, add_staff, ids_of, postmaster, settle_coast,
+  with_server,
+}
 
 with scenarios
 with Keys, keys.KeyChecks = office.fake_keys()
@@ -67,6 +71,18 @@ test "a search finds a name whether its å was typed as one character or two" {
       expect postmaster().get("{list}?name={sought.percent_encode()}").int_at("items.size") == 1
       expect postmaster().get("{list}?name=ka").int_at("items.size") == 0
     }
+  })
+}
+
+test "a search has no wildcards" {
+  with_server(() => {
+    nils = add_resident("Nils_100%", settle_coast().hansens)
+    for name in ["%", "_"] {
+      found = json.parse(postmaster().get("/people?name={name.percent_encode()}").body)
+      expect ids_of(found.at("items")) == [nils.id]
+    }
+
+    expect postmaster().get("/people?name=o_a").int_at("items.size") == 0
   })
 }
 

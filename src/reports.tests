@@ -2,9 +2,10 @@ import keys
 import tasks
 import server/scenarios { Reply, day, move_clock, wait }
 import server/test_db
+import ./fleet { sund, vik }
 import ./office {
-  add_sailing, add_staff, created, forward, hold, holding, load, loading, other_rows, postmaster,
-  report, three_letters_and_a_boat, with_server,
+  add_sailing, add_staff, bad_field, conflict, created, forward, hold, holding, load, loading,
+  other_rows, postmaster, report, three_letters_and_a_boat, with_server,
 }
 
 with scenarios
@@ -13,11 +14,6 @@ with Keys, keys.KeyChecks = office.fake_keys()
 // Sailing 1 left on its day, with these items for Sund.
 fn report_items(items: [Int]) -> Reply {
   report(postmaster(), 1, "2027-03-01", [load(1, "2027-03-02", items)])
-}
-
-fn conflict(reply: Reply) -> Text {
-  expect reply.status() == 409
-  reply.text_at("code")
 }
 
 fn all_rows() -> List<List<Text?>> {
@@ -92,6 +88,22 @@ test "a report that can't be true is refused, and changes nothing" {
     expect report(postmaster(), 1, "2027-03-01", [good, good]).status() == 400
     expect report_items([1, 9]).body == `{"error":"Item 9 isn't waiting.","code":"not_waiting"}`
     expect all_rows() == before and loading() == ["1 Sund 2027-03-03: [1, 2, 3]"]
+  })
+}
+
+test "a report with several faults is refused for the first that's checked" {
+  with_server(() => {
+    fleet.letter_and_two_expresses()
+    expect bad_field(report(postmaster(), 999, "2027-03-02", [])) == "departed_on"
+
+    twice = [load(vik, "2027-03-02", [1, 1])]
+    expect bad_field(report(postmaster(), 1, "2027-03-01", twice)) == "loads"
+
+    loads = [load(sund, "2027-03-02", [999]), load(vik, "2027-03-02", [])]
+    expect conflict(report(postmaster(), 1, "2027-03-01", loads)) == "no_such_call"
+
+    reply = report_items([999, 1, 998])
+    expect conflict(reply) == "not_waiting" and reply.text_at("error") == "Item 999 isn't waiting."
   })
 }
 

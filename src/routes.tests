@@ -1,6 +1,6 @@
 import keys
 import server/scenarios
-import ./office { add_landing, enter_route, settle_coast, stop, with_server }
+import ./office { add_landing, bad_field, enter_route, settle_coast, stop, with_server }
 
 with scenarios
 with Keys, keys.KeyChecks = office.fake_keys()
@@ -26,5 +26,14 @@ test "a route needs stops at real landings, in the order of their days" {
     ] {
       expect reply.status() == 400 and reply.text_at("field") == field
     }
+  })
+}
+
+test "a route has up to 100 stops, within 30 days" {
+  with_server(() => {
+    sund = add_landing("Sund")
+    expect enter_route(List.filled(100, stop(sund, 30))).status() == 201
+    expect bad_field(enter_route(List.filled(101, stop(sund, 30)))) == "stops"
+    expect bad_field(enter_route([stop(sund, 31)])) == "stops[0].days_out"
   })
 }

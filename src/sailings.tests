@@ -2,7 +2,8 @@ import json
 import keys
 import server/scenarios { day, move_clock }
 import ./office {
-  add_route, add_sailing, add_staff, enter_sailing, postmaster, settle_coast, stop, with_server,
+  add_route, add_sailing, add_staff, enter_sailing, ids_of, postmaster, settle_coast, stop,
+  with_server,
 }
 
 with scenarios
@@ -45,6 +46,17 @@ test "a sailing needs a route, and a day that's still to come" {
     }
 
     expect enter_sailing(route, "9999-12-29").status() == 201
+  })
+}
+
+test "sailings come in pages, by day and then by id" {
+  with_server(() => {
+    route = settle_coast().add_route()
+    for on in ["2027-03-08", "2027-03-01", "2027-03-01"] { _ = add_sailing(route, on) }
+    first = json.parse(postmaster().get("/sailings?limit=2").body)
+    expect ids_of(first.at("items")) == [2, 3]
+    last = json.parse(postmaster().get("/sailings?limit=2&after={first.at("next").text()}").body)
+    expect ids_of(last.at("items")) == [1] and last.at("next").opt_text() is none
   })
 }
 
