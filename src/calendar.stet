@@ -6,6 +6,11 @@ const norway = tzdata.load("Europe/Oslo") else panic("the tz database has Oslo")
 
 pub fn today() -> Date { date_at(Clock.now()) }
 
+// For claims: the clock was read, and gave this day.
+pub spec fn is_today(day: Date) -> Bool {
+  any today() returned now { day == now }
+}
+
 fn date_at(moment: Moment) -> Date { norway.to_local(moment).date }
 
 test "the day changes at midnight in Norway, in winter and in summer" {

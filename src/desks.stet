@@ -19,9 +19,7 @@ pub data Desk { today: Date, outlook: Outlook, waiting: List<Mail>, book: OrderB
 
 pub fn load_all(edit tx: Tx, staff: SignedIn<Text>) -> Desk {
   claim if succeeds {
-    any load(_, _, _, day) returned found {
-      result == found and any calendar.today() returned now { day == now }
-    }
+    any load(_, _, _, day) returned found { result == found and calendar.is_today(day) }
   }
 
   load(edit tx, staff, access.waiting_mail(staff), calendar.today())
@@ -39,9 +37,7 @@ pub fn load(edit tx: Tx, staff: SignedIn<Text>, rows: sql.Rows<Mail>, today: Dat
 // household's can move it, so no others are read.
 pub fn load_household(edit tx: Tx, caller: SignedIn<Text>, id: HouseholdId) -> Desk {
   claim if succeeds {
-    any read_desk(_, _, _, day) returned found {
-      result == found and any calendar.today() returned now { day == now }
-    }
+    any read_desk(_, _, _, day) returned found { result == found and calendar.is_today(day) }
   }
 
   rows = access.represented_mail(caller).where("household_id = {id}")

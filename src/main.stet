@@ -20,14 +20,16 @@ import ./landings
 import ./lists
 import ./orders
 import ./people
+import ./recording
 import ./reports
 import ./routes
 import ./sailings
 import ./whereabouts
 
-// These statements are only for a departure and a report, whose claims say when they may be sent.
-claim never uses access.send_items except [departures.depart, reports.record]
-claim never uses access.close_sailing except [departures.depart, reports.record]
+// Only a departure and a report send mail or close a sailing, and their claims say when they may.
+claim never uses access.send_items except [recording.save]
+claim never uses access.close_sailing except [recording.save]
+claim never uses recording.save except [departures.depart, reports.record]
 
 // Everybody's orders are only read to sort the mail. Any other route gets its caller's own.
 claim never uses access.orders_for_routing except [desks.load]

@@ -1,6 +1,7 @@
 // The postmaster reports a boat that has already sailed. The mail is at sea whatever the orders and
 // the lists say now, so a report is only checked against the route and against what's waiting.
-// The reply says which items have gone against their orders.
+// The reply says which items have gone against their orders. recording.stet compares this with the
+// crew's departure.
 import error
 import json { Json }
 import time { Date }
@@ -9,11 +10,10 @@ import server/http { SignedIn }
 import server/verbs { Verbs }
 import ./access { HouseholdId, ItemId, Postmaster, SailingId }
 import ./calendar
-import ./departures { Load, makes_call }
 import ./fields
 import ./forwarding { Order, Recipient, trail_on }
 import ./orders
-import ./routes
+import ./recording { Load, may_leave }
 import ./sailings
 import ./sorting { Mail, OrderBook }
 import ./turns
@@ -34,65 +34,18 @@ data Sailed is Json {
 }
 
 fn record(postmaster: Postmaster, edit tx: Tx, id: SailingId, report: Report) -> Sailed {
-  // An item is only sent if the postmaster named it, and only where and when they said.
-  claim before access.send_items(_, item_ids, boat, landing_id, arrives_on) {
-    boat == id and report.loads.has(Load { landing_id, arrives_on, item_ids })
+  // What's saved is just what the postmaster named, on a boat that could have left that day.
+  claim if succeeds { recording.save returned _ }
+  claim before recording.save(_, _, boat, day, loads) {
+    boat == id and loads == report.loads and day == report.departed_on and may_leave(id, day, loads)
   }
 
-  // It's only sent for a call that this boat makes, when it leaves on the day that's reported.
-  claim before access.send_items(_, item_ids, _, landing_id, arrives_on) {
-    any sailings.find_open(_, asked) returned sailing {
-      asked == id and any routes.stops_of(_, _) returned book {
-        book.get(sailing.route_id) is some(stops)
-          and makes_call(stops, report.departed_on, Load { landing_id, arrives_on, item_ids })
+  // That day has come, and all of it was found waiting.
+  claim before recording.save(_, _, _, day, loads) {
+    (any calendar.today() returned now { day <= now })
+      and any read_waiting(_, _, _) returned found {
+        every load in loads { load.item_ids.all(item => found.has(item)) }
       }
-    }
-  }
-
-  // And only if it was found waiting.
-  claim before access.send_items(_, item_ids, _, _, _) {
-    any read_waiting(_, _, _) returned found {
-      every item in item_ids { found.has(item) }
-    }
-  }
-
-  // All that they named is sent.
-  claim if succeeds {
-    every load in report.loads {
-      load.item_ids.is_empty()
-        or any access.send_items(_, item_ids, boat, landing_id, arrives_on) returned statement {
-          boat == id
-            and load == Load { landing_id, arrives_on, item_ids }
-            and Tx.execute(_, statement) called
-        }
-    }
-  }
-
-  // The boat is recorded as having left on the day that's reported.
-  claim if succeeds {
-    any access.close_sailing(_, boat, day) returned statement {
-      boat == id and day == report.departed_on and Tx.must_change(_, statement) called
-    }
-  }
-
-  // No boat leaves twice, before its day, or on a day that's still to come.
-  claim before access.close_sailing(_, boat, day) {
-    boat == id
-      and (any calendar.today() returned now { day <= now })
-      and any sailings.find_open(_, asked) returned found {
-        asked == id and found.departed_on is none and found.departs_on <= day
-      }
-  }
-
-  // No boat is closed on lists that aren't its own: it makes the call of every load, even an empty
-  // one, when it leaves on the day that's recorded.
-  claim before access.close_sailing(_, _, day) {
-    any sailings.find_open(_, asked) returned sailing {
-      asked == id and any routes.stops_of(_, _) returned book {
-        book.get(sailing.route_id) is some(stops)
-          and every load in report.loads { makes_call(stops, day, load) }
-      }
-    }
   }
 
   // Each item is judged by its household's orders, even those that have ended since it arrived.
@@ -114,8 +67,8 @@ fn record(postmaster: Postmaster, edit tx: Tx, id: SailingId, report: Report) ->
   (staff, departed_on) = (http.caller_of_staff(postmaster), report.departed_on)
   if departed_on > calendar.today() { fail fields.invalid("departed_on", "is after today") }
   sailing = sailings.find_due(edit tx, id, departed_on)
-  ids = departures.named_items(report.loads)
-  departures.check_calls(edit tx, sailing, departed_on, report.loads)
+  ids = recording.named_items(report.loads)
+  recording.check_calls(edit tx, sailing, departed_on, report.loads)
 
   recipients = read_waiting(edit tx, staff, ids)
   if ids.first_where(item => not recipients.has(item)) is some(item) {
@@ -125,7 +78,7 @@ fn record(postmaster: Postmaster, edit tx: Tx, id: SailingId, report: Report) ->
   households = Set.of(recipients.values().map(recipient => recipient.household_id)).keys()
   filed = orders.load(edit tx, access.orders(staff).read_only(), households, since: departed_on)
 
-  departures.save(edit tx, staff, id, departed_on, report.loads)
+  recording.save(edit tx, staff, id, departed_on, report.loads)
   Sailed {
     sailing_id: id,
     departed_on,
