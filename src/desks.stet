@@ -7,11 +7,12 @@ import server/http { SignedIn }
 import ./access { HouseholdId, ItemId }
 import ./boats { Outlook }
 import ./calendar
+import ./order_book { OrderBook }
 import ./orders
 import ./placement { is_best_call }
 import ./planning { Planner }
 import ./sailings
-import ./sorting { Held, Lists, Mail, OrderBook, is_right }
+import ./sorting { Held, Lists, Mail, is_right }
 import ./timetable
 
 // `book` has every order that could move the mail in `waiting`.
@@ -66,7 +67,7 @@ fn read_desk(
       since == today
         and (every mail in result.waiting { ids.has(mail.recipient.household_id) })
         and every id: HouseholdId {
-          (result.book.get(id) else []) == found.filter(order => order.household_id == id)
+          result.book.of_household(id) == found.filter(order => order.household_id == id)
         }
     }
   }
@@ -75,7 +76,7 @@ fn read_desk(
   waiting = tx.all<Mail>("select * from {rows} order by id")
   households = Set.of(waiting.map(mail => mail.recipient.household_id)).keys()
   filed = orders.load(edit tx, order_rows, households, since: today)
-  Desk { today, outlook, waiting, book: filed.group_by(order => order.household_id) }
+  Desk { today, outlook, waiting, book: OrderBook(filed) }
 }
 
 pub fn Desk.sort(self) -> Lists {
@@ -108,7 +109,7 @@ pub spec fn Desk.should_hold(self, held: Held) -> Bool {
 
 pub spec fn Desk.is_planned(self, mail: Mail, call: timetable.Call) -> Bool {
   opaque
-  orders = @book.get(mail.recipient.household_id) else []
+  orders = @book.of_household(mail.recipient.household_id)
   any arrival in @outlook.arrivals {
     arrival.call() == call and is_best_call(arrival, mail.recipient, orders, @outlook.arrivals)
   }

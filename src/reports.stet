@@ -8,14 +8,15 @@ import time { Date }
 import server/db { Tx }
 import server/http { SignedIn }
 import server/verbs { Verbs }
-import ./access { HouseholdId, ItemId, Postmaster, SailingId }
+import ./access { ItemId, Postmaster, SailingId }
 import ./calendar
 import ./fields
-import ./forwarding { Order, Recipient, trail_on }
+import ./forwarding { Recipient, trail_on }
+import ./order_book { OrderBook }
 import ./orders
 import ./recording { Load, may_leave }
 import ./sailings
-import ./sorting { Mail, OrderBook }
+import ./sorting { Mail }
 import ./turns
 
 pub fn add_routes(edit router: http.Router<Text>) {
@@ -52,7 +53,7 @@ fn record(postmaster: Postmaster, edit tx: Tx, id: SailingId, report: Report) ->
   claim if succeeds {
     any read_waiting(_, _, _) returned found {
       any orders.load(_, _, asked, since) returned on_file {
-        result.misdirected == misdirected(report.loads, found, by_household(on_file))
+        result.misdirected == misdirected(report.loads, found, OrderBook(on_file))
           and (every _, recipient in found { asked.has(recipient.household_id) })
           and every load in report.loads { since <= load.arrives_on }
       }
@@ -83,7 +84,7 @@ fn record(postmaster: Postmaster, edit tx: Tx, id: SailingId, report: Report) ->
     sailing_id: id,
     departed_on,
     item_count: ids.size,
-    misdirected: misdirected(report.loads, recipients, by_household(filed)),
+    misdirected: misdirected(report.loads, recipients, OrderBook(filed)),
   }
 }
 
@@ -91,14 +92,6 @@ fn record(postmaster: Postmaster, edit tx: Tx, id: SailingId, report: Report) ->
 fn read_waiting(edit tx: Tx, staff: SignedIn<Text>, ids: [ItemId]) -> Map<ItemId, Recipient> {
   waiting = tx.all<Mail>("select * from {access.waiting_mail(staff)} where id = any({ids})")
   Map.of(waiting, mail => (mail.id, mail.recipient))
-}
-
-fn by_household(filed: [Order]) -> OrderBook {
-  claim every id: HouseholdId {
-    (result.get(id) else []) == filed.filter(order => order.household_id == id)
-  }
-
-  filed.group_by(order => order.household_id)
 }
 
 fn misdirected(loads: [Load], recipients: Map<ItemId, Recipient>, book: OrderBook) -> List<ItemId> {
@@ -149,7 +142,7 @@ fn misdirected_in(load: Load, recipients: Map<ItemId, Recipient>, book: OrderBoo
 fn is_led_there(recipient: Recipient, load: Load, book: OrderBook) -> Bool {
   claim result == is_expected(recipient, load, book)
 
-  theirs = book.get(recipient.household_id) else []
+  theirs = book.of_household(recipient.household_id)
   trail_on(load.arrives_on, recipient, theirs).end == :at(load.landing_id)
 }
 
@@ -157,6 +150,6 @@ fn is_led_there(recipient: Recipient, load: Load, book: OrderBook) -> Bool {
 
 spec fn is_expected(recipient: Recipient, load: Load, book: OrderBook) -> Bool {
   opaque
-  theirs = book.get(recipient.household_id) else []
+  theirs = book.of_household(recipient.household_id)
   trail_on(load.arrives_on, recipient, theirs).end is :at(landing) and landing == load.landing_id
 }

@@ -1,9 +1,10 @@
 // Sorts the waiting mail into a loading list for each arrival, and one holding list.
 import sql { Row }
 import time { Date }
-import ./access { HouseholdId, ItemId }
+import ./access { ItemId }
 import ./boats { Outlook }
-import ./forwarding { Order, Recipient }
+import ./forwarding { Recipient }
+import ./order_book { OrderBook }
 import ./placement { Holdup, Placement }
 import ./planning { Planner, is_planned_rightly }
 
@@ -16,20 +17,16 @@ pub data Held { mail: Mail, holdup: Frozen<Holdup> }
 // have any mail.
 pub data Lists { loading: List<List<Mail>>, holding: List<Held> }
 
-// Each household's orders, with its members' personal ones.
-pub type OrderBook = Map<HouseholdId, List<Order>>
-
 fn place_by_book(
   recipient: Recipient,
   book: OrderBook,
   planner: Planner,
   today: Date,
 ) -> Placement {
-  claim result == planner.plan(recipient, book.get(recipient.household_id) else [], today)
+  claim result == planner.plan(recipient, book.of_household(recipient.household_id), today)
   claim is_right(result, recipient, book, planner.outlook, today)
 
-  orders = book.get(recipient.household_id) else return planner.plan(recipient, [], today)
-  planner.plan(recipient, orders, today)
+  planner.plan(recipient, book.of_household(recipient.household_id), today)
 }
 
 pub fn sort_mail(waiting: [Mail], book: OrderBook, planner: Planner, today: Date) -> Lists {
@@ -104,7 +101,7 @@ pub spec fn is_right(
   today: Date,
 ) -> Bool {
   opaque
-  is_planned_rightly(placed, recipient, book.get(recipient.household_id) else [], outlook, today)
+  is_planned_rightly(placed, recipient, book.of_household(recipient.household_id), outlook, today)
 }
 
 spec fn times_listed(lists: Lists, item: Mail) -> Int {

@@ -1,5 +1,5 @@
 import ./access { LandingId, OrderId }
-import ./forwarding { Instruction }
+import ./forwarding { Instruction, Order }
 import ./model { Fate, Form, Place, Whose }
 import ./placement { Reason }
 import ./samples { berg, call, hansens, home, island, july, kari, ola, order, station }
@@ -22,7 +22,7 @@ test "a family's mail is split among the lists" {
   orders = [order(1, hansens, home, :forward(island)), order(2, kari, home, :hold)]
   mail = letters([ola, kari, berg, hansens, ola])
   boat = [call(home, 1), call(island, 2), call(station, 3)]
-  lists = sort_mail(mail, orders.group_by(order => order.household_id), planner_for(boat), july(1))
+  lists = sort_mail(mail, OrderBook(orders), planner_for(boat), july(1))
   expect lists.loading.map(load => load.map(item => item.id.value)) == [[2], [0, 3, 4], []]
   expect lists.holding.map(held => (held.mail.id.value, held.holdup.reason)) == [(1, :on_hold)]
 }
@@ -71,12 +71,7 @@ test "the lists agree with a plain model" (forms: List<Dated>, halts: List<Halt>
   })
 
   mail = letters(Whose.all.map(who => recipient_of(who)))
-  lists = sort_mail(
-    mail,
-    orders.reversed().group_by(order => order.household_id),
-    planner_for(arrivals),
-    july(1),
-  )
+  lists = sort_mail(mail, OrderBook(orders.reversed()), planner_for(arrivals), july(1))
 
   for i, who in Whose.all {
     met = halts.filter(halt => halt.is_call and model_fate(who, forms, halt.day) == :at(halt.at))
@@ -141,8 +136,7 @@ test "plans and reasons agree with a plain model" (forms: List<Dated>, boats: Li
     Arrival { ..arrival, is_doubtful: stop.is_doubtful }
   })
 
-  book =
-    List.filled_by(forms.size, i => order_of(i, forms[i])).group_by(order => order.household_id)
+  book = OrderBook(List.filled_by(forms.size, i => order_of(i, forms[i])))
   mail = letters(Whose.all.map(who => recipient_of(who)))
   lists = sort_mail(mail, book, planner_for(arrivals), july(1))
   next = stops.filter(stop => stops.all(other => stop.leaves <= other.leaves))
