@@ -9,10 +9,10 @@ import server/http
 import server/verbs { Verbs }
 import ./access { Crew, ItemId, SailingId }
 import ./calendar
-import ./desks { Desk }
+import ./desks { SortedDesk }
 import ./recording { Load, may_leave }
 import ./sailings
-import ./sorting { Lists, Mail }
+import ./sorting { Mail }
 import ./timetable { Arrival, Call }
 import ./turns
 
@@ -35,7 +35,7 @@ fn depart(crew: Crew, edit tx: Tx, id: SailingId, loaded: Loaded) -> Departure {
   // All of it is on this boat's lists as they are now.
   claim before recording.save(_, _, _, day, _) {
     any desks.load(_, _, _, read_on) returned desk {
-      read_on == day and first_unlisted(desk, id, loaded.loads) is none
+      read_on == day and first_unlisted(desk.sort(), id, loaded.loads) is none
     }
   }
 
@@ -51,7 +51,7 @@ fn depart(crew: Crew, edit tx: Tx, id: SailingId, loaded: Loaded) -> Departure {
   // No item's place depends on another's, so the rest of the mail needn't be read.
   named = access.waiting_mail(crew.caller).where("id = any({ids})")
   desk = desks.load(edit tx, crew.caller, named, today)
-  if first_unlisted(desk, id, loaded.loads) is some(item) {
+  if first_unlisted(desk.sort(), id, loaded.loads) is some(item) {
     fail error.conflict(
       "Item {item.value} isn't on that loading list now. Get the lists again.",
       code: "not_listed",
@@ -64,18 +64,18 @@ fn depart(crew: Crew, edit tx: Tx, id: SailingId, loaded: Loaded) -> Departure {
 }
 
 // The first item that's named for a call, and isn't on that call's loading list.
-fn first_unlisted(desk: Desk, boat: SailingId, loads: [Load]) -> ItemId? {
+fn first_unlisted(sorted: SortedDesk, boat: SailingId, loads: [Load]) -> ItemId? {
   // A crew that loaded by the lists is never turned away.
   claim if result is some(item) {
     any load in loads {
-      load.item_ids.has(item) and not is_on_list(desk, item, boat, load)
+      load.item_ids.has(item) and not is_on_list(sorted, item, boat, load)
     }
   }
 
   // Nothing leaves for a call that this boat doesn't make, or that another call should take.
   claim if result is none {
     every load in loads {
-      every item in load.item_ids { is_on_list(desk, item, boat, load) }
+      every item in load.item_ids { is_on_list(sorted, item, boat, load) }
     }
   }
 
@@ -83,12 +83,14 @@ fn first_unlisted(desk: Desk, boat: SailingId, loads: [Load]) -> ItemId? {
   claim if result is none {
     every load in loads {
       every item in load.item_ids {
-        any mail in desk.waiting { mail.id == item and desk.should_load(mail, load.call(boat)) }
+        any mail in sorted.desk.waiting {
+          mail.id == item and sorted.desk.should_load(mail, load.call(boat))
+        }
       }
     }
   }
 
-  listed = listed_items(desk.sort(), desk.outlook.arrivals)
+  listed = listed_items(sorted.lists.loading, sorted.desk.outlook.arrivals)
   for load in loads {
     for item in load.item_ids {
       if not listed.has((item, load.call(boat))) { return item }
@@ -98,16 +100,16 @@ fn first_unlisted(desk: Desk, boat: SailingId, loads: [Load]) -> ItemId? {
   none
 }
 
-fn listed_items(sorted: Lists, arrivals: [Arrival]) -> Set<(ItemId, Call)> {
-  require sorted.loading.size == arrivals.size
+fn listed_items(loading: [List<Mail>], arrivals: [Arrival]) -> Set<(ItemId, Call)> {
+  require loading.size == arrivals.size
   claim every item: ItemId {
     every call: Call {
-      result.has((item, call)) == is_listed(sorted.loading, arrivals, item, call)
+      result.has((item, call)) == is_listed(loading, arrivals, item, call)
     }
   }
 
   var listed = Set<(ItemId, Call)>()
-  for at, load in sorted.loading {
+  for at, load in loading {
     spec earlier = listed
     for i, mail in load {
       invariant every item: ItemId {
@@ -125,9 +127,11 @@ fn listed_items(sorted: Lists, arrivals: [Arrival]) -> Set<(ItemId, Call)> {
   listed
 }
 
-spec fn is_on_list(desk: Desk, item: ItemId, boat: SailingId, load: Load) -> Bool {
+// ## The rules, as the claims state them
+
+spec fn is_on_list(sorted: SortedDesk, item: ItemId, boat: SailingId, load: Load) -> Bool {
   call = Call { sailing_id: boat, landing_id: load.landing_id, arrives_on: load.arrives_on }
-  is_listed(desk.sort().loading, desk.outlook.arrivals, item, call)
+  is_listed(sorted.lists.loading, sorted.desk.outlook.arrivals, item, call)
 }
 
 spec fn is_listed(loading: [List<Mail>], arrivals: [Arrival], item: ItemId, call: Call) -> Bool {

@@ -79,19 +79,28 @@ fn read_desk(
   Desk { today, outlook, waiting, book: OrderBook(filed) }
 }
 
-pub fn Desk.sort(self) -> Lists {
-  claim result.loading.size == @outlook.arrivals.size
+// A desk, with the lists that its mail has been sorted into.
+pub type SortedDesk { pub readonly desk: Desk, pub readonly lists: Lists }
+  claim @lists.loading.size == @desk.outlook.arrivals.size
   claim every id: ItemId {
-    sorting.times_listed_by_id(result, id) == @waiting.count(mail => mail.id == id)
+    sorting.times_listed_by_id(@lists, id) == @desk.waiting.count(mail => mail.id == id)
+  }
+  claim every at, load in @lists.loading {
+    every mail in load { @desk.should_load(mail, @desk.outlook.arrivals[at].call()) }
+  }
+  claim every held in @lists.holding { @desk.should_hold(held) }
+  // Only a next boat's call has mail to load.
+  claim every at, arrival in @desk.outlook.arrivals {
+    @lists.loading[at].is_empty()
+      or (arrival.visit.is_call and @desk.outlook.leaves_on == arrival.leaves_on)
   }
 
-  claim every at, load in result.loading {
-    every mail in load { @should_load(mail, @outlook.arrivals[at].call()) }
-  }
+// This is the slow part of a request, so each does it once.
+pub fn Desk.sort(take self) -> SortedDesk {
+  claim identical(result.desk, self)
 
-  claim every held in result.holding { @should_hold(held) }
-
-  sorting.sort_mail(@waiting, @book, Planner(@outlook), @today)
+  lists = sorting.sort_mail(@waiting, @book, Planner(@outlook), @today)
+  SortedDesk { desk: self, lists }
 }
 
 pub spec fn Desk.should_load(self, mail: Mail, call: timetable.Call) -> Bool {

@@ -4,7 +4,7 @@ import server/db { Tx }
 import server/http { SignedIn }
 import server/verbs { Verbs }
 import ./access { HouseholdId, ItemId }
-import ./desks { Desk }
+import ./desks { Desk, SortedDesk }
 import ./lists { Planned, is_plan_for, plan_for }
 import ./orders
 import ./placement { Reason }
@@ -33,16 +33,18 @@ data Incoming is Json { items: List<Line> }
 fn show_mail(caller: SignedIn<Text>, edit tx: Tx, id: HouseholdId) -> Incoming {
   claim if succeeds {
     any desks.load_household(_, who, asked) returned found {
-      who == caller and asked == id and result.items == lines(found)
+      who == caller and asked == id and result.items == lines(found.sort())
     }
   }
 
   // Whoever may not ask gets 404, and not an empty list.
   _ = orders.represented_household(edit tx, caller, id)
-  Incoming { items: lines(desks.load_household(edit tx, caller, id)) }
+  Incoming { items: lines(desks.load_household(edit tx, caller, id).sort()) }
 }
 
-fn lines(desk: Desk) -> List<Line> {
+fn lines(sorted: SortedDesk) -> List<Line> {
+  spec desk = sorted.desk
+
   // Each waiting item is there once, lowest id first, and nothing else is.
   claim every id: ItemId {
     result.count(line => line.id == id) == desk.waiting.count(mail => mail.id == id)
@@ -59,22 +61,21 @@ fn lines(desk: Desk) -> List<Line> {
   // A reason is the one on the holding list.
   claim every line in result {
     if line.reason is some(reason) {
-      any held in desk.sort().holding { held.mail.id == line.id and held.holdup.reason == reason }
+      any held in sorted.lists.holding { held.mail.id == line.id and held.holdup.reason == reason }
     }
   }
 
-  sorted = desk.sort()
-  arrivals = desk.outlook.arrivals
-  var found = sorted.holding.map(held => held_line(held, arrivals))
-  prove every held in sorted.holding {
+  arrivals = sorted.desk.outlook.arrivals
+  var found = sorted.lists.holding.map(held => held_line(held, arrivals))
+  prove every held in sorted.lists.holding {
     desk.waiting.has(held.mail) and tells_of(held_line(held, arrivals), held.mail, desk)
   }
 
-  for at, load in sorted.loading {
+  for at, load in sorted.lists.loading {
     invariant every id: ItemId {
       found.count(line => line.id == id)
-        == sorted.holding.count(held => held.mail.id == id)
-          + sorted.loading[..at].sum(done => done.count(mail => mail.id == id))
+        == sorted.lists.holding.count(held => held.mail.id == id)
+          + sorted.lists.loading[..at].sum(done => done.count(mail => mail.id == id))
     }
 
     invariant every line in found {

@@ -7,11 +7,11 @@ import server/http { SignedIn }
 import server/verbs { Verbs }
 import ./access { Crew, ItemId, LandingId, OrderId, SailingId, Sorter }
 import ./boats { Sailing }
-import ./desks { Desk }
+import ./desks { SortedDesk }
 import ./landings
 import ./placement { Holdup, Reason }
 import ./sailings
-import ./sorting { Held, Lists, Mail }
+import ./sorting { Held, Mail }
 import ./timetable { Arrival, Call }
 
 pub fn add_routes(edit router: http.Router<Text>) {
@@ -39,17 +39,16 @@ data LoadingLists is Json { leaves_on: Date?, lists: List<LoadingList> }
 fn show_loading_lists(crew: Crew, edit tx: Tx) -> LoadingLists {
   claim if succeeds {
     any desks.load_all(_, _) returned found {
-      any landings.names(_) returned names { result == loading_lists(found, found.sort(), names) }
+      any landings.names(_) returned names { result == loading_lists(found.sort(), names) }
     }
   }
 
   desk = desks.load_all(edit tx, crew.caller)
-  loading_lists(desk, desk.sort(), landings.names(edit tx))
+  loading_lists(desk.sort(), landings.names(edit tx))
 }
 
-// Sorting is the slow part, so the caller does it once for both kinds of list.
-fn loading_lists(desk: Desk, sorted: Lists, names: Map<LandingId, Text>) -> LoadingLists {
-  proved require desk.sort() returns _, sorted == desk.sort()
+fn loading_lists(sorted: SortedDesk, names: Map<LandingId, Text>) -> LoadingLists {
+  spec desk = sorted.desk
   claim result.leaves_on == desk.outlook.leaves_on
 
   // Every call of a next boat has a list, even if it's empty, and a stop that's out of season has
@@ -63,7 +62,7 @@ fn loading_lists(desk: Desk, sorted: Lists, names: Map<LandingId, Text>) -> Load
   // Leaving out the other stops loses no mail.
   claim every id: ItemId {
     times_loaded(result.lists, id)
-      == desk.sort().loading.sum(load => load.count(mail => mail.id == id))
+      == sorted.lists.loading.sum(load => load.count(mail => mail.id == id))
   }
 
   // The crew are only told to load an item for the call that it's planned for.
@@ -76,9 +75,10 @@ fn loading_lists(desk: Desk, sorted: Lists, names: Map<LandingId, Text>) -> Load
   }
 
   var lists = List<LoadingList>()
-  for at, arrival in desk.outlook.arrivals {
+  for at, arrival in sorted.desk.outlook.arrivals {
     invariant every id: ItemId {
-      times_loaded(lists, id) == sorted.loading[..at].sum(load => load.count(mail => mail.id == id))
+      times_loaded(lists, id)
+        == sorted.lists.loading[..at].sum(load => load.count(mail => mail.id == id))
     }
 
     invariant every list in lists {
@@ -89,18 +89,18 @@ fn loading_lists(desk: Desk, sorted: Lists, names: Map<LandingId, Text>) -> Load
       }
     }
 
-    has_list = arrival.visit.is_call and desk.outlook.is_next(arrival)
-    prove if not has_list { sorted.loading[at].is_empty() }
+    has_list = arrival.visit.is_call and sorted.desk.outlook.is_next(arrival)
+    prove if not has_list { sorted.lists.loading[at].is_empty() }
 
     if not has_list { continue }
-    prove every mail in sorted.loading[at] {
+    prove every mail in sorted.lists.loading[at] {
       desk.waiting.has(mail) and desk.should_load(mail, arrival.call())
     }
 
-    lists.push(list_for(arrival, sorted.loading[at].map(mail => line_of(mail)), names))
+    lists.push(list_for(arrival, sorted.lists.loading[at].map(mail => line_of(mail)), names))
   }
 
-  LoadingLists { leaves_on: desk.outlook.leaves_on, lists }
+  LoadingLists { leaves_on: sorted.desk.outlook.leaves_on, lists }
 }
 
 fn list_for(arrival: Arrival, take items: List<Line>, names: Map<LandingId, Text>) -> LoadingList {
@@ -154,45 +154,44 @@ fn show_holding_list(sorter: Sorter, edit tx: Tx, filter: Filter) -> HoldingList
   claim if succeeds {
     any desks.load_all(_, _) returned found {
       any landings.names(_) returned names {
-        result == holding_list(found, found.sort(), names, filter.reason)
+        result == holding_list(found.sort(), names, filter.reason)
       }
     }
   }
 
   desk = desks.load_all(edit tx, sorter.caller)
-  holding_list(desk, desk.sort(), landings.names(edit tx), filter.reason)
+  holding_list(desk.sort(), landings.names(edit tx), filter.reason)
 }
 
-fn holding_list(
-  desk: Desk,
-  sorted: Lists,
-  names: Map<LandingId, Text>,
-  only: Reason?,
-) -> HoldingList {
-  proved require desk.sort() returns _, sorted == desk.sort()
+fn holding_list(sorted: SortedDesk, names: Map<LandingId, Text>, only: Reason?) -> HoldingList {
+  spec desk = sorted.desk
   claim result.leaves_on == desk.outlook.leaves_on
 
   // A filter leaves out the other reasons, and nothing else.
   claim every id: ItemId {
-    result.items.count(line => line.id == id) == desk.sort().holding
-      .count(held => held.mail.id == id and (only is none or only == held.holdup.reason))
+    result.items.count(line => line.id == id) == sorted.lists.holding.count(
+      held => held.mail.id == id and (only is none or only == held.holdup.reason)
+    )
   }
 
   // Sorters are only told to keep an item that isn't planned for a next boat, and they're told the
   // true reason and plan.
   claim every line in result.items {
-    any held in desk.sort().holding {
+    any held in sorted.lists.holding {
       reports(line, held, desk.outlook.arrivals) and desk.should_hold(held)
     }
   }
 
-  items = sorted.holding
+  outlook = sorted.desk.outlook
+  items = sorted.lists.holding
     .filter(held => only is none or only == held.holdup.reason)
-    .map(held => held_line(held, desk.outlook.arrivals, names))
-  HoldingList { leaves_on: desk.outlook.leaves_on, items }
+    .map(held => held_line(held, outlook.arrivals, names))
+  HoldingList { leaves_on: outlook.leaves_on, items }
 }
 
 fn held_line(held: Held, arrivals: [Arrival], names: Map<LandingId, Text>) -> HeldLine {
+  claim result.id == held.mail.id and reports(result, held, arrivals)
+
   trail = held.holdup.trail
   planned = held.holdup.planned.map(at => plan_for(arrivals[at]))
   HeldLine {
@@ -238,18 +237,19 @@ data BothLists is Json { leaves_on: Date?, lists: List<LoadingList>, holding: Li
 fn show_both_lists(sorter: Sorter, edit tx: Tx) -> BothLists {
   claim if succeeds {
     any desks.load_all(_, _) returned found {
-      any landings.names(_) returned names { result == both_lists(found, names) }
+      any landings.names(_) returned names { result == both_lists(found.sort(), names) }
     }
   }
 
   desk = desks.load_all(edit tx, sorter.caller)
-  both_lists(desk, landings.names(edit tx))
+  both_lists(desk.sort(), landings.names(edit tx))
 }
 
-fn both_lists(desk: Desk, names: Map<LandingId, Text>) -> BothLists {
+fn both_lists(sorted: SortedDesk, names: Map<LandingId, Text>) -> BothLists {
+  spec desk = sorted.desk
   claim result.leaves_on == desk.outlook.leaves_on
-  claim result.lists == loading_lists(desk, desk.sort(), names).lists
-  claim result.holding == holding_list(desk, desk.sort(), names, none).items
+  claim result.lists == loading_lists(sorted, names).lists
+  claim result.holding == holding_list(sorted, names, none).items
 
   // One printout has each waiting item once, and has nothing else.
   claim every id: ItemId {
@@ -257,9 +257,8 @@ fn both_lists(desk: Desk, names: Map<LandingId, Text>) -> BothLists {
       == desk.waiting.count(mail => mail.id == id)
   }
 
-  sorted = desk.sort()
-  LoadingLists { leaves_on, lists } = loading_lists(desk, sorted, names)
-  BothLists { leaves_on, lists, holding: holding_list(desk, sorted, names, none).items }
+  LoadingLists { leaves_on, lists } = loading_lists(sorted, names)
+  BothLists { leaves_on, lists, holding: holding_list(sorted, names, none).items }
 }
 
 data BoatPlan is Json { leaves_on: Date, provisional: Bool, lists: List<LoadingList> }
@@ -268,24 +267,25 @@ fn show_plan(crew: Crew, edit tx: Tx, id: SailingId) -> BoatPlan {
   claim if succeeds {
     any sailings.find_open(_, asked) returned boat {
       asked == id and any desks.load_all(_, _) returned found {
-        any landings.names(_) returned names { result == boat_plan(found, boat, names) }
+        any landings.names(_) returned names { result == boat_plan(found.sort(), boat, names) }
       }
     }
   }
 
   sailing = sailings.find_open(edit tx, id)
   desk = desks.load_all(edit tx, crew.caller)
-  boat_plan(desk, sailing, landings.names(edit tx))
+  boat_plan(desk.sort(), sailing, landings.names(edit tx))
 }
 
-fn boat_plan(desk: Desk, sailing: Sailing, names: Map<LandingId, Text>) -> BoatPlan {
+fn boat_plan(sorted: SortedDesk, sailing: Sailing, names: Map<LandingId, Text>) -> BoatPlan {
+  spec desk = sorted.desk
   claim result.leaves_on == sailing.leaving_day(desk.today)
   claim result.provisional == (desk.outlook.leaves_on != result.leaves_on)
   claim result.lists
     == if result.provisional {
-      later_lists(desk, desk.sort(), sailing.id, names)
+      later_lists(sorted, sailing.id, names)
     } else {
-      loading_lists(desk, desk.sort(), names).lists.filter(list => list.sailing_id == sailing.id)
+      loading_lists(sorted, names).lists.filter(list => list.sailing_id == sailing.id)
     }
 
   // No crew is told to expect an item that's planned for another call, or for none.
@@ -303,12 +303,12 @@ fn boat_plan(desk: Desk, sailing: Sailing, names: Map<LandingId, Text>) -> BoatP
     }
   }
 
-  leaves_on = sailing.leaving_day(desk.today)
-  provisional = desk.outlook.leaves_on != leaves_on
+  leaves_on = sailing.leaving_day(sorted.desk.today)
+  provisional = sorted.desk.outlook.leaves_on != leaves_on
   lists = if provisional {
-    later_lists(desk, desk.sort(), sailing.id, names)
+    later_lists(sorted, sailing.id, names)
   } else {
-    loading_lists(desk, desk.sort(), names).lists.filter(list => list.sailing_id == sailing.id)
+    loading_lists(sorted, names).lists.filter(list => list.sailing_id == sailing.id)
   }
 
   BoatPlan { leaves_on, provisional, lists }
@@ -316,12 +316,11 @@ fn boat_plan(desk: Desk, sailing: Sailing, names: Map<LandingId, Text>) -> BoatP
 
 // A later boat's mail is still on the holding list.
 fn later_lists(
-  desk: Desk,
-  sorted: Lists,
+  sorted: SortedDesk,
   boat: SailingId,
   names: Map<LandingId, Text>,
 ) -> List<LoadingList> {
-  proved require desk.sort() returns _, sorted == desk.sort()
+  spec desk = sorted.desk
   spec arrivals = desk.outlook.arrivals
 
   // Each of its calls in the outlook has a list, even if it's empty.
@@ -336,7 +335,7 @@ fn later_lists(
   // They have each item that the holding list plans for this boat once, and have nothing else.
   claim every id: ItemId {
     times_loaded(result, id)
-      == sorted.holding.count(held => held.mail.id == id and waits_for(held, boat, arrivals))
+      == sorted.lists.holding.count(held => held.mail.id == id and waits_for(held, boat, arrivals))
   }
 
   claim every list in result {
@@ -348,9 +347,9 @@ fn later_lists(
   }
 
   var lists = List<LoadingList>()
-  for at, arrival in desk.outlook.arrivals {
+  for at, arrival in sorted.desk.outlook.arrivals {
     invariant every id: ItemId {
-      times_loaded(lists, id) == sorted.holding.count(
+      times_loaded(lists, id) == sorted.lists.holding.count(
         held => held.mail.id == id and waits_for(held, boat, arrivals[..at])
       )
     }
@@ -363,7 +362,7 @@ fn later_lists(
       }
     }
 
-    prove every held in sorted.holding {
+    prove every held in sorted.lists.holding {
       if held.holdup.planned == at {
         arrival.visit.is_call
           and desk.waiting.has(held.mail)
@@ -372,7 +371,8 @@ fn later_lists(
     }
 
     if not arrival.visit.is_call or arrival.sailing_id != boat { continue }
-    items = sorted.holding.filter(held => held.holdup.planned == at).map(held => line_of(held.mail))
+    items =
+      sorted.lists.holding.filter(held => held.holdup.planned == at).map(held => line_of(held.mail))
     lists.push(list_for(arrival, items, names))
   }
 
@@ -382,11 +382,11 @@ fn later_lists(
 // ## The rules, as the claims state them
 
 // Between them, the two replies have each waiting item once, and have nothing else.
-pub proof fn each_item_is_on_one_list(desk: Desk, names: Map<LandingId, Text>, id: ItemId) {
-  claim if loading_lists(desk, desk.sort(), names) returns loading {
-    if holding_list(desk, desk.sort(), names, none) returns holding {
+pub proof fn each_item_is_on_one_list(sorted: SortedDesk, names: Map<LandingId, Text>, id: ItemId) {
+  claim if loading_lists(sorted, names) returns loading {
+    if holding_list(sorted, names, none) returns holding {
       times_loaded(loading.lists, id) + holding.items.count(line => line.id == id)
-        == desk.waiting.count(mail => mail.id == id)
+        == sorted.desk.waiting.count(mail => mail.id == id)
     }
   }
 }
