@@ -5,11 +5,10 @@ import server/http { SignedIn }
 import server/verbs { Verbs }
 import ./access { HouseholdId, ItemId }
 import ./desks { Desk, SortedDesk }
-import ./lists { Planned, is_plan_for, plan_for }
 import ./orders
 import ./placement { Reason }
 import ./sorting { Held, Mail }
-import ./timetable { Arrival, Call }
+import ./timetable { Arrival, Call, Planned, is_plan_for, plan_for }
 
 pub fn add_routes(edit router: http.Router<Text>) {
   // It reads the whole timetable, as the lists do.

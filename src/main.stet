@@ -10,6 +10,7 @@ import server/config
 import server/db { Db }
 import server/http
 import ./access { Role }
+import ./boat_plans
 import ./cargo
 import ./database
 import ./departures
@@ -43,6 +44,7 @@ fn add_routes(edit router: http.Router<Text>) {
   sailings.add_routes(edit router)
   items.add_routes(edit router)
   lists.add_routes(edit router)
+  boat_plans.add_routes(edit router)
   incoming.add_routes(edit router)
   departures.add_routes(edit router)
   reports.add_routes(edit router)

@@ -1,5 +1,6 @@
 // The stops of some sailings, with an index. A month can have tens of thousands of them, which is
 // too many to go through for each recipient.
+import json { Json }
 import time { Date }
 import ./access { LandingId, SailingId }
 import ./voyage { Visit }
@@ -18,6 +19,23 @@ pub data Call { sailing_id: SailingId, landing_id: LandingId, arrives_on: Date }
 
 pub fn Arrival.call(self) -> Call {
   Call { sailing_id: @sailing_id, landing_id: @visit.landing_id, arrives_on: @visit.day }
+}
+
+// How a reply shows the arrival that an item is planned for.
+pub data Planned is Json {
+  sailing_id: SailingId,
+  leaves_on: Date,
+  landing_id: LandingId,
+  arrives_on: Date,
+}
+
+pub fn plan_for(arrival: Arrival) -> Planned {
+  Planned {
+    sailing_id: arrival.sailing_id,
+    leaves_on: arrival.leaves_on,
+    landing_id: arrival.visit.landing_id,
+    arrives_on: arrival.visit.day,
+  }
 }
 
 // `days` has each day on which a boat is at a stop, in the order that `arrivals` first has them.
@@ -75,6 +93,13 @@ pub fn Timetable.first_call_at(self, landing: LandingId) -> Size? {
 }
 
 // ## The rules, as the claims state them
+
+pub spec fn is_plan_for(planned: Planned, arrival: Arrival) -> Bool {
+  planned.sailing_id == arrival.sailing_id
+    and planned.leaves_on == arrival.leaves_on
+    and planned.landing_id == arrival.visit.landing_id
+    and planned.arrives_on == arrival.visit.day
+}
 
 spec fn calls_at(arrival: Arrival, landing: LandingId) -> Bool {
   arrival.visit.is_call and arrival.visit.landing_id == landing

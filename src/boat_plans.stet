@@ -1,0 +1,71 @@
+// Shows the crew what's planned for any one open sailing, even if it isn't a next boat.
+import json { Json }
+import time { Date }
+import server/db { Tx }
+import server/http
+import server/verbs { Verbs }
+import ./access { Crew, LandingId, SailingId }
+import ./boats { Sailing }
+import ./desks { SortedDesk }
+import ./landings
+import ./loading_lists { LoadingList, call_of, describes }
+import ./sailings
+import ./timetable { Call }
+
+pub fn add_routes(edit router: http.Router<Text>) {
+  router.with(http.Options { cpu: 10s }, group => group.query("GET /sailings/:id/plan", show_plan))
+}
+
+data BoatPlan is Json { leaves_on: Date, provisional: Bool, lists: List<LoadingList> }
+
+fn show_plan(crew: Crew, edit tx: Tx, id: SailingId) -> BoatPlan {
+  claim if succeeds {
+    any sailings.find_open(_, asked) returned boat {
+      asked == id and any desks.load_all(_, _) returned found {
+        any landings.names(_) returned names { result == boat_plan(found.sort(), boat, names) }
+      }
+    }
+  }
+
+  sailing = sailings.find_open(edit tx, id)
+  desk = desks.load_all(edit tx, crew.caller)
+  boat_plan(desk.sort(), sailing, landings.names(edit tx))
+}
+
+fn boat_plan(sorted: SortedDesk, sailing: Sailing, names: Map<LandingId, Text>) -> BoatPlan {
+  spec desk = sorted.desk
+  claim result.leaves_on == sailing.leaving_day(desk.today)
+  claim result.provisional == (desk.outlook.leaves_on != result.leaves_on)
+  claim result.lists
+    == if result.provisional {
+      loading_lists.for_later_boat(sorted, sailing.id, names)
+    } else {
+      loading_lists.for_next_boats(sorted, names).lists
+        .filter(list => list.sailing_id == sailing.id)
+    }
+
+  // No crew is told to expect an item that's planned for another call, or for none.
+  claim every list in result.lists {
+    list.sailing_id == sailing.id and every line in list.items {
+      any mail in desk.waiting {
+        describes(line, mail) and desk.is_planned(mail, call_of(list))
+      }
+    }
+  }
+
+  prove every mail in desk.waiting {
+    every call: Call {
+      if desk.should_load(mail, call) { desk.is_planned(mail, call) }
+    }
+  }
+
+  leaves_on = sailing.leaving_day(sorted.desk.today)
+  provisional = sorted.desk.outlook.leaves_on != leaves_on
+  lists = if provisional {
+    loading_lists.for_later_boat(sorted, sailing.id, names)
+  } else {
+    loading_lists.for_next_boats(sorted, names).lists.filter(list => list.sailing_id == sailing.id)
+  }
+
+  BoatPlan { leaves_on, provisional, lists }
+}
