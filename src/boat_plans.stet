@@ -10,7 +10,6 @@ import ./desks { SortedDesk }
 import ./landings
 import ./loading_lists { LoadingList, call_of, describes }
 import ./sailings
-import ./timetable { Call }
 
 pub fn add_routes(edit router: http.Router<Text>) {
   router.with(http.Options { cpu: 10s }, group => group.query("GET /sailings/:id/plan", show_plan))
@@ -33,16 +32,25 @@ fn show_plan(crew: Crew, edit tx: Tx, id: SailingId) -> BoatPlan {
 }
 
 fn boat_plan(sorted: SortedDesk, sailing: Sailing, names: Map<LandingId, Text>) -> BoatPlan {
+  // The sailing and the desk were read at the same moment.
+  require every arrival in sorted.desk.outlook.arrivals {
+    if arrival.sailing_id == sailing.id {
+      arrival.leaves_on == sailing.leaving_day(sorted.desk.today)
+    }
+  }
+
   spec desk = sorted.desk
   claim result.leaves_on == sailing.leaving_day(desk.today)
   claim result.provisional == (desk.outlook.leaves_on != result.leaves_on)
-  claim result.lists
-    == if result.provisional {
-      loading_lists.for_later_boat(sorted, sailing.id, names)
-    } else {
-      loading_lists.for_next_boats(sorted, names).lists
-        .filter(list => list.sailing_id == sailing.id)
+  claim result.lists == loading_lists.for_boats(sorted, :only(sailing.id), names)
+
+  // A later boat's plan is provisional, and a next boat's is its loading lists.
+  claim if result.provisional { loading_lists.is_later(sailing.id, desk.outlook) }
+  claim if not result.provisional {
+    if loading_lists.for_boats(sorted, :next, names) returns next {
+      result.lists == next.filter(list => list.sailing_id == sailing.id)
     }
+  }
 
   // No crew is told to expect an item that's planned for another call, or for none.
   claim every list in result.lists {
@@ -53,19 +61,12 @@ fn boat_plan(sorted: SortedDesk, sailing: Sailing, names: Map<LandingId, Text>) 
     }
   }
 
-  prove every mail in desk.waiting {
-    every call: Call {
-      if desk.should_load(mail, call) { desk.is_planned(mail, call) }
-    }
-  }
-
   leaves_on = sailing.leaving_day(sorted.desk.today)
   provisional = sorted.desk.outlook.leaves_on != leaves_on
-  lists = if provisional {
-    loading_lists.for_later_boat(sorted, sailing.id, names)
-  } else {
-    loading_lists.for_next_boats(sorted, names).lists.filter(list => list.sailing_id == sailing.id)
+  proof if not provisional {
+    loading_lists.next_boat_has_same_lists(desk.outlook.arrivals.size, sorted, sailing.id, names)
   }
 
+  lists = loading_lists.for_boats(sorted, :only(sailing.id), names)
   BoatPlan { leaves_on, provisional, lists }
 }

@@ -89,6 +89,15 @@ pub type SortedDesk { pub readonly desk: Desk, pub readonly lists: Lists }
     every mail in load { @desk.should_load(mail, @desk.outlook.arrivals[at].call()) }
   }
   claim every held in @lists.holding { @desk.should_hold(held) }
+  // A held item's `planned` is the call that it's planned for.
+  claim every held in @lists.holding {
+    if held.holdup.planned is some(at) {
+      @desk.outlook.arrivals.get(at) is some(arrival)
+        and arrival.visit.is_call
+        and @desk.waiting.has(held.mail)
+        and @desk.is_planned(held.mail, arrival.call())
+    }
+  }
   // Only a next boat's call has mail to load.
   claim every at, arrival in @desk.outlook.arrivals {
     @lists.loading[at].is_empty()

@@ -2,7 +2,8 @@
 import json { Json }
 import time { Date }
 import ./access { ItemId, LandingId, SailingId }
-import ./desks { SortedDesk }
+import ./boats { Outlook }
+import ./desks { Desk, SortedDesk }
 import ./sorting { Held, Mail }
 import ./timetable { Arrival, Call }
 
@@ -18,63 +19,114 @@ pub data LoadingList is Json {
 
 pub data LoadingLists is Json { leaves_on: Date?, lists: List<LoadingList> }
 
+pub type Boats = next | only(SailingId)
+
 pub fn for_next_boats(sorted: SortedDesk, names: Map<LandingId, Text>) -> LoadingLists {
-  spec desk = sorted.desk
-  claim result.leaves_on == desk.outlook.leaves_on
+  claim result.leaves_on == sorted.desk.outlook.leaves_on
+  claim result.lists == for_boats(sorted, :next, names)
 
-  // Every call of a next boat has a list, even if it's empty, and a stop that's out of season has
-  // none.
-  claim result.lists.map(list => call_of(list))
-    == desk.outlook.arrivals
-      .filter(arrival => arrival.visit.is_call and desk.outlook.leaves_on == arrival.leaves_on)
-      .map(arrival => arrival.call())
-  claim every list in result.lists { names.get(list.landing_id) == list.landing }
-
-  // Leaving out the other stops loses no mail.
-  claim every id: ItemId {
-    times_loaded(result.lists, id)
-      == sorted.lists.loading.sum(load => load.count(mail => mail.id == id))
-  }
-
-  // The crew are only told to load an item for the call that it's planned for.
-  claim every list in result.lists {
-    every line in list.items {
-      any mail in desk.waiting {
-        describes(line, mail) and desk.should_load(mail, call_of(list))
-      }
-    }
-  }
-
-  var lists = List<LoadingList>()
-  for at, arrival in sorted.desk.outlook.arrivals {
-    invariant every id: ItemId {
-      times_loaded(lists, id)
-        == sorted.lists.loading[..at].sum(load => load.count(mail => mail.id == id))
-    }
-
-    invariant every list in lists {
-      every line in list.items {
-        any mail in desk.waiting {
-          describes(line, mail) and desk.should_load(mail, call_of(list))
-        }
-      }
-    }
-
-    has_list = arrival.visit.is_call and sorted.desk.outlook.is_next(arrival)
-    prove if not has_list { sorted.lists.loading[at].is_empty() }
-
-    if not has_list { continue }
-    prove every mail in sorted.lists.loading[at] {
-      desk.waiting.has(mail) and desk.should_load(mail, arrival.call())
-    }
-
-    lists.push(list_for(arrival, sorted.lists.loading[at].map(mail => line_of(mail)), names))
-  }
-
-  LoadingLists { leaves_on: sorted.desk.outlook.leaves_on, lists }
+  LoadingLists { leaves_on: sorted.desk.outlook.leaves_on, lists: for_boats(sorted, :next, names) }
 }
 
-fn list_for(arrival: Arrival, take items: List<Line>, names: Map<LandingId, Text>) -> LoadingList {
+pub fn for_boats(
+  sorted: SortedDesk,
+  which: Boats,
+  names: Map<LandingId, Text>,
+) -> List<LoadingList> {
+  spec desk = sorted.desk
+  spec arrivals = desk.outlook.arrivals
+
+  // Each of their calls in the outlook has a list, even if it's empty, and a stop that's out of
+  // season has none.
+  claim result.map(list => call_of(list))
+    == arrivals
+      .filter(arrival => has_list(arrival, which, desk.outlook))
+      .map(arrival => arrival.call())
+  claim every list in result { names.get(list.landing_id) == list.landing }
+
+  // The next boats' lists have all the mail that was sorted for loading.
+  claim if which is :next {
+    every id: ItemId {
+      times_loaded(result, id)
+        == sorted.lists.loading.sum(load => load.count(mail => mail.id == id))
+    }
+  }
+
+  // A later boat's have each item that the holding list plans for it once, and have nothing else.
+  claim if which is :only(boat) and is_later(boat, desk.outlook) {
+    every id: ItemId {
+      times_loaded(result, id) == sorted.lists.holding.count(
+        held => held.mail.id == id and waits_for(held, boat, arrivals)
+      )
+    }
+  }
+
+  claim every list in result { is_as_planned(list, which, desk) }
+
+  // A call has the same list whichever boats are asked for.
+  claim identical(result, lists_before(arrivals.size, sorted, which, names))
+
+  outlook = sorted.desk.outlook
+  var lists = List<LoadingList>()
+  for at, arrival in outlook.arrivals {
+    invariant identical(lists, lists_before(at, sorted, which, names))
+    invariant if which is :next {
+      every id: ItemId {
+        times_loaded(lists, id)
+          == sorted.lists.loading[..at].sum(load => load.count(mail => mail.id == id))
+      }
+    }
+
+    invariant if which is :only(boat) and is_later(boat, outlook) {
+      every id: ItemId {
+        times_loaded(lists, id) == sorted.lists.holding.count(
+          held => held.mail.id == id and waits_for(held, boat, arrivals[..at])
+        )
+      }
+    }
+
+    invariant every list in lists { is_as_planned(list, which, desk) }
+
+    is_wanted = match which {
+      :next => outlook.is_next(arrival)
+      :only(boat) => arrival.sailing_id == boat
+    }
+
+    if is_wanted and arrival.visit.is_call { lists.push(list_for(sorted, at, names)) }
+  }
+
+  lists
+}
+
+// The list for the arrival at this position. A later boat's mail is still on the holding list.
+fn list_for(sorted: SortedDesk, at: Size, names: Map<LandingId, Text>) -> LoadingList {
+  spec desk = sorted.desk
+  spec is_next = desk.outlook.leaves_on == desk.outlook.arrivals[at].leaves_on
+  claim call_of(result) == desk.outlook.arrivals[at].call()
+  claim names.get(result.landing_id) == result.landing
+  claim every id: ItemId {
+    result.items.count(line => line.id == id)
+      == if is_next {
+        sorted.lists.loading[at].count(mail => mail.id == id)
+      } else {
+        sorted.lists.holding.count(held => held.mail.id == id and held.holdup.planned == at)
+      }
+  }
+
+  claim is_as_planned(result, :only(result.sailing_id), desk)
+  claim if is_next { is_as_planned(result, :next, desk) }
+
+  arrival = sorted.desk.outlook.arrivals[at]
+  items = if sorted.desk.outlook.is_next(arrival) {
+    prove every mail in sorted.lists.loading[at] {
+      desk.waiting.has(mail) and desk.is_planned(mail, arrival.call())
+    }
+
+    sorted.lists.loading[at].map(mail => line_of(mail))
+  } else {
+    sorted.lists.holding.filter(held => held.holdup.planned == at).map(held => line_of(held.mail))
+  }
+
   LoadingList {
     sailing_id: arrival.sailing_id,
     landing_id: arrival.visit.landing_id,
@@ -88,72 +140,64 @@ fn line_of(mail: Mail) -> Line {
   Line { id: mail.id, description: mail.description, addressee: mail.addressee }
 }
 
-// A later boat's mail is still on the holding list.
-pub fn for_later_boat(
+// A next boat gets the same lists alone as it does among the others.
+pub proof fn next_boat_has_same_lists(
+  end: Size,
   sorted: SortedDesk,
   boat: SailingId,
   names: Map<LandingId, Text>,
-) -> List<LoadingList> {
-  spec desk = sorted.desk
-  spec arrivals = desk.outlook.arrivals
-
-  // Each of its calls in the outlook has a list, even if it's empty.
-  claim result.map(list => call_of(list))
-    == arrivals
-      .filter(arrival => arrival.visit.is_call and arrival.sailing_id == boat)
-      .map(arrival => arrival.call())
-  claim every list in result {
-    list.sailing_id == boat and names.get(list.landing_id) == list.landing
+) {
+  require every arrival in sorted.desk.outlook.arrivals {
+    if arrival.sailing_id == boat { sorted.desk.outlook.leaves_on == arrival.leaves_on }
   }
 
-  // They have each item that the holding list plans for this boat once, and have nothing else.
-  claim every id: ItemId {
-    times_loaded(result, id)
-      == sorted.lists.holding.count(held => held.mail.id == id and waits_for(held, boat, arrivals))
-  }
+  claim lists_before(end, sorted, :only(boat), names)
+    == lists_before(end, sorted, :next, names).filter(list => list.sailing_id == boat)
 
-  claim every list in result {
-    every line in list.items {
-      any mail in desk.waiting {
-        describes(line, mail) and desk.is_planned(mail, call_of(list))
-      }
-    }
-  }
-
-  var lists = List<LoadingList>()
-  for at, arrival in sorted.desk.outlook.arrivals {
-    invariant every id: ItemId {
-      times_loaded(lists, id) == sorted.lists.holding.count(
-        held => held.mail.id == id and waits_for(held, boat, arrivals[..at])
-      )
-    }
-
-    invariant every list in lists {
-      every line in list.items {
-        any mail in desk.waiting {
-          describes(line, mail) and desk.is_planned(mail, call_of(list))
-        }
-      }
-    }
-
-    prove every held in sorted.lists.holding {
-      if held.holdup.planned == at {
-        arrival.visit.is_call
-          and desk.waiting.has(held.mail)
-          and desk.is_planned(held.mail, arrival.call())
-      }
-    }
-
-    if not arrival.visit.is_call or arrival.sailing_id != boat { continue }
-    items =
-      sorted.lists.holding.filter(held => held.holdup.planned == at).map(held => line_of(held.mail))
-    lists.push(list_for(arrival, items, names))
-  }
-
-  lists
+  if end > 0 { next_boat_has_same_lists(end - 1, sorted, boat, names) }
 }
 
 // ## The rules, as the claims state them
+
+// The lists for the first `end` arrivals. This is only for comparing two calls of `for_boats`.
+spec fn lists_before(
+  end: Size,
+  sorted: SortedDesk,
+  which: Boats,
+  names: Map<LandingId, Text>,
+) -> [LoadingList] {
+  if end == 0 { return [] }
+  earlier = lists_before(end - 1, sorted, which, names)
+  arrival = sorted.desk.outlook.arrivals.get(end - 1) else return earlier
+  if not has_list(arrival, which, sorted.desk.outlook) { return earlier }
+  if not (list_for(sorted, end - 1, names) returns _) { return earlier }
+  earlier + [list_for(sorted, end - 1, names)]
+}
+
+spec fn has_list(arrival: Arrival, which: Boats, outlook: Outlook) -> Bool {
+  arrival.visit.is_call and match which {
+    :next => outlook.leaves_on == arrival.leaves_on
+    :only(boat) => arrival.sailing_id == boat
+  }
+}
+
+pub spec fn is_later(boat: SailingId, outlook: Outlook) -> Bool {
+  every arrival in outlook.arrivals {
+    if arrival.sailing_id == boat { outlook.leaves_on != arrival.leaves_on }
+  }
+}
+
+// The crew are only told to load an item, or to expect it, for the call that it's planned for.
+spec fn is_as_planned(list: LoadingList, which: Boats, desk: Desk) -> Bool {
+  opaque
+  every line in list.items {
+    any mail in desk.waiting {
+      describes(line, mail)
+        and desk.is_planned(mail, call_of(list))
+        and if which is :next { desk.should_load(mail, call_of(list)) }
+    }
+  }
+}
 
 pub spec fn times_loaded(lists: [LoadingList], id: ItemId) -> Int {
   lists.sum(list => list.items.count(line => line.id == id))
