@@ -248,7 +248,7 @@ pub fn orders_for_routing(staff: SignedIn<Text>) -> sql.Rows<Orders> {
   Orders.rows().read_only()
 }
 
-pub fn cargo_of(_: Crew, sailing: SailingId) -> sql.Rows<cargo.Line> {
+pub fn cargo_of(_: Crew, sailing: SailingId) -> sql.Rows<cargo.CargoLine> {
   """
     select item.id, item.description, coalesce(person.name, household.name) as addressee,
       item.landing_id, item.arrives_on

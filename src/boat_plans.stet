@@ -20,14 +20,14 @@ data BoatPlan is Json { leaves_on: Date, provisional: Bool, lists: List<LoadingL
 fn show_plan(crew: Crew, edit tx: Tx, id: SailingId) -> BoatPlan {
   claim if succeeds {
     any sailings.find_open(_, asked) returned boat {
-      asked == id and any desks.load_all(_, _) returned found {
+      asked == id and any desks.read_all(_, _) returned found {
         any landings.names(_) returned names { result == boat_plan(found.sort(), boat, names) }
       }
     }
   }
 
   sailing = sailings.find_open(edit tx, id)
-  desk = desks.load_all(edit tx, crew.caller)
+  desk = desks.read_all(edit tx, crew.caller)
   boat_plan(desk.sort(), sailing, landings.names(edit tx))
 }
 

@@ -1,4 +1,5 @@
-// Which boats leave next, which come after them, and when they get to each stop.
+// Which boats leave next, which come after them, and when they get to each stop. It's all worked
+// out from the sailings that sailings.stet has read.
 import sql { Row }
 import time { Date }
 import ./access { RouteId, SailingId }

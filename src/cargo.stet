@@ -17,7 +17,7 @@ pub fn add_routes(edit router: http.Router<Text>) {
   router.change("DELETE /sailings/:id/cargo/:item_id", take_back)
 }
 
-pub data Line is Json, Row {
+pub data CargoLine is Json, Row {
   id: ItemId,
   description: Text,
   addressee: Text,
@@ -25,12 +25,13 @@ pub data Line is Json, Row {
   arrives_on: Date,
 }
 
-data Cargo is Json { items: List<Line> }
+data Cargo is Json { items: List<CargoLine> }
 
 fn show_cargo(crew: Crew, edit tx: Tx, id: SailingId) -> Cargo {
   _ = error.found(tx.find<Sailing>(access.sailings(), id))
-  items =
-    tx.all<Line>("select * from {access.cargo_of(crew, id)} order by arrives_on, landing_id, id")
+  items = tx.all<CargoLine>(
+    "select * from {access.cargo_of(crew, id)} order by arrives_on, landing_id, id"
+  )
   Cargo { items }
 }
 

@@ -34,7 +34,7 @@ fn depart(crew: Crew, edit tx: Tx, id: SailingId, loaded: Loaded) -> Departure {
 
   // All of it is on this boat's lists as they are now.
   claim before recording.save(_, _, _, day, _) {
-    any desks.load(_, _, _, read_on) returned desk {
+    any desks.read_for_staff(_, _, _, read_on) returned desk {
       read_on == day and first_unlisted(desk.sort(), id, loaded.loads) is none
     }
   }
@@ -50,7 +50,7 @@ fn depart(crew: Crew, edit tx: Tx, id: SailingId, loaded: Loaded) -> Departure {
 
   // No item's place depends on another's, so the rest of the mail needn't be read.
   named = access.waiting_mail(crew.caller).where("id = any({ids})")
-  desk = desks.load(edit tx, crew.caller, named, today)
+  desk = desks.read_for_staff(edit tx, crew.caller, named, today)
   if first_unlisted(desk.sort(), id, loaded.loads) is some(item) {
     fail error.conflict(
       "Item {item.value} isn't on that loading list now. Get the lists again.",

@@ -18,15 +18,20 @@ import ./timetable
 // `book` has every order that could move the mail in `waiting`.
 pub data Desk { today: Date, outlook: Outlook, waiting: List<Mail>, book: OrderBook }
 
-pub fn load_all(edit tx: Tx, staff: SignedIn<Text>) -> Desk {
+pub fn read_all(edit tx: Tx, staff: SignedIn<Text>) -> Desk {
   claim if succeeds {
-    any load(_, _, _, day) returned found { result == found and calendar.is_today(day) }
+    any read_for_staff(_, _, _, day) returned found { result == found and calendar.is_today(day) }
   }
 
-  load(edit tx, staff, access.waiting_mail(staff), calendar.today())
+  read_for_staff(edit tx, staff, access.waiting_mail(staff), calendar.today())
 }
 
-pub fn load(edit tx: Tx, staff: SignedIn<Text>, rows: sql.Rows<Mail>, today: Date) -> Desk {
+pub fn read_for_staff(
+  edit tx: Tx,
+  staff: SignedIn<Text>,
+  rows: sql.Rows<Mail>,
+  today: Date,
+) -> Desk {
   claim if succeeds {
     any read_desk(_, _, _, day) returned found { result == found and day == today }
   }
@@ -36,7 +41,7 @@ pub fn load(edit tx: Tx, staff: SignedIn<Text>, rows: sql.Rows<Mail>, today: Dat
 
 // The part of a household's mail that the caller may see. Only the caller's own orders and their
 // household's can move it, so no others are read.
-pub fn load_household(edit tx: Tx, caller: SignedIn<Text>, id: HouseholdId) -> Desk {
+pub fn read_for_household(edit tx: Tx, caller: SignedIn<Text>, id: HouseholdId) -> Desk {
   claim if succeeds {
     any read_desk(_, _, _, day) returned found { result == found and calendar.is_today(day) }
   }
@@ -63,7 +68,7 @@ fn read_desk(
 
   // Each household's mail is sorted by all of that household's orders that were read.
   claim if succeeds {
-    any orders.load(_, _, ids, since) returned found {
+    any orders.read_for_households(_, _, ids, since) returned found {
       since == today
         and (every mail in result.waiting { ids.has(mail.recipient.household_id) })
         and every id: HouseholdId {
@@ -75,7 +80,7 @@ fn read_desk(
   outlook = sailings.read_outlook(edit tx, today)
   waiting = tx.all<Mail>("select * from {rows} order by id")
   households = Set.of(waiting.map(mail => mail.recipient.household_id)).keys()
-  filed = orders.load(edit tx, order_rows, households, since: today)
+  filed = orders.read_for_households(edit tx, order_rows, households, since: today)
   Desk { today, outlook, waiting, book: OrderBook(filed) }
 }
 

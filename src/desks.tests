@@ -1,6 +1,8 @@
 // The proofs begin where the rows have been read. This covers the SQL before that and the JSON
 // after it, by taking generated steps on both the real server and a plain post office. A day here
 // is counted from the start of March 2027.
+//
+// `PlainOffice` is the model, and the helpers in `office` call the real server.
 import json
 import keys
 import time { Date }
@@ -17,14 +19,14 @@ with Keys, keys.KeyChecks = office.fake_keys()
 type Few = Int where 0 <= it <= 2
 type EarlyDay = Int where 1 <= it <= 5
 data Span { first: EarlyDay, last: EarlyDay }
-type Line = outer | inner | far
+type Route = outer | inner | far
 
 // A `Few` that picks a record counts round those that there are.
 type Step =
   | file(form: Form, starts_in: Few, lasts: Few?, season: Span?)
   | withdraw(Few)
   | add_item(Whose)
-  | add_sailing(line: Line, leaves_in: Few)
+  | add_sailing(route: Route, leaves_in: Few)
   | cancel(Few)
   | doubt(boat: Few, is_doubtful: Bool)
   | depart(boat: Few, left_behind: Few, is_careless: Bool)
@@ -38,18 +40,18 @@ type Steps = List<Step> where it.size <= 12
 
 data Filed { id: Int, form: Form, first: Int, last: Int?, season: Span? }
 data Item { id: Int, whose: Whose, aboard: Int? = none }
-data Boat { id: Int, line: Line, day: Int, is_doubtful: Bool = false }
+data Boat { id: Int, route: Route, day: Int, is_doubtful: Bool = false }
 data Halt { at: Place, days_out: Int, season: Span? = none }
-data Call { boat: Int, at: Place, day: Int }
+data PlainCall { boat: Int, at: Place, day: Int }
 
-data Office {
+data PlainOffice {
   today: Int = 1,
   orders: List<Filed> = [],
   items: List<Item> = [],
   open_boats: List<Boat> = [],
 }
 
-fn Line.halts(self) -> List<Halt> {
+fn Route.halts(self) -> List<Halt> {
   match self {
     :outer => [
       Halt { at: 1, days_out: 0 },
@@ -79,42 +81,42 @@ fn covers(season: Span?, day: Int) -> Bool {
 }
 
 // The Bergs live at the station, and the Hansens at Sund.
-fn Office.fate(self, who: Whose, day: Int) -> Fate {
+fn PlainOffice.fate(self, who: Whose, day: Int) -> Fate {
   in_force = @orders.filter(
     order => order.first <= day <= (order.last else day) and covers(order.season, day)
   )
   model.fate(who, if who is :berg { 3 } else { 1 }, in_force.map(order => order.form))
 }
 
-fn Boat.stops(self, leaves: Int) -> List<Call> {
-  @line.halts().map(halt => Call { boat: @id, at: halt.at, day: leaves + halt.days_out })
+fn Boat.stops(self, leaves: Int) -> List<PlainCall> {
+  @route.halts().map(halt => PlainCall { boat: @id, at: halt.at, day: leaves + halt.days_out })
 }
 
-fn Boat.calls(self, leaves: Int) -> List<Call> {
-  @line.halts()
+fn Boat.calls(self, leaves: Int) -> List<PlainCall> {
+  @route.halts()
     .filter(halt => covers(halt.season, leaves + halt.days_out))
-    .map(halt => Call { boat: @id, at: halt.at, day: leaves + halt.days_out })
+    .map(halt => PlainCall { boat: @id, at: halt.at, day: leaves + halt.days_out })
 }
 
-fn Office.boat(self, id: Int) -> Boat {
+fn PlainOffice.boat(self, id: Int) -> Boat {
   @open_boats.first_where(boat => boat.id == id) else panic("an open boat")
 }
 
-fn Office.leaves(self, boat: Int) -> Int { max(@boat(boat).day, @today) }
+fn PlainOffice.leaves(self, boat: Int) -> Int { max(@boat(boat).day, @today) }
 
-fn Office.is_next(self, boat: Int) -> Bool {
+fn PlainOffice.is_next(self, boat: Int) -> Bool {
   @open_boats.all(other => @leaves(boat) <= @leaves(other.id))
 }
 
-fn Office.calls(self) -> List<Call> {
+fn PlainOffice.calls(self) -> List<PlainCall> {
   @open_boats
     .flat_map(boat => boat.calls(@leaves(boat.id)))
     .filter(call => @open_boats.all(boat => call.day <= @leaves(boat.id) + 30))
 }
 
-fn Office.next_calls(self) -> List<Call> { @calls().filter(call => @is_next(call.boat)) }
+fn PlainOffice.next_calls(self) -> List<PlainCall> { @calls().filter(call => @is_next(call.boat)) }
 
-fn Office.call_for(self, item: Item) -> Call? {
+fn PlainOffice.call_for(self, item: Item) -> PlainCall? {
   able = @calls().filter(call => @fate(item.whose, call.day) == :at(call.at))
   able
     .filter(
@@ -124,7 +126,7 @@ fn Office.call_for(self, item: Item) -> Call? {
     .min_by(call => (call.day, @leaves(call.boat), call.boat))
 }
 
-fn Office.load_for(self, call: Call) -> List<Int> {
+fn PlainOffice.load_for(self, call: PlainCall) -> List<Int> {
   @items.filter(item => item.aboard is none and @call_for(item) == call).map(item => item.id)
 }
 
@@ -136,12 +138,12 @@ fn march(day: Int) -> Text { "{day_zero.plus_days(day) else panic("a date")}" }
 
 fn Span.text(self) -> Text { "03-0{@first}/03-0{@last}" }
 
-fn add_route(line: Line) {
-  stops = line.halts().map(halt => office.stop(halt.at, halt.days_out, halt.season?.text()))
+fn add_route(route: Route) {
+  stops = route.halts().map(halt => office.stop(halt.at, halt.days_out, halt.season?.text()))
   _ = office.add_route(stops)
 }
 
-fn Office.file(edit self, coast: Coast, form: Form, first: Int, last: Int?, season: Span?) {
+fn PlainOffice.file(edit self, coast: Coast, form: Form, first: Int, last: Int?, season: Span?) {
   (kind, to): (Str, Int?) = match form.wish {
     :forward(place) => ("forward", place)
     :hold => ("hold", none)
@@ -173,8 +175,8 @@ fn Office.file(edit self, coast: Coast, form: Form, first: Int, last: Int?, seas
 }
 
 // The crew load by the lists, apart from the first few items of each. A careless crew add an empty
-// load for each of the line's stops, as if the boat left on its day and all were in season.
-fn Office.depart(edit self, at: Int, left_behind: Int, is_careless: Bool) {
+// load for each of the route's stops, as if the boat left on its day and all were in season.
+fn PlainOffice.depart(edit self, at: Int, left_behind: Int, is_careless: Bool) {
   boat = @open_boats[at]
   var loads = List<Text>(), aboard = List<Int>()
   for call in @next_calls().filter(call => call.boat == boat.id) {
@@ -184,7 +186,7 @@ fn Office.depart(edit self, at: Int, left_behind: Int, is_careless: Bool) {
     loads.push(office.load(call.at, march(call.day), ids))
   }
 
-  empty = if is_careless { boat.stops(boat.day) } else { List<Call>() }
+  empty = if is_careless { boat.stops(boat.day) } else { List<PlainCall>() }
   for call in empty { loads.push(office.load(call.at, march(call.day), [])) }
 
   reply = postmaster().post("/sailings/{boat.id}/departure", `{"loads":[` + loads.join(",") + "]}")
@@ -198,8 +200,8 @@ fn Office.depart(edit self, at: Int, left_behind: Int, is_careless: Bool) {
 }
 
 // The boat took most of the waiting mail, whatever the lists said. A careless report has a load for
-// each of the line's stops, even one that's out of season.
-fn Office.report(edit self, at: Int, left: Int, shift: Int, is_careless: Bool) {
+// each of the route's stops, even one that's out of season.
+fn PlainOffice.report(edit self, at: Int, left: Int, shift: Int, is_careless: Bool) {
   boat = @open_boats[at]
   calls = if is_careless { boat.stops(left) } else { boat.calls(left) }
   var loads = List<Text>(), aboard = List<Int>(), misdirected = List<Int>()
@@ -225,7 +227,7 @@ fn Office.report(edit self, at: Int, left: Int, shift: Int, is_careless: Bool) {
   }
 }
 
-fn Office.record_departure(edit self, at: Int, aboard: [Int], reply: scenarios.Reply) {
+fn PlainOffice.record_departure(edit self, at: Int, aboard: [Int], reply: scenarios.Reply) {
   boat = @open_boats[at]
   expect reply.int_at("item_count") == aboard.size
   cargo = json.parse(postmaster().get("/sailings/{boat.id}/cargo").body)
@@ -236,7 +238,7 @@ fn Office.record_departure(edit self, at: Int, aboard: [Int], reply: scenarios.R
   }
 }
 
-fn Office.step(edit self, coast: Coast, step: Step) {
+fn PlainOffice.step(edit self, coast: Coast, step: Step) {
   match step {
     :file(form, starts_in, lasts, season) => {
       first = @today + starts_in
@@ -256,9 +258,9 @@ fn Office.step(edit self, coast: Coast, step: Step) {
 
       @items.push(Item { id, whose })
     }
-    :add_sailing(line, leaves_in) => {
+    :add_sailing(route, leaves_in) => {
       day = @today + leaves_in
-      @open_boats.push(Boat { id: add_sailing(Int(line) + 1, march(day)), line, day })
+      @open_boats.push(Boat { id: add_sailing(Int(route) + 1, march(day)), route, day })
     }
     :cancel(pick) => if not @open_boats.is_empty() {
       boat = @open_boats.remove(pick % @open_boats.size)
@@ -300,19 +302,19 @@ fn day_of(date: json.Node) -> Int {
   Int(Date.parse(date.text())?.day_number() else panic("a date")) - day_zero.day_number()
 }
 
-fn call_of(node: json.Node) -> Call {
-  Call {
+fn call_of(node: json.Node) -> PlainCall {
+  PlainCall {
     boat: node.at("sailing_id").int(),
     at: node.at("landing_id").int(),
     day: day_of(node.at("arrives_on")),
   }
 }
 
-fn loads_of(lists: json.Node) -> List<(Call, List<Int>)> {
+fn loads_of(lists: json.Node) -> List<(PlainCall, List<Int>)> {
   lists.items().map(list => (call_of(list), ids_of(list.at("items"))))
 }
 
-fn Office.expect_same_lists(self) {
+fn PlainOffice.expect_same_lists(self) {
   loading = json.parse(postmaster().get("/loading-lists").body)
   expect loads_of(loading.at("lists")) == @next_calls().map(call => (call, @load_for(call)))
 
@@ -343,7 +345,7 @@ fn Office.expect_same_lists(self) {
   expect both.at("holding").json() == holding.at("items").json()
 }
 
-fn Office.expect_same_plans(self) {
+fn PlainOffice.expect_same_plans(self) {
   for boat in @open_boats {
     plan = json.parse(postmaster().get("/sailings/{boat.id}/plan").body)
     expect day_of(plan.at("leaves_on")) == @leaves(boat.id)
@@ -354,7 +356,7 @@ fn Office.expect_same_plans(self) {
 }
 
 // Whoever asks is shown the waiting mail for `shown`, as the office has planned it.
-fn Office.expect_same_mail(self, reader: TestClient, household: Int, shown: [Whose]) {
+fn PlainOffice.expect_same_mail(self, reader: TestClient, household: Int, shown: [Whose]) {
   holding = json.parse(postmaster().get("/holding-list").body)
   reply = json.parse(reader.get("/households/{household}/mail").body)
   waiting = @items.filter(item => item.aboard is none and shown.has(item.whose))
@@ -375,16 +377,16 @@ fn Office.expect_same_mail(self, reader: TestClient, household: Int, shown: [Who
   }
 }
 
-// It begins with an item for everybody, and a boat on each of the two short lines.
+// It begins with an item for everybody, and a boat on each of the two short routes.
 fn play(steps: [Step]) {
   with_server(() => {
     coast = settle_coast()
     nils = add_resident("Nils", add_household("Berg", coast.station))
-    var plain = Office {}
+    var plain = PlainOffice {}
     for whose in Whose.all { plain.step(coast, :add_item(whose)) }
-    for line in Line.all { add_route(line) }
-    for line in [Line.outer, Line.inner] {
-      plain.step(coast, :add_sailing(line, leaves_in: Int(line)))
+    for route in Route.all { add_route(route) }
+    for route in [Route.outer, Route.inner] {
+      plain.step(coast, :add_sailing(route, leaves_in: Int(route)))
     }
 
     for step in steps {

@@ -39,7 +39,7 @@ pub fn build(sorted: SortedDesk, names: Map<LandingId, Text>, only: Reason?) -> 
   // true reason and plan.
   claim every line in result.items {
     any held in sorted.lists.holding {
-      reports(line, held, desk.outlook.arrivals) and desk.should_hold(held)
+      describes_held(line, held, desk.outlook.arrivals) and desk.should_hold(held)
     }
   }
 
@@ -51,7 +51,7 @@ pub fn build(sorted: SortedDesk, names: Map<LandingId, Text>, only: Reason?) -> 
 }
 
 fn held_line(held: Held, arrivals: [Arrival], names: Map<LandingId, Text>) -> HeldLine {
-  claim result.id == held.mail.id and reports(result, held, arrivals)
+  claim result.id == held.mail.id and describes_held(result, held, arrivals)
 
   trail = held.holdup.trail
   planned = held.holdup.planned.map(at => plan_for(arrivals[at]))
@@ -94,7 +94,7 @@ fn explanation(holdup: Holdup, planned: Planned?, names: Map<LandingId, Text>) -
 
 // ## The rules, as the claims state them
 
-spec fn reports(line: HeldLine, held: Held, arrivals: [Arrival]) -> Bool {
+spec fn describes_held(line: HeldLine, held: Held, arrivals: [Arrival]) -> Bool {
   (mail, holdup) = (held.mail, held.holdup)
   line.id == mail.id
     and line.description == mail.description

@@ -18,7 +18,7 @@ pub fn add_routes(edit router: http.Router<Text>) {
 }
 
 // A line has either `planned` and `uncertain`, or `reason`.
-data Line is Json {
+data IncomingLine is Json {
   id: ItemId,
   description: Text,
   addressee: Text,
@@ -27,21 +27,21 @@ data Line is Json {
   reason: Reason?,
 }
 
-data Incoming is Json { items: List<Line> }
+data Incoming is Json { items: List<IncomingLine> }
 
 fn show_mail(caller: SignedIn<Text>, edit tx: Tx, id: HouseholdId) -> Incoming {
   claim if succeeds {
-    any desks.load_household(_, who, asked) returned found {
+    any desks.read_for_household(_, who, asked) returned found {
       who == caller and asked == id and result.items == lines(found.sort())
     }
   }
 
   // Whoever may not ask gets 404, and not an empty list.
   _ = orders.represented_household(edit tx, caller, id)
-  Incoming { items: lines(desks.load_household(edit tx, caller, id).sort()) }
+  Incoming { items: lines(desks.read_for_household(edit tx, caller, id).sort()) }
 }
 
-fn lines(sorted: SortedDesk) -> List<Line> {
+fn lines(sorted: SortedDesk) -> List<IncomingLine> {
   spec desk = sorted.desk
 
   // Each waiting item is there once, lowest id first, and nothing else is.
@@ -92,13 +92,13 @@ fn lines(sorted: SortedDesk) -> List<Line> {
   found
 }
 
-fn held_line(held: Held, arrivals: [Arrival]) -> Line {
+fn held_line(held: Held, arrivals: [Arrival]) -> IncomingLine {
   at = held.holdup.planned else return line_of(held.mail, none, held.holdup.reason)
   line_of(held.mail, arrivals[at], none)
 }
 
-fn line_of(mail: Mail, planned: Arrival?, reason: Reason?) -> Line {
-  Line {
+fn line_of(mail: Mail, planned: Arrival?, reason: Reason?) -> IncomingLine {
+  IncomingLine {
     id: mail.id,
     description: mail.description,
     addressee: mail.addressee,
@@ -110,7 +110,7 @@ fn line_of(mail: Mail, planned: Arrival?, reason: Reason?) -> Line {
 
 // ## The rules, as the claims state them
 
-spec fn tells_of(line: Line, mail: Mail, desk: Desk) -> Bool {
+spec fn tells_of(line: IncomingLine, mail: Mail, desk: Desk) -> Bool {
   line.id == mail.id
     and line.description == mail.description
     and line.addressee == mail.addressee

@@ -23,14 +23,14 @@ pub fn add_routes(edit router: http.Router<Text>) {
 
 fn show_loading_lists(crew: Crew, edit tx: Tx) -> LoadingLists {
   claim if succeeds {
-    any desks.load_all(_, _) returned found {
+    any desks.read_all(_, _) returned found {
       any landings.names(_) returned names {
         result == loading_lists.for_next_boats(found.sort(), names)
       }
     }
   }
 
-  desk = desks.load_all(edit tx, crew.caller)
+  desk = desks.read_all(edit tx, crew.caller)
   loading_lists.for_next_boats(desk.sort(), landings.names(edit tx))
 }
 
@@ -38,14 +38,14 @@ data Filter is http.Query { reason: Reason? }
 
 fn show_holding_list(sorter: Sorter, edit tx: Tx, filter: Filter) -> HoldingList {
   claim if succeeds {
-    any desks.load_all(_, _) returned found {
+    any desks.read_all(_, _) returned found {
       any landings.names(_) returned names {
         result == holding_list.build(found.sort(), names, filter.reason)
       }
     }
   }
 
-  desk = desks.load_all(edit tx, sorter.caller)
+  desk = desks.read_all(edit tx, sorter.caller)
   holding_list.build(desk.sort(), landings.names(edit tx), filter.reason)
 }
 
@@ -54,12 +54,12 @@ data BothLists is Json { leaves_on: Date?, lists: List<LoadingList>, holding: Li
 // A query sees the database as it was at one moment, and the desk is read once, with one date.
 fn show_both_lists(sorter: Sorter, edit tx: Tx) -> BothLists {
   claim if succeeds {
-    any desks.load_all(_, _) returned found {
+    any desks.read_all(_, _) returned found {
       any landings.names(_) returned names { result == both_lists(found.sort(), names) }
     }
   }
 
-  desk = desks.load_all(edit tx, sorter.caller)
+  desk = desks.read_all(edit tx, sorter.caller)
   both_lists(desk.sort(), landings.names(edit tx))
 }
 

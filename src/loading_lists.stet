@@ -7,14 +7,14 @@ import ./desks { Desk, SortedDesk }
 import ./sorting { Held, Mail }
 import ./timetable { Arrival, Call }
 
-pub data Line is Json { id: ItemId, description: Text, addressee: Text }
+pub data LoadingLine is Json { id: ItemId, description: Text, addressee: Text }
 
 pub data LoadingList is Json {
   sailing_id: SailingId,
   landing_id: LandingId,
   landing: Text,
   arrives_on: Date,
-  items: List<Line>,
+  items: List<LoadingLine>,
 }
 
 pub data LoadingLists is Json { leaves_on: Date?, lists: List<LoadingList> }
@@ -136,8 +136,8 @@ fn list_for(sorted: SortedDesk, at: Size, names: Map<LandingId, Text>) -> Loadin
   }
 }
 
-fn line_of(mail: Mail) -> Line {
-  Line { id: mail.id, description: mail.description, addressee: mail.addressee }
+fn line_of(mail: Mail) -> LoadingLine {
+  LoadingLine { id: mail.id, description: mail.description, addressee: mail.addressee }
 }
 
 // A next boat gets the same lists alone as it does among the others.
@@ -211,6 +211,6 @@ pub spec fn call_of(list: LoadingList) -> Call {
   Call { sailing_id: list.sailing_id, landing_id: list.landing_id, arrives_on: list.arrives_on }
 }
 
-pub spec fn describes(line: Line, mail: Mail) -> Bool {
+pub spec fn describes(line: LoadingLine, mail: Mail) -> Bool {
   line.id == mail.id and line.description == mail.description and line.addressee == mail.addressee
 }

@@ -33,7 +33,7 @@ claim never uses access.close_sailing except [recording.save]
 claim never uses recording.save except [departures.depart, reports.record]
 
 // Everybody's orders are only read to sort the mail. Any other route gets its caller's own.
-claim never uses access.orders_for_routing except [desks.load]
+claim never uses access.orders_for_routing except [desks.read_for_staff]
 
 fn add_routes(edit router: http.Router<Text>) {
   landings.add_routes(edit router)

@@ -63,7 +63,7 @@ fn FiledOrder.to_order(self) -> Order {
 }
 
 // The orders of these households and their members, apart from those that ended before `since`.
-pub fn load(
+pub fn read_for_households(
   edit tx: Tx,
   rows: sql.Rows<access.Orders>,
   households: [HouseholdId],

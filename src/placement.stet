@@ -4,14 +4,15 @@ import ./forwarding { Order, Recipient, Trail, orders_for, trail_on }
 import ./timetable { Arrival, Timetable }
 import ./voyage { Visit }
 
+// Why an item stays ashore. "The boats" are all those in the outlook, and not just the next ones.
 pub type Reason =
-  | forwarding_loop
-  | on_hold
-  | later_boat     // It's planned for a boat that leaves after the next ones.
-  | out_of_season  // The boat passes the recipient's landing without calling.
-  | elsewhere      // It calls at the recipient's landing, but they aren't there that day.
-  | no_call        // It doesn't call at the recipient's landing.
-  | no_sailing
+  | forwarding_loop  // The recipient's orders go round in a loop.
+  | on_hold          // They end in a hold.
+  | later_boat       // It's planned for a boat that leaves after the next ones.
+  | out_of_season    // One of the boats would find the recipient, but passes without calling.
+  | elsewhere        // The boats only call at the recipient's landings on days when they're away.
+  | no_call          // None of the boats calls at the recipient's landing.
+  | no_sailing       // There's no open sailing.
 
 // `trail` is where the orders lead on `day`, which is the day that the reason is about. Mail that
 // waits for a later boat has that arrival's position in `planned`.
@@ -58,10 +59,12 @@ fn best_call(calls: [Size], arrivals: [Arrival]) -> Size? {
   first_chance = try calls.map(at => arrivals[at].leaves_on).min()
   calls
     .filter(at => not arrivals[at].is_doubtful or arrivals[at].leaves_on == first_chance)
-    .min_by(at => turn(arrivals[at]))
+    .min_by(at => sort_key(arrivals[at]))
 }
 
-fn turn(arrival: Arrival) -> (Date, Date, Int) {
+// The earliest call comes first. In a tie it's the boat that leaves first, and then the sailing
+// that was entered first.
+fn sort_key(arrival: Arrival) -> (Date, Date, Int) {
   (arrival.visit.day, arrival.leaves_on, arrival.sailing_id.value)
 }
 

@@ -52,7 +52,7 @@ fn record(postmaster: Postmaster, edit tx: Tx, id: SailingId, report: Report) ->
   // Each item is judged by its household's orders, even those that have ended since it arrived.
   claim if succeeds {
     any read_waiting(_, _, _) returned found {
-      any orders.load(_, _, asked, since) returned on_file {
+      any orders.read_for_households(_, _, asked, since) returned on_file {
         result.misdirected == misdirected(report.loads, found, OrderBook(on_file))
           and (every _, recipient in found { asked.has(recipient.household_id) })
           and every load in report.loads { since <= load.arrives_on }
@@ -77,7 +77,12 @@ fn record(postmaster: Postmaster, edit tx: Tx, id: SailingId, report: Report) ->
   }
 
   households = Set.of(recipients.values().map(recipient => recipient.household_id)).keys()
-  filed = orders.load(edit tx, access.orders(staff).read_only(), households, since: departed_on)
+  filed = orders.read_for_households(
+    edit tx,
+    access.orders(staff).read_only(),
+    households,
+    since: departed_on,
+  )
 
   recording.save(edit tx, staff, id, departed_on, report.loads)
   Sailed {

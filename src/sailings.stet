@@ -1,4 +1,5 @@
-// A sailing is one trip along a route. It's open until it's recorded as having left.
+// Enters, reads and changes the sailings in the database. A sailing is one trip along a route, and
+// is open until it's recorded as having left. boats.stet works out which leave next.
 import error
 import json { Json }
 import time { Date }
@@ -22,20 +23,20 @@ pub fn add_routes(edit router: http.Router<Text>) {
   router.change("DELETE /sailings/:id/doubtful", clear_doubtful)
 }
 
-data Call is Json { landing_id: LandingId, arrives_on: Date }
+data ShownCall is Json { landing_id: LandingId, arrives_on: Date }
 
 data ShownSailing is Json {
   id: SailingId,
   route_id: RouteId,
   departs_on: Date,
   doubtful: Bool,
-  calls: List<Call>,
+  calls: List<ShownCall>,
 }
 
 fn shown(sailing: Sailing, stops: RouteBook, today: Date) -> ShownSailing {
   calls = sailing.visits(stops, today)
     .filter(visit => visit.is_call)
-    .map(visit => Call { landing_id: visit.landing_id, arrives_on: visit.day })
+    .map(visit => ShownCall { landing_id: visit.landing_id, arrives_on: visit.day })
   ShownSailing {
     id: sailing.id,
     route_id: sailing.route_id,

@@ -1,4 +1,10 @@
 // When a boat gets to each stop of its route, and whether it calls there.
+//
+// Four types say where a boat goes, and each is made from the one before:
+// - A `Stop` is part of a route. It has a landing and a number of days out, but no date.
+// - A `Visit` is a stop with its date. Out of season, the boat passes without calling.
+// - A `timetable.Arrival` is a visit with its sailing, and all that planning needs to know of that.
+// - A `timetable.Call` is just an arrival's sailing, landing and day, as a list or a load names it.
 import json { Json }
 import sql { Row }
 import time { Date }

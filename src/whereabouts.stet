@@ -33,8 +33,12 @@ fn show_for_household(caller: SignedIn<Text>, edit tx: Tx, id: HouseholdId, when
 
 fn answer(edit tx: Tx, caller: SignedIn<Text>, recipient: Recipient, when: When) -> Answer {
   on = when.on else calendar.today()
-  filed =
-    orders.load(edit tx, access.orders(caller).read_only(), [recipient.household_id], since: on)
+  filed = orders.read_for_households(
+    edit tx,
+    access.orders(caller).read_only(),
+    [recipient.household_id],
+    since: on,
+  )
   trail = forwarding.trail_on(on, recipient, filed)
   order_ids = trail.followed.map(order => order.id)
   match trail.end {
