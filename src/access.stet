@@ -28,9 +28,7 @@ pub type Postmaster = Staff<Text>
 expect Int(Role.crew) == 1 and Int(Role.sorter) == 2
 
 // A migration adds this person.
-const first_postmaster_id: Str = "1"
-
-pub fn is_first_postmaster(id: PersonId) -> Bool { "{id}" == first_postmaster_id }
+pub const first_postmaster = PersonId(1)
 
 data TokenOwner is Row { id: Int, role: Role }
 
@@ -41,7 +39,10 @@ pub fn sign_in(request: http.SignInRequest, postmaster_token: keys.Key) -> auth.
   }
 
   if proof is not none {
-    return auth.by_proof_lookup(proof, _ => :found(copy first_postmaster_id, Int(Role.postmaster)))
+    return auth.by_proof_lookup(
+      proof,
+      _ => :found("{first_postmaster.value}", Int(Role.postmaster)),
+    )
   }
 
   auth.by_hash(request.bearer(), hash => find_token_owner(hash))
@@ -50,11 +51,11 @@ pub fn sign_in(request: http.SignInRequest, postmaster_token: keys.Key) -> auth.
 fn find_token_owner(hash: [u8; 32]) -> auth.LookupResult<Text> {
   // Whatever is stored, changing POSTMASTER_TOKEN shuts everyone else out as the first postmaster.
   claim if succeeds {
-    if result is :found(id, _) { id != first_postmaster_id }
+    if result is :found(id, _) { id.to_int() != first_postmaster.value }
   }
 
   owner = People.whole().find_by_token<TokenOwner>("token_hash", hash) else return :unknown
-  if is_first_postmaster(PersonId(owner.id)) { return :unknown }
+  if PersonId(owner.id) == first_postmaster { return :unknown }
   :found("{owner.id}", Int(owner.role))
 }
 
@@ -111,17 +112,29 @@ fn own_row(caller: SignedIn<Text>) -> sql.Rows<People> {
   People.rows().where("id = {id_of(caller)}").read_only()
 }
 
+// The column has the id of the caller's household. That's never so for staff who have none.
+fn is_my_household<T: sql.Named>(column: sql.Fragment<T>, caller: SignedIn<Text>) -> sql.Where<T> {
+  "{column} = (select household_id from {own_row(caller)})"
+}
+
+// An order or an item is the caller's, or their whole household's. A relative's is neither.
+fn is_mine_or_my_households<T: sql.Named>(caller: SignedIn<Text>) -> sql.Where<T> {
+  ours = is_my_household<T>("household_id", caller)
+  "{ours} and (person_id is null or person_id = {id_of(caller)})"
+}
+
 // Sorters look up anyone, to address an item. Others see only their own household.
 pub fn visible_households(caller: SignedIn<Text>) -> sql.Rows<Households> {
   all = Households.rows().read_only()
   if caller.role >= Int(Role.sorter) { return all }
-  all.where("id = (select household_id from {own_row(caller)})")
+  all.where(is_my_household<Households>("id", caller))
 }
 
 pub fn visible_people(caller: SignedIn<Text>) -> sql.Rows<People> {
   all = People.rows().read_only()
   if caller.role >= Int(Role.sorter) { return all }
-  all.where("id = {id_of(caller)} or household_id = (select household_id from {own_row(caller)})")
+  lives_with_me = is_my_household<People>("household_id", caller)
+  all.where("id = {id_of(caller)} or {lives_with_me}")
 }
 
 pub fn editable_households(_: Postmaster) -> sql.Writable<Households, sql.Everyone> {
@@ -149,16 +162,13 @@ pub fn represented_people(caller: SignedIn<Text>) -> sql.Rows<People> {
 pub fn represented_households(caller: SignedIn<Text>) -> sql.Rows<Households> {
   all = Households.rows().read_only()
   if is_postmaster(caller) { return all }
-  all.where("id = (select household_id from {own_row(caller)})")
+  all.where(is_my_household<Households>("id", caller))
 }
 
 // The orders of those whom the caller acts for. A relative's personal orders aren't among them.
 pub fn orders(caller: SignedIn<Text>) -> sql.Writable<Orders, sql.Everyone> {
   if is_postmaster(caller) { return Orders.rows() }
-  Orders.rows().restrict_to("""
-    household_id = (select household_id from {own_row(caller)})
-      and (person_id is null or person_id = {id_of(caller)})
-    """)
+  Orders.rows().restrict_to(is_mine_or_my_households(caller))
 }
 
 // ## The timetable
@@ -224,20 +234,32 @@ pub fn waiting_mail(staff: SignedIn<Text>) -> sql.Rows<sorting.Mail> {
 // it, since where and when it goes would give away their own orders.
 pub fn represented_mail(caller: SignedIn<Text>) -> sql.Rows<sorting.Mail> {
   if is_postmaster(caller) { return all_waiting_mail() }
-  all_waiting_mail().where("""
-    household_id = (select household_id from {own_row(caller)})
-      and (person_id is null or person_id = {id_of(caller)})
-    """)
+  all_waiting_mail().where(is_mine_or_my_households(caller))
+}
+
+data AddressedItem is Row {
+  mail: sorting.Mail,
+  sailing_id: SailingId?,
+  landing_id: LandingId?,
+  arrives_on: Date?,
+}
+
+// Every item, waiting or gone. Its addressee is its person's name, or else its household's.
+fn addressed_items() -> sql.Rows<AddressedItem> {
+  """
+    select item.id, item.description, coalesce(person.name, household.name) as addressee,
+      item.household_id, item.person_id, household.home_id,
+      item.sailing_id, item.landing_id, item.arrives_on
+    from {Items.rows()}
+    join {Households.rows()} on household.id = item.household_id
+    left join {People.rows()} on person.id = item.person_id
+    """
 }
 
 fn all_waiting_mail() -> sql.Rows<sorting.Mail> {
   """
-    select item.id, item.description, coalesce(person.name, household.name) as addressee,
-      item.household_id, item.person_id, household.home_id
-    from {Items.rows()}
-    join {Households.rows()} on household.id = item.household_id
-    left join {People.rows()} on person.id = item.person_id
-    where item.sailing_id is null
+    select id, description, addressee, household_id, person_id, home_id
+    from {addressed_items()} where sailing_id is null
     """
 }
 
@@ -250,12 +272,8 @@ pub fn orders_for_routing(staff: SignedIn<Text>) -> sql.Rows<Orders> {
 
 pub fn cargo_of(_: Crew, sailing: SailingId) -> sql.Rows<cargo.CargoLine> {
   """
-    select item.id, item.description, coalesce(person.name, household.name) as addressee,
-      item.landing_id, item.arrives_on
-    from {Items.rows()}
-    join {Households.rows()} on household.id = item.household_id
-    left join {People.rows()} on person.id = item.person_id
-    where item.sailing_id = {sailing}
+    select id, description, addressee, landing_id, arrives_on
+    from {addressed_items()} where sailing_id = {sailing}
     """
 }
 

@@ -5,7 +5,7 @@ import server/http { SignedIn }
 import server/verbs { Verbs }
 import ./access { HouseholdId, ItemId }
 import ./desks { Desk, SortedDesk }
-import ./orders
+import ./people
 import ./placement { Reason }
 import ./sorting { Held, Mail }
 import ./timetable { Arrival, Call, Planned, is_plan_for, plan_for }
@@ -37,7 +37,7 @@ fn show_mail(caller: SignedIn<Text>, edit tx: Tx, id: HouseholdId) -> Incoming {
   }
 
   // Whoever may not ask gets 404, and not an empty list.
-  _ = orders.represented_household(edit tx, caller, id)
+  _ = people.represented_household(edit tx, caller, id)
   Incoming { items: lines(desks.read_for_household(edit tx, caller, id).sort()) }
 }
 

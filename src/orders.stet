@@ -13,7 +13,7 @@ import ./calendar
 import ./fields { Day, Paging }
 import ./forwarding { Order, Recipient }
 import ./landings
-import ./people { Household, Person }
+import ./people
 import ./season { Season }
 import ./turns
 
@@ -85,26 +85,13 @@ data NewOrder is Json {
   season: Season?,
 }
 
-// These two fail with 404 unless the caller may act for that recipient.
-pub fn represented_person(edit tx: Tx, caller: SignedIn<Text>, id: PersonId) -> Recipient {
-  person = error.found(tx.find<Person>(access.represented_people(caller), id))
-  household_id = person.household_id
-    else fail error.conflict("That person has no household, so gets no mail.", code: "no_household")
-  Recipient { ..represented_household(edit tx, caller, household_id), person_id: id }
-}
-
-pub fn represented_household(edit tx: Tx, caller: SignedIn<Text>, id: HouseholdId) -> Recipient {
-  household = error.found(tx.find<Household>(access.represented_households(caller), id))
-  Recipient { household_id: id, person_id: none, home_id: household.home_id }
-}
-
 fn file_for_person(
   caller: SignedIn<Text>,
   edit tx: Tx,
   id: PersonId,
   new: NewOrder,
 ) -> Created<FiledOrder> {
-  recipient = represented_person(edit tx, caller, id)
+  recipient = people.represented_person(edit tx, caller, id)
   Created(file(edit tx, caller, recipient, new))
 }
 
@@ -114,7 +101,7 @@ fn file_for_household(
   id: HouseholdId,
   new: NewOrder,
 ) -> Created<FiledOrder> {
-  recipient = represented_household(edit tx, caller, id)
+  recipient = people.represented_household(edit tx, caller, id)
   Created(file(edit tx, caller, recipient, new))
 }
 

@@ -9,6 +9,7 @@ import server/row
 import server/verbs { Verbs }
 import ./access { HouseholdId, LandingId, PersonId, Postmaster, Role }
 import ./fields { Label, Paging }
+import ./forwarding { Recipient }
 import ./landings
 
 pub fn add_routes(edit router: http.Router<Text>) {
@@ -26,6 +27,19 @@ pub data Household is Json, Row { id: HouseholdId, name: Text, home_id: LandingI
 
 // Only staff can be without a household, and then they get no mail.
 pub data Person is Json, Row { id: PersonId, name: Text, role: Role, household_id: HouseholdId? }
+
+// These two fail with 404 unless the caller may act for that recipient.
+pub fn represented_person(edit tx: Tx, caller: SignedIn<Text>, id: PersonId) -> Recipient {
+  person = error.found(tx.find<Person>(access.represented_people(caller), id))
+  household_id = person.household_id
+    else fail error.conflict("That person has no household, so gets no mail.", code: "no_household")
+  Recipient { ..represented_household(edit tx, caller, household_id), person_id: id }
+}
+
+pub fn represented_household(edit tx: Tx, caller: SignedIn<Text>, id: HouseholdId) -> Recipient {
+  household = error.found(tx.find<Household>(access.represented_households(caller), id))
+  Recipient { household_id: id, person_id: none, home_id: household.home_id }
+}
 
 // Finds those whose name has this text in it.
 data Search is http.Query { name: Text = "" }
@@ -75,7 +89,7 @@ fn create_person(postmaster: Postmaster, edit tx: Tx, new: NewPerson) -> Created
 
 // The person's last token stops working.
 fn replace_token(postmaster: Postmaster, edit tx: Tx, id: PersonId) -> http.Response {
-  if access.is_first_postmaster(id) {
+  if id == access.first_postmaster {
     fail error.conflict(
       "The first postmaster signs in with POSTMASTER_TOKEN. Change that setting instead.",
       code: "token_is_a_setting",

@@ -10,6 +10,7 @@ import ./calendar
 import ./fields { Day }
 import ./forwarding { Recipient }
 import ./orders
+import ./people
 
 pub fn add_routes(edit router: http.Router<Text>) {
   router.query("GET /people/:id/whereabouts", show_for_person)
@@ -22,12 +23,12 @@ type Outcome = deliver | on_hold | forwarding_loop
 data Answer is Json { on: Date, outcome: Outcome, landing_id: LandingId?, order_ids: List<OrderId> }
 
 fn show_for_person(caller: SignedIn<Text>, edit tx: Tx, id: PersonId, when: When) -> Answer {
-  recipient = orders.represented_person(edit tx, caller, id)
+  recipient = people.represented_person(edit tx, caller, id)
   answer(edit tx, caller, recipient, when)
 }
 
 fn show_for_household(caller: SignedIn<Text>, edit tx: Tx, id: HouseholdId, when: When) -> Answer {
-  recipient = orders.represented_household(edit tx, caller, id)
+  recipient = people.represented_household(edit tx, caller, id)
   answer(edit tx, caller, recipient, when)
 }
 
