@@ -9,10 +9,11 @@ import ./boats { Sailing }
 import ./desks { SortedDesk }
 import ./landings
 import ./loading_lists { LoadingList, call_of, describes }
+import ./request_limits
 import ./sailings
 
 pub fn add_routes(edit router: http.Router<Text>) {
-  router.with(http.Options { cpu: 10s }, group => group.query("GET /sailings/:id/plan", show_plan))
+  router.with(request_limits.long_list, group => group.query("GET /sailings/:id/plan", show_plan))
 }
 
 data BoatPlan is Json { leaves_on: Date, provisional: Bool, lists: List<LoadingList> }

@@ -8,12 +8,10 @@ import server/http
 import server/verbs { Verbs }
 import ./access { Crew, ItemId, LandingId, SailingId, Sorter }
 import ./boats { Sailing }
+import ./request_limits
 
 pub fn add_routes(edit router: http.Router<Text>) {
-  router.with(
-    http.Options { cpu: 10s },
-    group => group.query("GET /sailings/:id/cargo", show_cargo),
-  )
+  router.with(request_limits.long_list, group => group.query("GET /sailings/:id/cargo", show_cargo))
   router.change("DELETE /sailings/:id/cargo/:item_id", take_back)
 }
 

@@ -11,13 +11,14 @@ import ./access { Crew, ItemId, SailingId }
 import ./calendar
 import ./desks { SortedDesk }
 import ./recording { Load, may_leave }
+import ./request_limits
 import ./sailings
 import ./sorting { Mail }
 import ./timetable { Arrival, Call }
 import ./turns
 
 pub fn add_routes(edit router: http.Router<Text>) {
-  router.with(http.Options { max_body: 2 << 20, cpu: 10s }, group => {
+  router.with(request_limits.whole_cargo, group => {
     group.change("POST /sailings/:id/departure", depart)
   })
 }

@@ -7,12 +7,13 @@ import ./access { HouseholdId, ItemId }
 import ./desks { Desk, SortedDesk }
 import ./people
 import ./placement { Reason }
+import ./request_limits
 import ./sorting { Held, Mail }
 import ./timetable { Arrival, Call, Planned, is_plan_for, plan_for }
 
 pub fn add_routes(edit router: http.Router<Text>) {
   // It reads the whole timetable, as the lists do.
-  router.with(http.Options { cpu: 10s }, group => {
+  router.with(request_limits.long_list, group => {
     group.query("GET /households/:id/mail", show_mail)
   })
 }

@@ -24,6 +24,8 @@ fn list_landings(_: SignedIn<Text>, paging: Paging) -> Page<Landing> {
 }
 
 fn create_landing(postmaster: Postmaster, edit tx: Tx, new: NewLanding) -> Created<Landing> {
+  // The unique index only knows exact names. If "Sund" and "sund" shared a turn, each could miss
+  // the other, and both would be added.
   turns.take_alone(edit tx)
   key = unicode.name_key(new.name)
   if names(edit tx).any((_, name) => unicode.name_key(name) == key) {

@@ -11,10 +11,11 @@ import ./holding_list { HeldLine, HoldingList }
 import ./landings
 import ./loading_lists { LoadingList, LoadingLists, times_loaded }
 import ./placement { Reason }
+import ./request_limits
 
 pub fn add_routes(edit router: http.Router<Text>) {
   // A list isn't paged, since an item could then slip between two pages.
-  router.with(http.Options { cpu: 10s }, group => {
+  router.with(request_limits.long_list, group => {
     group.query("GET /lists", show_both_lists)
     group.query("GET /loading-lists", show_loading_lists)
     group.query("GET /holding-list", show_holding_list)

@@ -15,12 +15,13 @@ import ./forwarding { Recipient, trail_on }
 import ./order_book { OrderBook }
 import ./orders
 import ./recording { Load, may_leave }
+import ./request_limits
 import ./sailings
 import ./sorting { Mail }
 import ./turns
 
 pub fn add_routes(edit router: http.Router<Text>) {
-  router.with(http.Options { max_body: 2 << 20, cpu: 10s }, group => {
+  router.with(request_limits.whole_cargo, group => {
     group.change("POST /sailings/:id/sailed", record)
   })
 }

@@ -73,6 +73,8 @@ fn list_open(_: SignedIn<Text>, edit tx: Tx, paging: Paging) -> Page<ShownSailin
 data NewSailing is Json { route_id: RouteId, departs_on: Date }
 
 fn create_sailing(postmaster: Postmaster, edit tx: Tx, new: NewSailing) -> Created<ShownSailing> {
+  // A new boat may take mail from one that's being recorded, so this needs a turn. It can share
+  // one, since it only checks the route, which never changes.
   turns.take_shared(edit tx)
   today = calendar.today()
   if new.departs_on < today { fail fields.invalid("departs_on", "has passed") }
@@ -111,6 +113,8 @@ pub fn find_due(edit tx: Tx, id: SailingId, day: Date) -> Sailing {
 }
 
 fn cancel(postmaster: Postmaster, edit tx: Tx, id: SailingId) {
+  // This checks the sailing and then deletes it, with no lock on its row. Having the turn alone is
+  // what keeps anything else from changing it in between.
   turns.take_alone(edit tx)
   sailing = find_open(edit tx, id)
   tx.delete(access.editable_sailings(postmaster), sailing)
@@ -125,6 +129,7 @@ fn clear_doubtful(postmaster: Postmaster, edit tx: Tx, id: SailingId) {
 }
 
 fn set_doubtful(postmaster: Postmaster, edit tx: Tx, id: SailingId, is_doubtful: Bool) {
+  // If two marks shared a turn, both could read the old value, and the second save would get 409.
   turns.take_alone(edit tx)
   sailing = find_open(edit tx, id)
   tx.save(access.editable_sailings(postmaster), sailing, Sailing { ..sailing, is_doubtful })

@@ -17,8 +17,11 @@ insert into person (name, role, household_id)
   select 'Person ' || n, 'resident', 1 + n % 2500 from generate_series(2, 10001) n;
 """
 
-# A transaction that keeps conflicting is let run alone if it takes under two seconds, as this load
-# may on a fast machine. So each of its 100 calls is made to take another 30 ms.
+# Each of the boat's 100 calls is made to take another 30 ms, so that the sorter's work overlaps the
+# recording even on a fast machine.
+#
+# The program takes turns, and doesn't rely on retries. But these three seconds would catch a return
+# to them, since the library only rescues a transaction that keeps conflicting if it takes under two.
 SLOW_DOWN = """
 create function dawdle() returns trigger language plpgsql as 'begin perform pg_sleep(0.03); return null; end';
 create trigger dawdle after update on item execute function dawdle();
