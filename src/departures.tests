@@ -61,10 +61,9 @@ test "a boat can't leave with an item that has been held or forwarded since the 
 
 test "a refused departure sends nothing" {
   with_server(() => {
-    _ = ready_to_sail()
-    body = `{"loads":[{"landing_id":1,"arrives_on":"2027-03-01","item_ids":[1]},`
-      + `{"landing_id":3,"arrives_on":"2027-03-03","item_ids":[2]}]}`
-    expect postmaster().post("/sailings/1/departure", body).text_at("code") == "not_listed"
+    coast = ready_to_sail()
+    loads = [load(coast.sund, "2027-03-01", [1]), load(coast.station, "2027-03-03", [2])]
+    expect conflict(depart_with(postmaster(), 1, loads)) == "not_listed"
     expect sail(1, [1, 9]).text_at("code") == "not_listed"
     expect sail(1, [1, 1]).status() == 400
     expect loading() == ["1 Sund 2027-03-01: [1, 2]"]
@@ -84,8 +83,7 @@ test "even an empty load has to be for a call that the boat makes" {
       (load(vik, "2027-03-02", [1]), "not_listed"),
       (load(99, "2027-03-02", []) + "," + load(vik, "2027-03-02", [1]), "not_listed"),
     ] {
-      reply = crew.post("/sailings/1/departure", `{"loads":[` + loads + "]}")
-      expect reply.status() == 409 and reply.text_at("code") == code
+      expect conflict(depart_with(crew, 1, [loads])) == code
     }
 
     expect loading() == ["1 Sund 2027-03-02: [1, 2, 3]"]

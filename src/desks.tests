@@ -189,7 +189,7 @@ fn PlainOffice.depart(edit self, at: Int, left_behind: Int, is_careless: Bool) {
   empty = if is_careless { boat.stops(boat.day) } else { List<PlainCall>() }
   for call in empty { loads.push(office.load(call.at, march(call.day), [])) }
 
-  reply = postmaster().post("/sailings/{boat.id}/departure", `{"loads":[` + loads.join(",") + "]}")
+  reply = office.depart_with(postmaster(), boat.id, loads)
   if boat.day > @today {
     expect reply.text_at("code") == "not_due"
   } else if empty.any(call => not boat.calls(@today).has(call)) {
